@@ -1,0 +1,63 @@
+// The measured grid that every room and floor is drawn on. x runs right and y runs down, as in SVG.
+
+pub const squares_per_meter = 2
+
+// A square is named by its top left corner.
+pub data Square { x: Int, y: Int }
+
+pub fn Square.new(x: Int, y: Int) -> Square { Square { x, y } }
+
+pub fn Square.moved(self, right: Int, down: Int) -> Square { Square(@x + right, @y + down) }
+
+pub fn Square.neighbors(self) -> List<Square> {
+  [@moved(1, 0), @moved(0, 1), @moved(-1, 0), @moved(0, -1)]
+}
+
+// A rectangle of whole squares.
+pub data Block { x: Int, y: Int, width: Int, height: Int }
+
+pub fn Block.new(x: Int, y: Int, width: Int, height: Int) -> Block { Block { x, y, width, height } }
+
+// The smallest block that holds all of the squares.
+pub fn Block.around(squares: [Square]) -> Block {
+  first = squares.first() else return Block(0, 0, 0, 0)
+  var left = first.x, top = first.y, right = first.x, bottom = first.y
+  for square in squares {
+    (left, right) = (min(left, square.x), max(right, square.x))
+    (top, bottom) = (min(top, square.y), max(bottom, square.y))
+  }
+
+  Block(left, top, right - left + 1, bottom - top + 1)
+}
+
+pub fn Block.right(self) -> Int { @x + @width }
+pub fn Block.bottom(self) -> Int { @y + @height }
+
+pub fn Block.has(self, square: Square) -> Bool {
+  @x <= square.x < @right() and @y <= square.y < @bottom()
+}
+
+pub fn Block.overlaps(self, other: Block) -> Bool {
+  @x < other.right() and other.x < @right() and @y < other.bottom() and other.y < @bottom()
+}
+
+pub fn Block.grown(self, margin: Int) -> Block {
+  Block(@x - margin, @y - margin, @width + 2 * margin, @height + 2 * margin)
+}
+
+// The part of this block that's inside the other.
+pub fn Block.within(self, other: Block) -> Block {
+  (left, top) = (max(@x, other.x), max(@y, other.y))
+  (right, bottom) = (min(@right(), other.right()), min(@bottom(), other.bottom()))
+  Block(left, top, max(0, right - left), max(0, bottom - top))
+}
+
+// Its squares, in reading order.
+pub fn Block.squares(self) -> List<Square> {
+  var squares = List<Square>()
+  for y in @y..@bottom() {
+    for x in @x..@right() { squares.push(Square(x, y)) }
+  }
+
+  squares
+}
