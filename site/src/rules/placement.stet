@@ -10,7 +10,7 @@ pub table Turn | degrees: Int {
 }
 
 // No drawing comes near this limit. It only keeps sums from overflowing, whatever was saved.
-pub const reach = 10_000
+const reach = 10_000
 
 pub type Offset = Int where -reach <= it <= reach
 

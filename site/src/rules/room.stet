@@ -1,0 +1,47 @@
+// The outline of the remembered room, once it's fit to be copied.
+import ./grid { Block, Square }
+import ./placement { is_in_reach }
+
+// A bedroom has at least the floor of a single bed.
+pub const least_area = 8
+
+pub type Flaw = too_small | in_pieces
+
+// The squares are in reading order, and their bounds begin at (0, 0). So two sketches of the same
+// outline give the same Room, wherever on the paper they were drawn.
+pub type Room { pub readonly squares: List<Square> }
+  claim @squares.size >= least_area
+  claim @squares.all_distinct(square => square)
+  claim every square in @squares { is_in_reach(square) }
+
+pub fn Room.new(sketched: [Square]) -> Room fails Flaw {
+  bounds = Block.around(sketched)
+  var squares = List<Square>()
+  for original in sketched.sorted_by(it => (it.y, it.x)) {
+    square = original.moved(-bounds.x, -bounds.y)
+    if not is_in_reach(square) { panic("a room is larger than any paper") }
+    if not squares.has(square) { squares.push(square) }
+  }
+
+  if squares.size < least_area { fail Flaw.too_small }
+  if not is_one_piece(squares) { fail Flaw.in_pieces }
+  Room { squares }
+}
+
+pub fn Room.area(self) -> Int { @squares.size }
+
+// Squares that only meet at a corner aren't joined, since nobody could walk between them.
+fn is_one_piece(squares: [Square]) -> Bool {
+  var unreached = Set.of(squares[1..])
+  var frontier: List<Square> = [squares[0]]
+  while frontier.pop() is some(square) {
+    for neighbor in square.neighbors() {
+      if unreached.has(neighbor) {
+        unreached.swap_remove(neighbor)
+        frontier.push(neighbor)
+      }
+    }
+  }
+
+  unreached.is_empty()
+}

@@ -1,0 +1,103 @@
+// Looks for a good packing. It starts from several whole layouts, and then reworks the best of them
+// a patch at a time. It can miss the best packing there is, which is why the page hedges.
+import random { Rng }
+import ./board { Board }
+import ./grid { Block }
+import ./packing { Packing }
+import ./placement { Placement }
+import ./sweep { Sweep }
+
+const fresh_starts = 40
+const reworkings = 2000
+
+pub data Proposal { copies: List<Placement>, tries: Int }
+
+type Search { board: Board, rng: Rng, ceiling: Int, best: List<Placement> = [], tries: Int = 0 }
+
+// Runs one round. The same round always gives the same answer, and each tries different layouts.
+pub fn propose(packing: Packing, round: Int) -> Proposal {
+  var search = Search {
+    board: Board(packing.room, packing.floor),
+    rng: random.new(round),
+    ceiling: packing.ceiling(),
+  }
+
+  // Rounds take turns at starting afresh, which gets out of a dead end, and at building on the
+  // best.
+  if round % 2 == 0 { search.start_afresh() } else { search.best = packing.copies }
+  search.rework_best()
+  Proposal { copies: search.best.sorted_by(it => (it.y, it.x)), tries: search.tries }
+}
+
+fn Search.is_finished(self) -> Bool { @best.size >= @ceiling }
+
+fn Search.count_try(edit self) {
+  @tries += 1
+  if @board.copies.size > @best.size { @best = @board.copies }
+}
+
+fn Search.fill(edit self, window: Block) {
+  Sweep.at_random(@board, edit @rng).fill(edit @board, window)
+}
+
+fn Search.start_afresh(edit self) {
+  // Upright rows go first and win any tie, so a layout with turns is only kept if it holds more.
+  bounds = @board.bounds
+  Sweep { turns: [:upright] }.fill(edit @board, bounds)
+  @count_try()
+
+  for _ in 0..fresh_starts {
+    if @is_finished() { return }
+    @board.truncate(0)
+
+    // A sweep that changes partway can use up a length that neither side of the room divides.
+    @fill(@random_band())
+    @fill(bounds)
+    @count_try()
+  }
+}
+
+// A strip along the top or the left of the floor.
+fn Search.random_band(edit self) -> Block {
+  bounds = @board.bounds
+  if @rng.chance(0.5) {
+    Block { ..bounds, height: @rng.below(bounds.height) }
+  } else {
+    Block { ..bounds, width: @rng.below(bounds.width) }
+  }
+}
+
+fn Search.rework_best(edit self) {
+  @board.truncate(0)
+  for placement in @best { @board.add(placement) }
+  for _ in 0..reworkings {
+    if @is_finished() { return }
+    @rework(@random_patch())
+    @count_try()
+  }
+}
+
+// Packs one patch again. A layout that's just as good is kept too, since that moves the gaps about
+// until enough of them meet to hold a room.
+fn Search.rework(edit self, patch: Block) {
+  lifted = @board.lift(patch)
+  untouched = @board.copies.size
+  @fill(patch.grown(@board.room_span))
+  if @board.copies.size >= untouched + lifted.size { return }
+  @board.truncate(untouched)
+  for placement in lifted { @board.add(placement) }
+}
+
+// A patch a few rooms across, on a gap if one turns up.
+fn Search.random_patch(edit self) -> Block {
+  bounds = @board.bounds
+  var x = 0, y = 0
+  for _ in 0..50 {
+    (x, y) = (bounds.x + @rng.below(bounds.width), bounds.y + @rng.below(bounds.height))
+    if @board.is_free(x, y) { break }
+  }
+
+  width = 1 + @rng.below(3 * @board.room_span)
+  height = 1 + @rng.below(3 * @board.room_span)
+  Block(x - width / 2, y - height / 2, width, height)
+}
