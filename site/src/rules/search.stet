@@ -2,12 +2,14 @@
 // a patch at a time. It can miss the best packing there is, which is why the page hedges.
 import random { Rng }
 import ./board { Board }
-import ./grid { Block }
+import ./grid { Block, Square }
 import ./packing { Packing }
 import ./placement { Placement }
 import ./sweep { Sweep }
+import ./wallpaper { wallpapers_for }
 
-const fresh_starts = 40
+const sweeps = 30
+const wallpaper_hangings = 30
 const reworkings = 2000
 
 pub data Proposal { copies: List<Placement>, tries: Int }
@@ -24,7 +26,13 @@ pub fn propose(packing: Packing, round: Int) -> Proposal {
 
   // Rounds take turns at starting afresh, which gets out of a dead end, and at building on the
   // best.
-  if round % 2 == 0 { search.start_afresh() } else { search.best = packing.copies }
+  if round % 2 == 0 {
+    search.try_sweeps()
+    search.try_wallpapers()
+  } else {
+    search.best = packing.copies
+  }
+
   search.rework_best()
   Proposal { copies: search.best.sorted_by(it => (it.y, it.x)), tries: search.tries }
 }
@@ -40,13 +48,13 @@ fn Search.fill(edit self, window: Block) {
   Sweep.at_random(@board, edit @rng).fill(edit @board, window)
 }
 
-fn Search.start_afresh(edit self) {
+fn Search.try_sweeps(edit self) {
   // Upright rows go first and win any tie, so a layout with turns is only kept if it holds more.
   bounds = @board.bounds
   Sweep { turns: [:upright] }.fill(edit @board, bounds)
   @count_try()
 
-  for _ in 0..fresh_starts {
+  for _ in 0..sweeps {
     if @is_finished() { return }
     @board.truncate(0)
 
@@ -55,6 +63,23 @@ fn Search.start_afresh(edit self) {
     @fill(bounds)
     @count_try()
   }
+}
+
+fn Search.try_wallpapers(edit self) {
+  if @is_finished() { return }
+  wallpapers = wallpapers_for(@board)
+  for attempt in 0..wallpaper_hangings {
+    @board.truncate(0)
+    start = @random_square()
+    wallpapers[attempt % wallpapers.size].hang(edit @board, start)
+    @fill(@board.bounds)
+    @count_try()
+  }
+}
+
+fn Search.random_square(edit self) -> Square {
+  bounds = @board.bounds
+  Square(bounds.x + @rng.below(bounds.width), bounds.y + @rng.below(bounds.height))
 }
 
 // A strip along the top or the left of the floor.
@@ -90,14 +115,13 @@ fn Search.rework(edit self, patch: Block) {
 
 // A patch a few rooms across, on a gap if one turns up.
 fn Search.random_patch(edit self) -> Block {
-  bounds = @board.bounds
-  var x = 0, y = 0
+  var middle = @random_square()
   for _ in 0..50 {
-    (x, y) = (bounds.x + @rng.below(bounds.width), bounds.y + @rng.below(bounds.height))
-    if @board.is_free(x, y) { break }
+    if @board.is_free(middle.x, middle.y) { break }
+    middle = @random_square()
   }
 
   width = 1 + @rng.below(3 * @board.room_span)
   height = 1 + @rng.below(3 * @board.room_span)
-  Block(x - width / 2, y - height / 2, width, height)
+  Block(middle.x - width / 2, middle.y - height / 2, width, height)
 }
