@@ -5,6 +5,11 @@ import ./grid { Block, Square }
 // wherever two neighboring squares aren't in the same space, which includes the floor's own edge.
 pub data Floor { spaces: Map<Square, Int> = Map() }
 
+// A floor with no inside walls.
+pub fn Floor.open(squares: [Square]) -> Floor {
+  Floor { spaces: Map.of(squares, square => (square, 0)) }
+}
+
 pub fn Floor.area(self) -> Int { @spaces.size }
 
 pub fn Floor.bounds(self) -> Block { Block.around(@spaces.keys()) }

@@ -37,6 +37,13 @@ pub fn Block.has(self, square: Square) -> Bool {
   @x <= square.x < @right() and @y <= square.y < @bottom()
 }
 
+// This is safe to ask of a saved block, whose numbers might be anything.
+pub fn Block.holds(self, other: Block) -> Bool {
+  @has(Square(other.x, other.y))
+    and 1 <= other.width <= @right() - other.x
+    and 1 <= other.height <= @bottom() - other.y
+}
+
 pub fn Block.overlaps(self, other: Block) -> Bool {
   @x < other.right() and other.x < @right() and @y < other.bottom() and other.y < @bottom()
 }

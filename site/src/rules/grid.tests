@@ -9,4 +9,5 @@ test "two blocks share just the squares that are in both" {
   shared = other.squares().filter(square => fixed.has(square))
   expect other.within(fixed).squares() == shared
   expect other.overlaps(fixed) == not shared.is_empty()
+  expect fixed.holds(other) == (shared.size == 4)
 }
