@@ -1,0 +1,41 @@
+// Furnished copies of the bedroom, which fly in to their places.
+import ../rules/bedroom { Bedroom }
+import ../rules/packing { Packing }
+import ./furnished { FurnishedRoom }
+import ./paths
+
+const most_seen_up_close = 150
+const most_that_fly = 1200
+
+pub view PackedRooms(packing: Packing, bedroom: Bedroom) {
+  live count = packing.copies.size
+  live bounds = packing.floor.bounds()
+  live seconds_apart = min(0.16, 2.2 / F64(max(@count, 1)))
+
+  <defs>
+    <g id="bedroom" transform="translate({-bedroom.bounds().x} {-bedroom.bounds().y})">
+      <FurnishedRoom bedroom={bedroom} is_near={@count <= most_seen_up_close}/>
+    </g>
+  </defs>
+  <path
+    class="leftover"
+    d={paths.of_squares(packing.leftover)}
+    style.animation-delay="{@seconds_apart * F64(@count) + 0.5}s"
+  />
+
+  // They set out from the left, which is where the sketch is.
+  <g
+    class.flying={@count <= most_that_fly}
+    style.--from-x="{@bounds.x - max(@bounds.width / 4, @bounds.height)}px"
+    style.--from-y="{@bounds.y + @bounds.height / 3}px"
+  >
+    for index, at in packing.copies key "{at.x} {at.y} {at.turn.name}" {
+      <use
+        class="copy"
+        href="#bedroom"
+        style.transform="translate({at.x}px, {at.y}px) rotate({at.turn.degrees}deg)"
+        style.animation-delay="{(@seconds_apart * F64(index)).round_to(2)}s"
+      />
+    }
+  </g>
+}
