@@ -15,4 +15,12 @@
   --waste-pale: #ee8c9c;
 }
 
-body { background: var(--desk) }
+html, body { background: var(--desk) }
+
+.sheet-of-paper {
+  min-width: 0;
+  padding: 0.9rem clamp(0.75rem, 2vw, 1.25rem) 1.1rem;
+  border-radius: 14px;
+  background: var(--paper);
+  box-shadow: 0 1px 2px #4a35101f, 0 8px 24px -12px #4a351033;
+}

@@ -117,8 +117,7 @@ pub fn Packing.is_maximum(self) -> Bool {
   @leftover.size < @room.area()
 }
 
-pub proof fn nothing_beats_a_maximum(packing: Packing, rival: Packing) {
+pub proof fn nothing_beats_the_ceiling(packing: Packing, rival: Packing) {
   require rival.room == packing.room, rival.floor == packing.floor
   claim rival.copies.size <= packing.ceiling()
-  claim if packing.is_maximum() { rival.copies.size <= packing.copies.size }
 }

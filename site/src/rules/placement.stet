@@ -20,6 +20,15 @@ pub data Placement { x: Offset, y: Offset, turn: Turn }
 
 pub fn Placement.new(x: Offset, y: Offset, turn: Turn) -> Placement { Placement { x, y, turn } }
 
+// Thousands of these are saved, so each is written without its fields' names.
+pub Placement is StandIn {
+  fn stand_in(self) -> (Offset, Offset, Turn) { (@x, @y, @turn) }
+
+  fn from_stand_in(take parts: (Offset, Offset, Turn)) -> Placement? {
+    Placement(parts.0, parts.1, parts.2)
+  }
+}
+
 pub fn is_in_reach(square: Square) -> Bool {
   -reach <= square.x <= reach and -reach <= square.y <= reach
 }

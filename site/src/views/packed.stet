@@ -7,7 +7,7 @@ import ./paths
 const most_seen_up_close = 150
 const most_that_fly = 1200
 
-pub view PackedRooms(packing: Packing, bedroom: Bedroom) {
+pub view PackedRooms(packing: Frozen<Packing>, bedroom: Bedroom) {
   live count = packing.copies.size
   live bounds = packing.floor.bounds()
   live seconds_apart = min(0.16, 2.2 / F64(max(@count, 1)))

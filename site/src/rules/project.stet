@@ -1,0 +1,29 @@
+// All that the person has made: one bedroom, and the places to measure with it.
+import json { Json }
+import ./bedroom { Bedroom }
+import ./catalog { Kind }
+import ./plan { Plan }
+
+pub data Place { key id: Int, name: Text, kind: Kind, plan: Plan }
+
+pub data Project { bedroom: Bedroom, places: List<Place> = [], next_id: Int = 1 }
+pub Project is Json
+
+pub fn Project.example() -> Project {
+  var project = Project { bedroom: Bedroom.example() }
+  for kind in [Kind.gym, :apartment, :soccer] { project.add(kind.label, kind, kind.plan()) }
+  project
+}
+
+// Returns the new place's id. A name that's taken gets a number, so that the two can be told apart.
+pub fn Project.add(edit self, wanted_name: Str, kind: Kind, take plan: Plan) -> ignorable Int {
+  var name: Text = wanted_name, number = 1
+  while @places.any(place => place.name == name) {
+    number += 1
+    name = "{wanted_name} {number}"
+  }
+
+  @places.push(Place { id: @next_id, name, kind, plan })
+  @next_id += 1
+  @next_id - 1
+}

@@ -1,0 +1,70 @@
+import test_tabs { css, open_tab, wait }
+import ../rules/pictures { open_floor }
+import ../visitor { headline, open_with, shown }
+
+with test_tabs
+
+const bed_sized = "#### ####"
+
+test "a count is called the maximum when the area proves it" {
+  tab = open_with(bed_sized, open_floor(9, 4))
+  expect headline(tab) == "Exactly 4 bedrooms fit"
+  expect shown(tab, ".answer p")
+    == "Proved maximum The floor has 4 squares left, and a bedroom needs 8."
+  expect not tab.is_visible("Try harder")
+}
+
+test "a count that can't be beaten is still only the best so far, if the area doesn't prove it" {
+  tab = open_with("### ### ###", open_floor(5, 5))
+  expect headline(tab) == "At least 1 bedroom fits"
+  expect shown(tab, ".answer p")
+    == "Best so far Nothing beat it in 4,061 tries, but the area alone doesn't rule out 2."
+  tab.click("Try harder")
+  tab.click("Try harder")
+  expect shown(tab, ".news") == "No better this time."
+  expect shown(tab, ".answer p")
+    == "Best so far Nothing beat it in 44,671 tries, but the area alone doesn't rule out 2."
+}
+
+test "a floor that's too small is told apart from one that's too narrow" {
+  expect headline(open_with(bed_sized, open_floor(7, 1))) == "Not even one bedroom fits"
+  expect headline(open_with(bed_sized, open_floor(8, 1))) == "No bedroom has fit so far"
+}
+
+// Writes over the hall's entry, as if these copies were the best that had been found.
+fn log(tab: test_tabs.BrowserTab, copies: [Placement]) {
+  var book = json.decode<Logbook>(tab.stored(:local, "packings") else "")
+  book.entries[0] = Entry { puzzle: book.entries[0].puzzle, copies, rounds: 2 }
+  tab.store(:local, "packings", json.encode(book))
+}
+
+test "what trying harder gains is kept, through a reload and in another tab" {
+  tab = open_with("### ### ###", open_floor(8, 8))
+  log(tab, [Placement(2, 2, :upright)])
+  tab.reload()
+  expect headline(tab) == "At least 1 bedroom fits"
+
+  other = open_tab("/")
+  wait(1s)
+  tab.click("Try harder")
+  other.click("Try harder")
+  expect shown(tab, ".news") == "Squeezed in 3 more!"
+  expect headline(other) == "At least 4 bedrooms fit"
+  tab.reload()
+  expect headline(tab) == "At least 4 bedrooms fit"
+}
+
+test "saved copies that overlap or stick out are neither drawn nor counted" {
+  tab = open_with(bed_sized, open_floor(5, 2))
+  log(tab, [Placement(0, 0, :upright), Placement(1, 0, :upright), Placement(4, 0, :upright)])
+  tab.reload()
+  expect headline(tab) == "Exactly 1 bedroom fits"
+  expect tab.count(css(".copy")) == 1
+}
+
+test "the page still answers when nothing can be saved" {
+  tab = test_tabs.open_blank_tab()
+  tab.set_storage_full(true)
+  tab.visit("/")
+  expect headline(tab).starts_with("At least 4")
+}

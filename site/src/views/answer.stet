@@ -1,0 +1,39 @@
+// How many bedrooms fit, and how sure the page is of that.
+import icons { Icon }
+import ../rules/verdict { headline, reason, verdict_on }
+import ../state/results { Outcome }
+
+pub view Answer(outcome: Outcome) {
+  live verdict = verdict_on(outcome.packing.value)
+
+  <h2>{headline(outcome.packing.value)}</h2>
+  <p>
+    <span class="badge" class.success={@verdict == :maximum}>{@verdict.label}</span>
+    " "
+    <span class="reason">{reason(outcome.packing.value, outcome.tries)}</span>
+  </p>
+}
+
+pub view TryHarder(outcome: Outcome, on.ask) {
+  <span class="news" role="status">{news(outcome)}</span>
+  if not outcome.packing.is_maximum() {
+    <button
+      aria-busy={outcome.is_searching()}
+      on.click={if not outcome.is_searching() { on.ask() }}
+    >
+      <Icon name={icons.shuffle}/>"Try harder"
+    </button>
+  }
+}
+
+fn news(outcome: Outcome) -> Text {
+  before = outcome.count_before else return ""
+  gained = outcome.packing.copies.size - before
+  if outcome.is_searching() {
+    "Rearranging…"
+  } else if gained > 0 {
+    "Squeezed in {gained} more!"
+  } else {
+    "No better this time."
+  }
+}

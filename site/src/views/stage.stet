@@ -1,0 +1,45 @@
+// The chosen place, with its picture and its answer.
+import widgets/tabs
+import ../rules/project { Place }
+import ../state/desk
+import ../state/results
+import ./answer { Answer, TryHarder }
+import ./ground { PlacePicture }
+import ./packed { PackedRooms }
+
+pub view Stage() {
+  <section id="stage" class="sheet-of-paper" aria-label="Places">
+    if desk.chosen is some(place) {
+      <div class="places">
+        <tabs.Tabs
+          id="places"
+          aria-label="Places"
+          items={desk.places.map(it => it.id)}
+          selected={place.id}
+          on.select={desk.choose(value)}
+        >
+          view label(id) { {desk.places.first_where(it => it.id == id)?.name else ""} }
+        </tabs.Tabs>
+      </div>
+      <tabs.Panel id="places"><PlaceOnStage place={place} key={place.id}/></tabs.Panel>
+    }
+  </section>
+}
+
+view PlaceOnStage(place: Place) {
+  live outcome = results.outcome_for(place.id)
+
+  <div class="answer">
+    if @outcome is some(outcome) { <Answer outcome={outcome}/> } else { <h2>"Packing…"</h2> }
+  </div>
+  <PlacePicture plan={place.plan} kind={place.kind} label="{place.name}, packed with bedrooms">
+    if @outcome is some(outcome) {
+      <PackedRooms packing={outcome.packing} bedroom={desk.bedroom}/>
+    }
+  </PlacePicture>
+  <div class="controls">
+    if @outcome is some(outcome) {
+      <TryHarder outcome={outcome} on.ask={results.try_harder(place.id)}/>
+    }
+  </div>
+}

@@ -1,0 +1,36 @@
+// What the page tests do and read again and again.
+import json
+import test_tabs { BrowserTab, css, open_blank_tab, wait }
+import ./rules/bedroom { Bedroom }
+import ./rules/floor { Floor }
+import ./rules/pictures { floor_of }
+import ./rules/plan { Plan }
+import ./rules/project { Project }
+
+// A bare bedroom, one square in from the paper's corner, and a place called Hall.
+pub fn project_of(bedroom: Str, hall: Floor) -> Project {
+  squares = floor_of(bedroom).spaces.keys().map(square => square.moved(1, 1))
+  var project = Project { bedroom: Bedroom { squares } }
+  project.add("Hall", :studio, Plan(hall))
+  project
+}
+
+pub fn open_project(project: Project) -> BrowserTab {
+  tab = open_blank_tab()
+  tab.store(:local, "project", json.encode(project))
+  tab.visit("/")
+  wait(1s)
+  tab
+}
+
+pub fn open_with(bedroom: Str, hall: Floor) -> BrowserTab {
+  open_project(project_of(bedroom, hall))
+}
+
+// The text of what matches, once any search is over.
+pub fn shown(tab: BrowserTab, selector: Str) -> Text {
+  wait(1s)
+  tab.texts(css(selector)).join(" | ")
+}
+
+pub fn headline(tab: BrowserTab) -> Text { shown(tab, ".answer h2") }
