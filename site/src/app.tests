@@ -1,5 +1,6 @@
 import test_tabs { css, open_tab, role }
-import ./visitor { headline }
+import ./rules/pictures { open_floor }
+import ./visitor { headline, open_with, shown }
 
 with test_tabs
 
@@ -18,4 +19,16 @@ test "the chosen place is still on show after a reload" {
 
   // The living room holds three, with its bay, and the kitchen and the two bedrooms one each.
   expect headline(tab) == "At least 6 bedrooms fit"
+}
+
+test "the ledger accounts for every square, in either units" {
+  tab = open_with("### ### ###", open_floor(7, 4))
+  expect shown(tab, ".ledger")
+    == "18 squares 4.5 m² covered + 10 squares 2.5 m² left over = 28 squares 7 m² in all"
+  expect shown(tab, ".picture .dimension") == "3.5 m | 2 m"
+  tab.click("Feet")
+  tab.reload()
+  expect shown(tab, ".ledger")
+    == "18 squares 48 ft² covered + 10 squares 27 ft² left over = 28 squares 75 ft² in all"
+  expect shown(tab, ".picture .dimension") == "11.5 ft | 6.6 ft"
 }

@@ -1,4 +1,5 @@
-.leftover { fill: var(--waste) }
+.hatch-gap { fill: var(--waste-pale) }
+.hatch-line { fill: var(--waste) }
 
 @media (prefers-reduced-motion: no-preference) {
   .flying .copy { animation: fly-in 0.8s cubic-bezier(0.2, 0.7, 0.25, 1) backwards }

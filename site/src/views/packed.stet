@@ -1,6 +1,7 @@
 // Furnished copies of the bedroom, which fly in to their places.
 import ../rules/bedroom { Bedroom }
 import ../rules/packing { Packing }
+import ./frame { Frame }
 import ./furnished { FurnishedRoom }
 import ./paths
 
@@ -13,12 +14,23 @@ pub view PackedRooms(packing: Frozen<Packing>, bedroom: Bedroom) {
   live seconds_apart = min(0.16, 2.2 / F64(max(@count, 1)))
 
   <defs>
+    <pattern
+      id="hatching"
+      width="1"
+      height="1"
+      patternUnits="userSpaceOnUse"
+      patternTransform="rotate(45) scale({7.0 / Frame(@bounds).scale})"
+    >
+      <rect class="hatch-gap" width="1" height="1"/>
+      <rect class="hatch-line" width=".4" height="1"/>
+    </pattern>
     <g id="bedroom" transform="translate({-bedroom.bounds().x} {-bedroom.bounds().y})">
       <FurnishedRoom bedroom={bedroom} is_near={@count <= most_seen_up_close}/>
     </g>
   </defs>
   <path
     class="leftover"
+    fill="url(#hatching)"
     d={paths.of_squares(packing.leftover)}
     style.animation-delay="{@seconds_apart * F64(@count) + 0.5}s"
   />

@@ -1,10 +1,12 @@
 // The chosen place, with its picture and its answer.
+import extra/zoomable { Zoomable }
 import widgets/tabs
 import ../rules/project { Place }
 import ../state/desk
 import ../state/results
 import ./answer { Answer, TryHarder }
 import ./ground { PlacePicture }
+import ./ledger { Ledger }
 import ./packed { PackedRooms }
 
 pub view Stage() {
@@ -32,13 +34,16 @@ view PlaceOnStage(place: Place) {
   <div class="answer">
     if @outcome is some(outcome) { <Answer outcome={outcome}/> } else { <h2>"Packing…"</h2> }
   </div>
-  <PlacePicture plan={place.plan} kind={place.kind} label="{place.name}, packed with bedrooms">
-    if @outcome is some(outcome) {
-      <PackedRooms packing={outcome.packing} bedroom={desk.bedroom}/>
-    }
-  </PlacePicture>
+  <Zoomable label="Floor plan" most={16.0}>
+    <PlacePicture plan={place.plan} kind={place.kind} label="{place.name}, packed with bedrooms">
+      if @outcome is some(outcome) {
+        <PackedRooms packing={outcome.packing} bedroom={desk.bedroom}/>
+      }
+    </PlacePicture>
+  </Zoomable>
   <div class="controls">
     if @outcome is some(outcome) {
+      <Ledger packing={outcome.packing}/>
       <TryHarder outcome={outcome} on.ask={results.try_harder(place.id)}/>
     }
   </div>

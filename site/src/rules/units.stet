@@ -1,0 +1,39 @@
+// Lengths and areas in a person's own units. Everything is counted in whole squares, so metric
+// figures are exact, and those in feet are rounded.
+import json { Json }
+import ./grid { squares_per_meter }
+
+pub table Units | label: Str | symbol: Str | in_meters: F64 {
+  meters        | "Meters"   | "m"         | 1.0
+  feet          | "Feet"     | "ft"        | 0.3048
+}
+
+pub Units is Json
+
+fn Units.per_square(self) -> F64 { 1.0 / F64(squares_per_meter) / @in_meters }
+
+pub fn Units.length(self, squares: Int) -> Text {
+  "{rounded(F64(squares) * @per_square(), 1)} {@symbol}"
+}
+
+pub fn Units.area(self, squares: Int) -> Text {
+  decimals = if self == :meters { 2 } else { 0 }
+  "{rounded(F64(squares) * @per_square() * @per_square(), decimals)} {@symbol}²"
+}
+
+// The number with commas, and without any zeros at the end of its fraction.
+fn rounded(number: F64, decimals: Int) -> Text {
+  scale = 10.pow(decimals)
+  scaled = (number * F64(scale)).round().to_int() else panic("no floor is that large")
+  if decimals == 0 { return scaled.with_commas() }
+  if scaled % 10 == 0 { return rounded(number, decimals - 1) }
+  "{(scaled / scale).with_commas()}.{(scaled % scale).zero_pad(decimals)}"
+}
+
+expect [6, 7].map(n => Units.meters.length(n)) == ["3 m", "3.5 m"]
+
+expect [0, 42, 43, 28_560].map(n => Units.meters.area(n))
+  == ["0 m²", "10.5 m²", "10.75 m²", "7,140 m²"]
+
+expect Units.feet.length(7) == "11.5 ft"
+expect Units.feet.area(400) == "1,076 ft²"

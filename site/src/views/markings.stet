@@ -1,0 +1,35 @@
+// The lines that are painted on a court or a field, measured in squares. They're only decoration.
+import ../rules/catalog { Kind }
+
+pub view Markings(kind: Kind) {
+  <g class="markings">
+    match kind {
+      :studio | :apartment => {}
+      :circus => <path d="M13 6l4.1 12.7l-10.8-7.9h13.4l-10.8 7.9z{circle(13, 13, 11)}"/>
+      :tennis => <BothEnds length={48} lines="M0 2.75h24M0 19.25h24M11 2.75v16.5M11 11h13M24 0v22"/>
+      :gym => <BothEnds
+        length={62}
+        lines="M31 2H3v30h28zM3 12h11.6v10H3M14.6 13.4a3.6 3.6 0 0 1 0 7.2M3 3.8h6a13.5 13.5 0 0 1 0 26.4H3{circle(31, 17, 4)}"
+      />
+      :pool => for lane in 1..10 { <path d="M0 {lane * 5}h100" stroke-dasharray="1.2 .6"/> }
+      :rink => <BothEnds
+        length={120}
+        lines="M8 3v54M45 0v60M60 0v60{circle(60, 30, 9)}{circle(20, 16, 9)}{circle(20, 44, 9)}"
+      />
+      :soccer => <BothEnds
+        length={210}
+        lines="M105 0v136M0 28h33v80H0M0 50h11v36H0M33 53.4a18.3 18.3 0 0 1 0 29.2{circle(105, 68, 18)}"
+      />
+      :baseball => <path d="M0 145h55v55M0 122a58 58 0 0 1 78 78{circle(26, 174, 5)}"/>
+    }
+  </g>
+}
+
+view BothEnds(length: Int, lines: Str) {
+  <path d={lines}/>
+  <path d={lines} transform="translate({length} 0) scale(-1 1)"/>
+}
+
+fn circle(x: Int, y: Int, radius: Int) -> Text {
+  "M{x - radius} {y}a{radius} {radius} 0 0 0 {2 * radius} 0a{radius} {radius} 0 0 0 {-2 * radius} 0"
+}
