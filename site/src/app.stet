@@ -1,23 +1,70 @@
 // Measures big places in copies of a remembered bedroom.
+import icons { Icon }
+import widgets/shortcuts { Command }
+import widgets/tooltips { Tooltips }
 import ./rules/units { Units }
 import ./state/desk
+import ./views/sketch { Sketch }
 import ./views/stage { Stage }
 
+type Step = back | forward
+
+const commands: List<Command<Step>> = [
+  Command { id: :back, label: "Undo", keys: "mod+z" },
+  Command { id: :forward, label: "Redo", keys: "mod+shift+z" },
+]
+
 view Page() {
-  <main>
+  var listener = shortcuts.Listener()
+
+  fn press(event: KeyEvent) {
+    match @listener.press(event, commands) {
+      some(:back) => desk.step_back()
+      some(:forward) => desk.step_forward()
+      none => {}
+    }
+  }
+
+  <main on.keydown={press(event)}>
     <header>
       <hgroup>
         <h1>"How many bedrooms fit?"</h1>
         <p>"Sketch a room you remember, and measure the world in it."</p>
       </hgroup>
-      <div class="segmented" role="group" aria-label="Units">
-        for units in Units.all {
-          <button aria-pressed={units == desk.units} on.click={desk.measure_in(units)}>
-            {units.label}
-          </button>
-        }
-      </div>
+      <Toolbar/>
     </header>
+    <Sketch/>
     <Stage/>
+    <Tooltips/>
   </main>
+}
+
+view Toolbar() {
+  <div class="row">
+    <button
+      class="ghost icon"
+      aria-label="Undo"
+      data-tip="Undo"
+      disabled={not desk.can_undo}
+      on.click={desk.step_back()}
+    >
+      <Icon name={icons.undo_2}/>
+    </button>
+    <button
+      class="ghost icon"
+      aria-label="Redo"
+      data-tip="Redo"
+      disabled={not desk.can_redo}
+      on.click={desk.step_forward()}
+    >
+      <Icon name={icons.redo_2}/>
+    </button>
+    <div class="segmented" role="group" aria-label="Units">
+      for units in Units.all {
+        <button aria-pressed={units == desk.units} on.click={desk.measure_in(units)}>
+          {units.label}
+        </button>
+      }
+    </div>
+  </div>
 }

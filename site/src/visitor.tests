@@ -34,3 +34,15 @@ pub fn shown(tab: BrowserTab, selector: Str) -> Text {
 }
 
 pub fn headline(tab: BrowserTab) -> Text { shown(tab, ".answer h2") }
+
+// Points at the middle of one of the paper's squares.
+pub fn point_at_square(tab: BrowserTab, x: Int, y: Int) {
+  tab.point_at("Bedroom sketch", F64(45 + 30 * x), F64(45 + 30 * y))
+}
+
+pub fn sketch(tab: BrowserTab, from: (Int, Int), to: (Int, Int)) {
+  point_at_square(tab, from.0, from.1)
+  tab.pointer_down()
+  point_at_square(tab, to.0, to.1)
+  tab.pointer_up()
+}

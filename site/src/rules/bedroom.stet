@@ -1,13 +1,18 @@
 // The sketch of the remembered room. It may be unfinished, so `room` can fail.
-import ./furniture { Piece }
+import ./furniture { Item, Piece }
 import ./grid { Block, Square }
+import ./placement { Turn }
 import ./room { Room }
 
 // The paper is 7 m by 6 m.
 pub const paper = Block(0, 0, 14, 12)
 
-pub data Bedroom { squares: List<Square> = [], furniture: List<Piece> = [] }
-  where squares.all(square => paper.has(square))
+// `waiting` has the items that belong in the room, but have nowhere to stand just now.
+pub data Bedroom {
+  squares: List<Square> = [],
+  furniture: List<Piece> = [],
+  waiting: List<Item> = [],
+} where squares.all(square => paper.has(square))
 
 pub fn Bedroom.example() -> Bedroom {
   Bedroom {
@@ -27,3 +32,46 @@ pub fn Bedroom.example() -> Bedroom {
 pub fn Bedroom.room(self) -> Room { Room(@squares) }
 
 pub fn Bedroom.bounds(self) -> Block { Block.around(@squares) }
+
+pub fn Bedroom.add_floor(edit self, block: Block) {
+  @squares = paper.squares().filter(square => @squares.has(square) or block.has(square))
+  @refurnish()
+}
+
+pub fn Bedroom.cut_floor(edit self, block: Block) {
+  @squares.retain(square => not block.has(square))
+  @refurnish()
+}
+
+// Takes up whatever has lost its floor, and then finds a spot for all that's waiting, if it can.
+fn Bedroom.refurnish(edit self) {
+  stranded = @furniture.filter(piece => not @can_stand(piece))
+  @furniture.retain(piece => not stranded.has(piece))
+  for item in replace(edit @waiting, []) + stranded.map(piece => piece.item) {
+    match @spots_for(item).min_by(piece => @awkwardness(piece)) {
+      some(piece) => @furniture.push(piece)
+      none => @waiting.push(item)
+    }
+  }
+}
+
+fn Bedroom.can_stand(self, piece: Piece) -> Bool {
+  piece.block().squares().all(square => @squares.has(square))
+    and not @furniture.any(other => other.item != piece.item and other.bumps(piece))
+}
+
+fn Bedroom.spots_for(self, item: Item) -> List<Piece> {
+  pieces = @squares.flat_map(at => Turn.all.map(turn => Piece { item, x: at.x, y: at.y, turn }))
+  pieces.filter(piece => @can_stand(piece))
+}
+
+// Solid things like to have their backs to a wall and to keep their distance, and the rest like the
+// middle of the room.
+fn Bedroom.awkwardness(self, piece: Piece) -> (Int, Int) {
+  if not piece.item.is_solid { return (0, piece.block().distance_to(@bounds())) }
+  behind = Block(0, -1, piece.item.width, 1).squares()
+  distances = @furniture
+    .filter(other => other.item.is_solid)
+    .map(other => other.block().distance_to(piece.block()))
+  (behind.count(square => @squares.has(piece.placement().carry(square))), -(distances.min() else 0))
+}

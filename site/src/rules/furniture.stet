@@ -3,16 +3,16 @@ import ./grid { Block }
 import ./placement { Offset, Placement, Turn }
 
 // The sizes are in squares. Things are drawn in this order, so the rug is under the rest.
-pub table Item | label: Str | width: Int | height: Int {
-  rug          | "Rug"      | 3          | 3
-  bed          | "Bed"      | 2          | 4
-  big_bed      | "Big bed"  | 3          | 4
-  desk         | "Desk"     | 2          | 2
-  wardrobe     | "Wardrobe" | 2          | 1
-  books        | "Books"    | 2          | 1
-  toys         | "Toys"     | 1          | 1
-  plant        | "Plant"    | 1          | 1
-  cat          | "Cat"      | 1          | 1
+pub table Item | label: Str | width: Int | height: Int | is_solid: Bool {
+  rug          | "Rug"      | 3          | 3           | false
+  bed          | "Bed"      | 2          | 4           | true
+  big_bed      | "Big bed"  | 3          | 4           | true
+  desk         | "Desk"     | 2          | 2           | true
+  wardrobe     | "Wardrobe" | 2          | 1           | true
+  books        | "Books"    | 2          | 1           | true
+  toys         | "Toys"     | 1          | 1           | true
+  plant        | "Plant"    | 1          | 1           | true
+  cat          | "Cat"      | 1          | 1           | false
 }
 
 // x and y are the top left corner of the floor that it stands on, however it's turned.
@@ -23,6 +23,11 @@ pub fn Piece.block(self) -> Block {
     :upright | :about => Block(@x, @y, @item.width, @item.height)
     :right | :left => Block(@x, @y, @item.height, @item.width)
   }
+}
+
+// Anything can stand on the rug, and the cat can lie on anything.
+pub fn Piece.bumps(self, other: Piece) -> Bool {
+  @item.is_solid and other.item.is_solid and @block().overlaps(other.block())
 }
 
 // This carries the upright item onto its block.

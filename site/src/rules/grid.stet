@@ -59,6 +59,17 @@ pub fn Block.within(self, other: Block) -> Block {
   Block(left, top, max(0, right - left), max(0, bottom - top))
 }
 
+pub fn Block.nearest(self, square: Square) -> Square {
+  Square(square.x.clamp(@x, @right() - 1), square.y.clamp(@y, @bottom() - 1))
+}
+
+// How far it is from this block's middle to the other's, along the grid, in half squares.
+pub fn Block.distance_to(self, other: Block) -> Int {
+  across = @x + @right() - other.x - other.right()
+  down = @y + @bottom() - other.y - other.bottom()
+  across.abs() + down.abs()
+}
+
 // Its squares, in reading order.
 pub fn Block.squares(self) -> List<Square> {
   var squares = List<Square>()

@@ -1,12 +1,17 @@
 // The person's project, which is saved in the browser, and the place in it that they're looking at.
 import storage
+import extra/undo { History }
+import ../rules/bedroom { Bedroom }
 import ../rules/project { Project }
 import ../rules/room { Room }
 import ../rules/units { Units }
 
 const example = Project.example()
 
-live saved = storage.slot("project", example)
+var history = History<Project>.new(max_steps: 200)
+
+// Undo would erase what another tab has done, so a change from there ends the history.
+live saved = storage.slot("project", example, on.outside_change: @history.clear())
 live chosen_id = storage.slot("chosen", 0, area: :session)
 live chosen_units = storage.slot("units", Units.meters)
 
@@ -17,6 +22,28 @@ pub live chosen = @places.first_where(place => place.id == @chosen_id.value) els
 
 // This is none while the sketch isn't a whole room.
 pub live room: Room? = some(@bedroom.room()) catch _ { none }
+
+pub live can_undo = @history.can_undo()
+pub live can_redo = @history.can_redo()
+
+// Saves the project as one step that can be undone.
+fn save(project: Project) {
+  if project == @saved.value { return }
+  @history.record(@saved.value)
+  @saved.set(project)
+}
+
+pub fn step_back() {
+  var project = copy @saved.value
+  if @history.undo(edit project) { @saved.set(project) }
+}
+
+pub fn step_forward() {
+  var project = copy @saved.value
+  if @history.redo(edit project) { @saved.set(project) }
+}
+
+pub fn set_bedroom(take sketched: Bedroom) { save(Project { ..@saved.value, bedroom: sketched }) }
 
 pub fn measure_in(new_units: Units) { @chosen_units.set(new_units) }
 

@@ -1,6 +1,8 @@
 // How many bedrooms fit, and how sure the page is of that.
 import icons { Icon }
+import ../rules/room { least_area }
 import ../rules/verdict { headline, reason, verdict_on }
+import ../state/desk
 import ../state/results { Outcome }
 
 pub view Answer(outcome: Outcome) {
@@ -12,6 +14,21 @@ pub view Answer(outcome: Outcome) {
     " "
     <span class="reason">{reason(outcome.packing.value, outcome.tries)}</span>
   </p>
+}
+
+// Says what the page is waiting for.
+pub view NoAnswer() {
+  if desk.room is not none {
+    <h2>"Packing…"</h2>
+  } else if desk.bedroom.squares.size < least_area {
+    <h2>"Sketch your bedroom first"</h2>
+    <p class="reason">
+      "It needs at least {least_area} squares of floor, which is just enough for a bed."
+    </p>
+  } else {
+    <h2>"Your bedroom is in pieces"</h2>
+    <p class="reason">"Join them with more floor, or cut away the strays."</p>
+  }
 }
 
 pub view TryHarder(outcome: Outcome, on.ask) {

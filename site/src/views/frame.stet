@@ -1,6 +1,6 @@
 // Where the grid sits in a picture. Labels are drawn in the picture's own units, so that they stay
 // the same size whether it shows a bedroom or a ball field.
-import ../rules/grid { Block }
+import ../rules/grid { Block, Square }
 
 pub data Frame { width: F64, height: F64, left: F64, top: F64, scale: F64 }
 
@@ -20,6 +20,16 @@ pub fn Frame.new(
 
 pub fn Frame.x(self, squares: Int) -> F64 { @left + F64(squares) * @scale }
 pub fn Frame.y(self, squares: Int) -> F64 { @top + F64(squares) * @scale }
+
+// The square under the pointer. The picture is centered in its element, which it may not fill.
+pub fn Frame.square_at(self, event: PointerEvent) -> Square {
+  zoom = min(event.width / @width, event.height / @height)
+  x = (event.x - event.width / 2.0) / zoom + @width / 2.0
+  y = (event.y - event.height / 2.0) / zoom + @height / 2.0
+  Square(whole((x - @left) / @scale), whole((y - @top) / @scale))
+}
+
+fn whole(squares: F64) -> Int { squares.floor().to_int_clamped(-100_000, 100_000) }
 
 // Its children are measured in squares. In their styles, --line is one of the picture's own units.
 pub view OnGrid(frame: Frame, children: view()) {

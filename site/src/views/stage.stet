@@ -4,7 +4,7 @@ import widgets/tabs
 import ../rules/project { Place }
 import ../state/desk
 import ../state/results
-import ./answer { Answer, TryHarder }
+import ./answer { Answer, NoAnswer, TryHarder }
 import ./ground { PlacePicture }
 import ./ledger { Ledger }
 import ./packed { PackedRooms }
@@ -32,7 +32,7 @@ view PlaceOnStage(place: Place) {
   live outcome = results.outcome_for(place.id)
 
   <div class="answer">
-    if @outcome is some(outcome) { <Answer outcome={outcome}/> } else { <h2>"Packing…"</h2> }
+    if @outcome is some(outcome) { <Answer outcome={outcome}/> } else { <NoAnswer/> }
   </div>
   <Zoomable label="Floor plan" most={16.0}>
     <PlacePicture plan={place.plan} kind={place.kind} label="{place.name}, packed with bedrooms">

@@ -1,0 +1,113 @@
+// Graph paper that takes strokes from a pointer or from the keys.
+import ../rules/grid { Block, Square, squares_per_meter }
+import ../rules/stroke { Stroke }
+import ../state/desk
+import ./frame { Frame, OnGrid }
+import ./ground { Dimensions }
+import ./paths
+
+// `stroke` is the one that's under way, and `on.finish` gets it unless it's called off. The
+// children are measured in squares, and `measured` is the block whose size is written beside it.
+pub view Sketchpad(
+  sheet: Block,
+  frame: Frame,
+  measured: Block,
+  edit stroke: Stroke?,
+  shows_size: Bool = true,
+  children: view(),
+  on.finish: Stroke,
+  ...svg,
+) {
+  var cursor = Square(sheet.x + sheet.width / 2, sheet.y + sheet.height / 2)
+  var held_by: Int? = none
+
+  fn move_to(square: Square) {
+    @cursor = sheet.nearest(square)
+    if edit @stroke is some(it) { it.to = @cursor }
+  }
+
+  fn call_off() { (@stroke, @held_by) = (none, none) }
+
+  fn finish() {
+    finished = copy @stroke
+    call_off()
+    if finished is some(it) { on.finish(it) }
+  }
+
+  fn follow(event: PointerEvent) {
+    if @stroke is none or @held_by == event.id { move_to(frame.square_at(event)) }
+  }
+
+  fn put_down(event: PointerEvent) {
+    if event.button != 0 or @held_by is not none { return }
+    move_to(frame.square_at(event))
+    (@stroke, @held_by) = (Stroke { from: @cursor, to: @cursor }, event.id)
+  }
+
+  fn press(event: KeyEvent) {
+    step = if event.shift { 10 } else { 1 }
+    match event.key {
+      "ArrowLeft" => move_to(@cursor.moved(-step, 0))
+      "ArrowRight" => move_to(@cursor.moved(step, 0))
+      "ArrowUp" => move_to(@cursor.moved(0, -step))
+      "ArrowDown" => move_to(@cursor.moved(0, step))
+      " " | "Enter" if event.repeat => {}
+      " " | "Enter" if @stroke is none => @stroke = Stroke { from: @cursor, to: @cursor }
+      " " | "Enter" => finish()
+      "Escape" => call_off()
+      else => return
+    }
+
+    event.prevent_default()
+  }
+
+  <svg
+    class="sketchpad"
+    viewBox="0 0 {frame.width} {frame.height}"
+    role="application"
+    tabindex="0"
+    on.pointerdown={put_down(event)}
+    on.pointermove={follow(event)}
+    on.pointerup={if @held_by == event.id { finish() }}
+    on.pointercancel={call_off()}
+    on.blur={call_off()}
+    on.keydown={press(event)}
+    ...
+  >
+    <OnGrid frame={frame}>
+      <GraphPaper sheet={sheet} scale={frame.scale}/>
+      children()
+      if shows_size and @stroke is some(it) {
+        <path class="stroke" d={paths.of_blocks([it.block()])}/>
+      }
+      <rect class="cursor" x={@cursor.x} y={@cursor.y} width="1" height="1"/>
+    </OnGrid>
+    <Dimensions frame={frame} block={measured}/>
+    if shows_size and @stroke is some(it) { <SizeTag frame={frame} block={it.block()}/> }
+  </svg>
+  <small class="keys">"Arrows move, Space starts and ends a drag, and Escape cancels it."</small>
+}
+
+// Where the squares are too small to see, it has a line for each meter, and a bold one for ten.
+view GraphPaper(sheet: Block, scale: F64) {
+  (fine, bold) = if scale > 6.0 {
+    (1, squares_per_meter)
+  } else {
+    (squares_per_meter, 10 * squares_per_meter)
+  }
+
+  <path class="fine" d={paths.of_grid(sheet, fine)}/>
+  <path class="bold" d={paths.of_grid(sheet, bold)}/>
+}
+
+view SizeTag(frame: Frame, block: Block) {
+  middle = (frame.x(block.x) + frame.x(block.right())) / 2.0
+
+  <text
+    class="size-tag"
+    x={middle.clamp(80.0, frame.width - 80.0)}
+    y={(frame.y(block.y) + frame.y(block.bottom())) / 2.0}
+  >
+    "{desk.units.length(block.width)} × {desk.units.length(block.height)}"
+  </text>
+}
