@@ -3,6 +3,7 @@ import ./furniture { Item, Piece }
 import ./grid { Block, Square }
 import ./placement { Turn }
 import ./room { Room }
+import ./stroke { Stroke }
 
 // The paper is 7 m by 6 m.
 pub const paper = Block(0, 0, 14, 12)
@@ -12,7 +13,10 @@ pub data Bedroom {
   squares: List<Square> = [],
   furniture: List<Piece> = [],
   waiting: List<Item> = [],
-} where squares.all(square => paper.has(square))
+}
+  where squares.all(square => paper.has(square))
+    and Set.of(squares).size == squares.size
+    and Set.of(furniture.map(piece => piece.item)).size == furniture.size
 
 pub fn Bedroom.example() -> Bedroom {
   Bedroom {
@@ -43,11 +47,46 @@ pub fn Bedroom.cut_floor(edit self, block: Block) {
   @refurnish()
 }
 
+pub fn Bedroom.has(self, item: Item) -> Bool {
+  @waiting.has(item) or @furniture.any(piece => piece.item == item)
+}
+
+// Brings the item in, or takes it out if it's there.
+pub fn Bedroom.toggle(edit self, item: Item) {
+  if @has(item) {
+    @furniture.retain(piece => piece.item != item)
+    @waiting.retain(other => other != item)
+  } else {
+    @waiting.push(item)
+  }
+
+  @refurnish()
+}
+
+// A drag moves the topmost piece where it began, and a tap turns it. Either way the piece ends up
+// on the nearest spot where it can stand.
+pub fn Bedroom.arrange(edit self, stroke: Stroke) {
+  under = @furniture.filter(piece => piece.block().has(stroke.from))
+  held = copy under.max_by(piece => Int(piece.item)) else return
+  aim = Square(held.x + stroke.to.x - stroke.from.x, held.y + stroke.to.y - stroke.from.y)
+  quarter_turns = Int(held.turn) + if stroke.is_tap { 1 } else { 0 }
+  nearest = @spots_for(held.item).min_by(
+    spot => (
+      (Int(spot.turn) - quarter_turns).floor_mod(4),
+      (spot.x - aim.x).abs() + (spot.y - aim.y).abs(),
+    )
+  )
+  moved = nearest else return
+  @furniture = @furniture.map(piece => if piece.item == held.item { moved } else { piece })
+  @refurnish()
+}
+
 // Takes up whatever has lost its floor, and then finds a spot for all that's waiting, if it can.
 fn Bedroom.refurnish(edit self) {
   stranded = @furniture.filter(piece => not @can_stand(piece))
   @furniture.retain(piece => not stranded.has(piece))
   for item in replace(edit @waiting, []) + stranded.map(piece => piece.item) {
+    if @furniture.any(piece => piece.item == item) { continue }
     match @spots_for(item).min_by(piece => @awkwardness(piece)) {
       some(piece) => @furniture.push(piece)
       none => @waiting.push(item)

@@ -12,3 +12,49 @@ test "cutting a corner moves only what stood on it" {
   moved = bedroom.furniture.filter(piece => not Bedroom.example().furniture.has(piece))
   expect moved.map(piece => piece.item) == [:plant]
 }
+
+fn tap(x: Int, y: Int) -> Stroke { Stroke.tap(Square(x, y)) }
+
+test "a bed that can't go sideways is turned right round" {
+  var bedroom = Bedroom {
+    squares: Block(0, 0, 2, 4).squares(),
+    furniture: [Piece { item: :bed, x: 0, y: 0 }],
+  }
+
+  bedroom.arrange(tap(1, 1))
+  expect bedroom.furniture == [Piece { item: :bed, x: 0, y: 0, turn: :about }]
+}
+
+type Spot = Int where 2 <= it <= 11
+
+type Change =
+  | add(Spot, Spot, Spot, Spot)
+  | cut(Spot, Spot, Spot, Spot)
+  | drag(Spot, Spot, Spot, Spot)
+  | turn(Spot, Spot)
+  | toggle(Item)
+
+test "furniture stays on the floor and apart, and is never lost" (changes: [Change; 6]) {
+  var bedroom = Bedroom.example(), count = 7
+  for change in changes {
+    match change {
+      :add(x, y, width, height) => bedroom.add_floor(Block(x, y, width / 2, height / 2))
+      :cut(x, y, width, height) => bedroom.cut_floor(Block(x, y, width, height))
+      :drag(x, y, to_x, to_y) =>
+        bedroom.arrange(Stroke { from: Square(x, y), to: Square(to_x, to_y) })
+      :turn(x, y) => bedroom.arrange(tap(x, y))
+      :toggle(item) => {
+        count += if bedroom.has(item) { -1 } else { 1 }
+        bedroom.toggle(item)
+      }
+    }
+
+    solid = bedroom.furniture.filter(piece => piece.item != :rug and piece.item != :cat)
+    under_solid = solid.flat_map(piece => piece.block().squares())
+    expect Set.of(under_solid).size == under_solid.size
+    expect bedroom.furniture
+      .flat_map(piece => piece.block().squares())
+      .all(it => bedroom.squares.has(it))
+    expect bedroom.furniture.size + bedroom.waiting.size == count
+  }
+}

@@ -10,3 +10,21 @@ p { margin: 0 }
 
 .size { text-align: center }
 .size b { font: 700 1.5rem var(--font-heading) }
+
+.picker { display: grid; grid-template-columns: repeat(3, 1fr); gap: 0.4rem; margin-top: auto }
+
+.picker button {
+  display: flex;
+  align-items: center;
+  gap: 0.35rem;
+  padding: 0.45rem 0.4rem;
+  border: 1px dashed var(--input);
+  border-radius: var(--radius);
+  color: var(--muted-foreground);
+  font-size: 0.8rem;
+}
+
+.picker svg { flex: none; width: 1.5rem; height: 1.6rem; opacity: 0.45 }
+
+.picker [aria-pressed="true"] { border: 1px solid var(--room-deep); background: light-dark(#fbeed2, #6b5c40); color: var(--foreground) }
+.picker [aria-pressed="true"] svg { opacity: 1 }

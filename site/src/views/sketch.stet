@@ -1,22 +1,27 @@
 // The panel in which the bedroom is sketched.
 import icons { Icon }
 import ../rules/bedroom { Bedroom, paper }
+import ../rules/furniture { Item, Piece }
 import ../rules/stroke { Stroke }
 import ../state/desk
 import ./frame { Frame }
-import ./furnished { FurnishedRoom }
+import ./furnished { FurnishedRoom, Furniture }
 import ./sketchpad { Sketchpad }
 
 table Tool | label: Str  | hint: Str {
   add      | "Add floor" | "Drag out a rectangle to add floor."
   cut      | "Cut away"  | "Drag over a closet or a corner to cut it out."
+  arrange  | "Arrange"   | "Drag furniture to move it, or tap to turn it."
 }
 
-fn Tool.use_on(self, edit bedroom: Bedroom, stroke: Stroke) {
+fn Tool.used_on(self, take bedroom: Bedroom, stroke: Stroke) -> Bedroom {
   match self {
     :add => bedroom.add_floor(stroke.block())
     :cut => bedroom.cut_floor(stroke.block())
+    :arrange => bedroom.arrange(stroke)
   }
+
+  bedroom
 }
 
 // A square is 30 units wide, and so is the margin.
@@ -25,7 +30,19 @@ const paper_frame = Frame(paper, width: 480.0, height: 420.0, margin: 30.0)
 pub view Sketch() {
   var tool = Tool.add
   var stroke: Stroke? = none
-  live shown = preview(desk.bedroom, @tool, @stroke)
+
+  // A piece that has just been grabbed doesn't turn yet, since the tap may become a drag.
+  live shown = match @stroke {
+    some(it) if not (it.is_tap and @tool == :arrange) => @tool.used_on(desk.bedroom, it)
+    else => desk.bedroom
+  }
+
+  fn clear() {
+    var bedroom = copy desk.bedroom
+    bedroom.cut_floor(paper)
+    desk.set_bedroom(bedroom)
+    @tool = :add
+  }
 
   <section class="sketch sheet-of-paper" aria-label="Your bedroom">
     <header>
@@ -47,7 +64,8 @@ pub view Sketch() {
       frame={paper_frame}
       measured={@shown.bounds()}
       stroke={edit @stroke}
-      on.finish={desk.set_bedroom(preview(desk.bedroom, @tool, value))}
+      shows_size={@tool != :arrange}
+      on.finish={desk.set_bedroom(@tool.used_on(desk.bedroom, value))}
     >
       <FurnishedRoom bedroom={@shown}/>
     </Sketchpad>
@@ -57,16 +75,31 @@ pub view Sketch() {
         "{@shown.squares.size.with_noun("square", "squares")}, {desk.units.length(1)} a side"
       </span>
     </p>
+    <FurniturePicker on.pick={if not desk.bedroom.furniture.is_empty() { @tool = :arrange }}/>
   </section>
 }
 
-fn preview(take bedroom: Bedroom, tool: Tool, stroke: Stroke?) -> Bedroom {
-  if stroke is some(it) { tool.use_on(edit bedroom, it) }
-  bedroom
-}
+view FurniturePicker(on.pick) {
+  fn toggle(item: Item) {
+    var bedroom = copy desk.bedroom
+    bedroom.toggle(item)
+    desk.set_bedroom(bedroom)
+    on.pick()
+  }
 
-fn clear() {
-  var bedroom = copy desk.bedroom
-  bedroom.cut_floor(paper)
-  desk.set_bedroom(bedroom)
+  <div class="picker" role="group" aria-label="Furniture">
+    for item in Item.all {
+      <button class="plain" aria-pressed={desk.bedroom.has(item)} on.click={toggle(item)}>
+        <svg viewBox="0 0 {item.width} {item.height}" aria-hidden="true">
+          <Furniture pieces={[Piece { item, x: 0, y: 0 }]}/>
+        </svg>
+        {item.label}
+      </button>
+    }
+  </div>
+  if not desk.bedroom.waiting.is_empty() {
+    <p class="waiting muted">
+      "Waiting for floor: {desk.bedroom.waiting.map(item => item.label).join(", ")}"
+    </p>
+  }
 }

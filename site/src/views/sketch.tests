@@ -83,3 +83,29 @@ test "one tab's Undo can't erase another tab's sketching" {
   sketch(other, (1, 4), (4, 4))
   expect area(tab) == "4 m²" and tab.is_disabled("Undo")
 }
+
+fn bed_in(tab: BrowserTab, picture: Str) -> Text? {
+  tab.attribute(css("{picture} [data-item=bed]"), "transform")
+}
+
+test "furniture is added, moved and turned, and the copies follow" {
+  tab = open_with("##### ##### ##### #####", open_floor(12, 4))
+  tab.click("Bed")
+  expect bed_in(tab, ".sketchpad") == "translate(1 1) rotate(0)"
+  sketch(tab, (2, 2), (9, 2))
+  expect bed_in(tab, ".sketchpad") == "translate(4 1) rotate(0)"
+  sketch(tab, (4, 2), (4, 2))
+  expect bed_in(tab, ".sketchpad") == "translate(6 1) rotate(90)"
+  expect bed_in(tab, "#bedroom") == "translate(6 1) rotate(90)"
+  expect area(tab) == "5 m²"
+}
+
+test "furniture that doesn't fit waits until it does" {
+  tab = open_small()
+  tab.click("Bed")
+  tab.click("Desk")
+  expect shown(tab, ".waiting") == "Waiting for floor: Desk"
+  tab.click("Bed")
+  expect shown(tab, ".waiting") == ""
+  expect tab.attribute(css(".sketchpad [data-item]"), "data-item") == "desk"
+}

@@ -6,6 +6,7 @@
 
 .sketchpad { --pen: var(--ring) }
 .sketchpad[data-tool="cut"] { --pen: var(--waste) }
+.sketchpad[data-tool="arrange"] { cursor: grab }
 
 .stroke, .cursor { fill: var(--pen); fill-opacity: 0.18; stroke: var(--pen); stroke-width: calc(2 * var(--line)) }
 .cursor { opacity: 0 }

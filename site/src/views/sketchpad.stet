@@ -23,7 +23,7 @@ pub view Sketchpad(
 
   fn move_to(square: Square) {
     @cursor = sheet.nearest(square)
-    if edit @stroke is some(it) { it.to = @cursor }
+    if edit @stroke is some(it) { it.extend(@cursor) }
   }
 
   fn call_off() { (@stroke, @held_by) = (none, none) }
@@ -41,7 +41,7 @@ pub view Sketchpad(
   fn put_down(event: PointerEvent) {
     if event.button != 0 or @held_by is not none { return }
     move_to(frame.square_at(event))
-    (@stroke, @held_by) = (Stroke { from: @cursor, to: @cursor }, event.id)
+    (@stroke, @held_by) = (Stroke.tap(@cursor), event.id)
   }
 
   fn press(event: KeyEvent) {
@@ -52,7 +52,7 @@ pub view Sketchpad(
       "ArrowUp" => move_to(@cursor.moved(0, -step))
       "ArrowDown" => move_to(@cursor.moved(0, step))
       " " | "Enter" if event.repeat => {}
-      " " | "Enter" if @stroke is none => @stroke = Stroke { from: @cursor, to: @cursor }
+      " " | "Enter" if @stroke is none => @stroke = Stroke.tap(@cursor)
       " " | "Enter" => finish()
       "Escape" => call_off()
       else => return
