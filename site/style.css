@@ -16,7 +16,7 @@
 }
 
 html, body { background: var(--desk) }
-h2 { font-family: var(--font-heading); font-size: 1.35rem }
+h2 { margin: 0; font-family: var(--font-heading); font-size: 1.35rem }
 
 .sheet-of-paper {
   min-width: 0;

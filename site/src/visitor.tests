@@ -3,6 +3,7 @@ import json
 import test_tabs { BrowserTab, css, open_blank_tab, wait }
 import ./rules/bedroom { Bedroom }
 import ./rules/floor { Floor }
+import ./rules/grid { Block, Square }
 import ./rules/pictures { floor_of }
 import ./rules/plan { Plan }
 import ./rules/project { Project }
@@ -45,4 +46,20 @@ pub fn sketch(tab: BrowserTab, from: (Int, Int), to: (Int, Int)) {
   tab.pointer_down()
   point_at_square(tab, to.0, to.1)
   tab.pointer_up()
+}
+
+// The squares that a path of blocks fills, in reading order.
+pub fn drawn_squares(tab: BrowserTab, selector: Str) -> List<Square> {
+  path = tab.attribute(css(selector), "d") else panic("that isn't a path")
+  var squares = List<Square>()
+  for block in numbers_in(path).chunks(5) {
+    squares.append(Block(block[0], block[1], block[2], block[3]).squares())
+  }
+
+  squares.sorted_by(square => (square.y, square.x))
+}
+
+pub fn numbers_in(text: Str) -> List<Int> {
+  spaced = text.bytes.map(byte => if byte.is_digit() or byte == '-' { byte } else { ' ' })
+  spaced.utf8_lossy().words().list().filter_map(word => word.to_int())
 }

@@ -33,3 +33,36 @@ pub fn reason(packing: Packing, tries: Int) -> Text {
     :best_so_far => "Nothing beat it in {tries.with_commas()} tries, but the area alone doesn't rule out {packing.ceiling().with_commas()}."
   }
 }
+
+// The floor's area, in bedrooms.
+pub fn melted_count(packing: Packing) -> Text {
+  in_tenths(packing.floor.area(), packing.room.area())
+}
+
+pub fn wasted_count(packing: Packing) -> Text {
+  in_tenths(packing.leftover.size, packing.room.area())
+}
+
+pub fn wasted_share(packing: Packing) -> Text {
+  "{in_tenths(packing.leftover.size * 100, packing.floor.area())}%"
+}
+
+// It rounds down, so that it never shows a room that isn't all there.
+fn in_tenths(amount: Int, unit: Int) -> Text {
+  if amount == 0 { return "0" }
+  if amount * 10 < unit { return "under 0.1" }
+  whole = (amount / unit).with_commas()
+  if amount % unit == 0 { whole } else { "{whole}.{amount * 10 / unit % 10}" }
+}
+
+expect [0, 1, 39, 40, 41].map(n => in_tenths(n, 20)) == ["0", "under 0.1", "1.9", "2", "2.0"]
+
+pub fn melted_headline(packing: Packing) -> Text {
+  noun = if packing.floor.area() == packing.room.area() { "bedroom" } else { "bedrooms" }
+  "Melted, it holds {melted_count(packing)} {noun}"
+}
+
+pub fn waste(packing: Packing) -> Text {
+  if packing.leftover.is_empty() { return "Not one square was wasted." }
+  "Awkward corners wasted {wasted_share(packing)} of the floor. Each stripe is one bedroom's worth."
+}

@@ -1,7 +1,7 @@
 // How many bedrooms fit, and how sure the page is of that.
 import icons { Icon }
 import ../rules/room { least_area }
-import ../rules/verdict { headline, reason, verdict_on }
+import ../rules/verdict { headline, melted_headline, reason, verdict_on, waste }
 import ../state/desk
 import ../state/results { Outcome }
 
@@ -14,6 +14,11 @@ pub view Answer(outcome: Outcome) {
     " "
     <span class="reason">{reason(outcome.packing.value, outcome.tries)}</span>
   </p>
+}
+
+pub view MeltedAnswer(outcome: Outcome) {
+  <h2>{melted_headline(outcome.packing.value)}</h2>
+  <p class="reason">{waste(outcome.packing.value)}</p>
 }
 
 // Says what the page is waiting for.

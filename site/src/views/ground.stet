@@ -18,12 +18,14 @@ pub view Ground(plan: Plan, kind: Kind, children: view()) {
   <path class="walls" d={paths.of_walls(plan.floor())}/>
 }
 
-pub view PlacePicture(plan: Plan, kind: Kind, label: Str, children: view()) {
+// `labels` go over everything, in the picture's own units.
+pub view PlacePicture(plan: Plan, kind: Kind, label: Str, children: view(), labels: view(Frame)) {
   live frame = Frame(plan.bounds())
 
   <svg class="picture" viewBox="0 0 {@frame.width} {@frame.height}" role="img" aria-label={label}>
     <Dimensions frame={@frame} block={plan.bounds()}/>
     <OnGrid frame={@frame}><Ground plan={plan} kind={kind}>children()</Ground></OnGrid>
+    labels(@frame)
   </svg>
 }
 

@@ -8,7 +8,7 @@ import ./paths
 const most_seen_up_close = 150
 const most_that_fly = 1200
 
-pub view PackedRooms(packing: Frozen<Packing>, bedroom: Bedroom) {
+pub view PackedRooms(packing: Frozen<Packing>, bedroom: Bedroom, flies_in: Bool = true) {
   live count = packing.copies.size
   live bounds = packing.floor.bounds()
   live seconds_apart = min(0.16, 2.2 / F64(max(@count, 1)))
@@ -37,7 +37,7 @@ pub view PackedRooms(packing: Frozen<Packing>, bedroom: Bedroom) {
 
   // They set out from the left, which is where the sketch is.
   <g
-    class.flying={@count <= most_that_fly}
+    class.flying={flies_in and @count <= most_that_fly}
     style.--from-x="{@bounds.x - max(@bounds.width / 4, @bounds.height)}px"
     style.--from-y="{@bounds.y + @bounds.height / 3}px"
   >

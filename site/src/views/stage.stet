@@ -4,12 +4,20 @@ import widgets/tabs
 import ../rules/project { Place }
 import ../state/desk
 import ../state/results
-import ./answer { Answer, NoAnswer, TryHarder }
+import ./answer { Answer, MeltedAnswer, NoAnswer, TryHarder }
 import ./ground { PlacePicture }
 import ./ledger { Ledger }
+import ./melted { MeltedLabels, MeltedSquares }
 import ./packed { PackedRooms }
 
+table Mode | label: Str {
+  packed   | "Pack"
+  melted   | "Melt"
+}
+
 pub view Stage() {
+  var mode = Mode.packed
+
   <section id="stage" class="sheet-of-paper" aria-label="Places">
     if desk.chosen is some(place) {
       <div class="places">
@@ -23,21 +31,48 @@ pub view Stage() {
           view label(id) { {desk.places.first_where(it => it.id == id)?.name else ""} }
         </tabs.Tabs>
       </div>
-      <tabs.Panel id="places"><PlaceOnStage place={place} key={place.id}/></tabs.Panel>
+      <tabs.Panel id="places">
+        <PlaceOnStage place={place} mode={edit @mode} key={place.id}/>
+      </tabs.Panel>
     }
   </section>
 }
 
-view PlaceOnStage(place: Place) {
+view PlaceOnStage(place: Place, edit mode: Mode) {
   live outcome = results.outcome_for(place.id)
 
-  <div class="answer">
-    if @outcome is some(outcome) { <Answer outcome={outcome}/> } else { <NoAnswer/> }
+  <div class="top">
+    <div class="answer" aria-live="polite">
+      match (@outcome, @mode) {
+        (none, _) => <NoAnswer/>
+        (some(outcome), :packed) => <Answer outcome={outcome}/>
+        (some(outcome), :melted) => <MeltedAnswer outcome={outcome}/>
+      }
+    </div>
+    <div class="segmented" role="group" aria-label="View">
+      for choice in Mode.all {
+        <button aria-pressed={choice == @mode} on.click={@mode = choice}>{choice.label}</button>
+      }
+    </div>
   </div>
   <Zoomable label="Floor plan" most={16.0}>
-    <PlacePicture plan={place.plan} kind={place.kind} label="{place.name}, packed with bedrooms">
-      if @outcome is some(outcome) {
-        <PackedRooms packing={outcome.packing} bedroom={desk.bedroom}/>
+    <PlacePicture
+      plan={place.plan}
+      kind={place.kind}
+      label="{place.name}, with {@mode.name} bedrooms"
+    >
+      view labels(frame) {
+        if @mode == :melted and @outcome is some(outcome) {
+          <MeltedLabels packing={outcome.packing} frame={frame}/>
+        }
+      }
+      match (@outcome, @mode) {
+        (none, _) => {}
+        (some(outcome), :packed) => <PackedRooms packing={outcome.packing} bedroom={desk.bedroom}/>
+        (some(outcome), :melted) => <MeltedSquares
+          packing={outcome.packing}
+          bedroom={desk.bedroom}
+        />
       }
     </PlacePicture>
   </Zoomable>

@@ -1,0 +1,27 @@
+import test_tabs { css, wait }
+import ../rules/pictures { floor_of, open_floor }
+import ../visitor { drawn_squares, headline, open_with, shown }
+
+with test_tabs
+
+test "melting pours the covered squares to the bottom, and says what was wasted" {
+  tab = open_with("### ### ###", open_floor(7, 4))
+  tab.click("Melt")
+  expect (tab.count(css(".pool .grain")), tab.count(css(".spare .grain"))) == (18, 10)
+  wait(3s)
+  expect (tab.count(css(".grain")), tab.count(css(".copy"))) == (0, 0)
+  expect headline(tab) == "Melted, it holds 3.1 bedrooms"
+  expect shown(tab, ".answer p").starts_with("Awkward corners wasted 35.7% of the floor.")
+  expect shown(tab, ".caption") == "2 packed | 1.1 wasted"
+  expect drawn_squares(tab, ".spare .squares") == floor_of("####### ....###").spaces.keys()
+  expect drawn_squares(tab, ".pool .squares") == floor_of(". #### ####### #######").spaces.keys()
+  expect drawn_squares(tab, ".pool .shaded") == floor_of(". #### ..#####").spaces.keys()
+}
+
+test "a perfect fit wastes nothing, and can be packed again in the middle of melting" {
+  tab = open_with("### ### ###", open_floor(6, 3))
+  tab.click("Melt")
+  expect shown(tab, ".answer") == "Melted, it holds 2 bedrooms Not one square was wasted."
+  tab.click("Pack")
+  expect (tab.count(css(".grain")), tab.count(css(".copy"))) == (0, 2)
+}
