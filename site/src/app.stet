@@ -4,8 +4,8 @@ import widgets/shortcuts { Command }
 import widgets/tooltips { Tooltips }
 import ./rules/units { Units }
 import ./state/desk
+import ./views/places { Places }
 import ./views/sketch { Sketch }
-import ./views/stage { Stage }
 
 type Step = back | forward
 
@@ -34,7 +34,7 @@ view Page() {
       <Toolbar/>
     </header>
     <Sketch/>
-    <Stage/>
+    <Places/>
     <Tooltips/>
   </main>
 }

@@ -15,9 +15,10 @@ pub table Kind | label: Str         | surface: Surface {
   rink         | "Ice rink"         | :ice
   soccer       | "Soccer field"     | :grass
   baseball     | "Baseball field"   | :grass
+  custom       | "My place"         | :tile
 }
 
-// The sizes here are in squares.
+// The sizes here are in squares. A custom place has no floor until it's given one.
 pub fn Kind.plan(self) -> Plan {
   match self {
     :studio => divided([[Block(0, 0, 15, 7), Block(0, 7, 10, 4)], [Block(10, 7, 5, 4)]])
@@ -29,6 +30,7 @@ pub fn Kind.plan(self) -> Plan {
     :rink => rounded(120, 60, 17)
     :soccer => rectangle(210, 136)
     :baseball => shaped(200, 200, (x, y) => x.hypot(200.0 - y) <= 200.0)
+    :custom => Plan { patches: [] }
   }
 }
 

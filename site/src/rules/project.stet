@@ -4,6 +4,9 @@ import ./bedroom { Bedroom }
 import ./catalog { Kind }
 import ./plan { Plan }
 
+// Each place is packed again whenever the bedroom changes, so there can only be so many.
+pub const most_places = 12
+
 pub data Place { key id: Int, name: Text, kind: Kind, plan: Plan }
 
 pub data Project { bedroom: Bedroom, places: List<Place> = [], next_id: Int = 1 }

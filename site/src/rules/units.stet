@@ -21,6 +21,12 @@ pub fn Units.area(self, squares: Int) -> Text {
   "{rounded(F64(squares) * @per_square() * @per_square(), decimals)} {@symbol}²"
 }
 
+// The nearest whole number of squares, if that's from 1 to `most`.
+pub fn Units.squares_in(self, length: F64, most: Int) -> Int? {
+  squares = try (length / @per_square()).round().to_int()
+  if 1 <= squares <= most { squares } else { none }
+}
+
 // The number with commas, and without any zeros at the end of its fraction.
 fn rounded(number: F64, decimals: Int) -> Text {
   scale = 10.pow(decimals)

@@ -2,7 +2,9 @@
 import storage
 import extra/undo { History }
 import ../rules/bedroom { Bedroom }
-import ../rules/project { Project }
+import ../rules/catalog { Kind }
+import ../rules/plan { Plan }
+import ../rules/project { Project, most_places }
 import ../rules/room { Room }
 import ../rules/units { Units }
 
@@ -23,6 +25,7 @@ pub live chosen = @places.first_where(place => place.id == @chosen_id.value) els
 // This is none while the sketch isn't a whole room.
 pub live room: Room? = some(@bedroom.room()) catch _ { none }
 
+pub live is_full = @places.size >= most_places
 pub live can_undo = @history.can_undo()
 pub live can_redo = @history.can_redo()
 
@@ -44,6 +47,17 @@ pub fn step_forward() {
 }
 
 pub fn set_bedroom(take sketched: Bedroom) { save(Project { ..@saved.value, bedroom: sketched }) }
+
+pub fn add_place(name: Str, kind: Kind, plan: Plan) {
+  if @is_full { return }
+  var project = copy @saved.value
+  choose(project.add(name, kind, plan))
+  save(project)
+}
+
+pub fn remove_place(id: Int) {
+  save(Project { ..@saved.value, places: @places.filter(place => place.id != id) })
+}
 
 pub fn measure_in(new_units: Units) { @chosen_units.set(new_units) }
 

@@ -9,13 +9,15 @@ import ./paths
 
 // The children are measured in squares, and go between the floor and the walls.
 pub view Ground(plan: Plan, kind: Kind, children: view()) {
-  live outline = paths.of_blocks(plan.blocks())
-
-  <clipPath id="floor"><path d={@outline}/></clipPath>
-  <path class="surface" data-surface={kind.surface} d={@outline}/>
+  <clipPath id="floor"><path d={paths.of_blocks(plan.blocks())}/></clipPath>
+  <Surface plan={plan} kind={kind}/>
   children()
   <g class="paint" clip-path="url(#floor)"><Markings kind={kind}/></g>
   <path class="walls" d={paths.of_walls(plan.floor())}/>
+}
+
+pub view Surface(plan: Plan, kind: Kind) {
+  <path class="surface" data-surface={kind.surface} d={paths.of_blocks(plan.blocks())}/>
 }
 
 // `labels` go over everything, in the picture's own units.

@@ -4,7 +4,7 @@ import ../rules/catalog { Kind }
 pub view Markings(kind: Kind) {
   <g class="markings">
     match kind {
-      :studio | :apartment => {}
+      :studio | :apartment | :custom => {}
       :circus => <path d="M13 6l4.1 12.7l-10.8-7.9h13.4l-10.8 7.9z{circle(13, 13, 11)}"/>
       :tennis => <BothEnds length={48} lines="M0 2.75h24M0 19.25h24M11 2.75v16.5M11 11h13M24 0v22"/>
       :gym => <BothEnds

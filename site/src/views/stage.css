@@ -1,19 +1,9 @@
-.places { display: flex; align-items: center; gap: 0.75rem }
-.places :global([role="tablist"]) { flex: 1; min-width: 0; overflow-x: auto }
-
 .top { display: flex; flex-wrap: wrap; align-items: start; gap: 0.25rem 1rem; margin-top: 0.75rem }
 
 .answer { flex: 1 1 20rem; min-height: 4.6rem }
 .answer :global(h2) { font-size: clamp(1.6rem, 3vw, 2.3rem); line-height: 1.15; margin-bottom: 0.35rem }
 
 /* The zoom buttons stand in a column, where they keep clear of the floor. */
-section :global(:has(> [aria-label="Zoom in"])) { flex-direction: column; inset-inline-end: 0 }
+.plan :global(:has(> [aria-label="Zoom in"])) { flex-direction: column; inset-inline-end: 0 }
 
 .controls { display: flex; flex-wrap: wrap; align-items: center; gap: 0.5rem; min-height: 2.25rem }
-
-/* A picture shrinks with the window, so its labels have to grow to stay legible. */
-section { --label-size: 17px }
-
-@media (width < 40rem) {
-  section { --label-size: 32px }
-}

@@ -1,6 +1,5 @@
-// The chosen place, with its picture and its answer.
+// One place, with its picture and its answer.
 import extra/zoomable { Zoomable }
-import widgets/tabs
 import ../rules/project { Place }
 import ../state/desk
 import ../state/results
@@ -10,35 +9,12 @@ import ./ledger { Ledger }
 import ./melted { MeltedLabels, MeltedSquares }
 import ./packed { PackedRooms }
 
-table Mode | label: Str {
-  packed   | "Pack"
-  melted   | "Melt"
+pub table Mode | label: Str {
+  packed       | "Pack"
+  melted       | "Melt"
 }
 
-pub view Stage() {
-  var mode = Mode.packed
-
-  <section id="stage" class="sheet-of-paper" aria-label="Places">
-    if desk.chosen is some(place) {
-      <div class="places">
-        <tabs.Tabs
-          id="places"
-          aria-label="Places"
-          items={desk.places.map(it => it.id)}
-          selected={place.id}
-          on.select={desk.choose(value)}
-        >
-          view label(id) { {desk.places.first_where(it => it.id == id)?.name else ""} }
-        </tabs.Tabs>
-      </div>
-      <tabs.Panel id="places">
-        <PlaceOnStage place={place} mode={edit @mode} key={place.id}/>
-      </tabs.Panel>
-    }
-  </section>
-}
-
-view PlaceOnStage(place: Place, edit mode: Mode) {
+pub view Stage(place: Place, edit mode: Mode) {
   live outcome = results.outcome_for(place.id)
 
   <div class="top">
@@ -55,7 +31,7 @@ view PlaceOnStage(place: Place, edit mode: Mode) {
       }
     </div>
   </div>
-  <Zoomable label="Floor plan" most={16.0}>
+  <Zoomable class="plan" label="Floor plan" most={16.0}>
     <PlacePicture
       plan={place.plan}
       kind={place.kind}

@@ -1,0 +1,92 @@
+// The dialog for adding a place, either from the catalog or by its size.
+import unicode
+import widgets/dialog { Dialog }
+import ../rules/catalog { Kind }
+import ../rules/plan { Plan, longest_side }
+import ../state/desk
+import ./frame { Frame, OnGrid }
+import ./ground { Surface }
+import ./markings { Markings }
+import ./paths
+
+data Offer { key kind: Kind, plan: Plan, walls: Text }
+
+// These are worked out when the page is built, so that the dialog opens at once.
+const offers = Kind.all.filter(kind => kind != :custom).map(kind => {
+  plan = kind.plan()
+  Offer { kind, plan, walls: paths.of_walls(plan.floor()) }
+})
+
+pub view AddPlace(on.close, on.add) {
+  fn add(name: Str, kind: Kind, plan: Plan) {
+    desk.add_place(name, kind, plan)
+    on.add()
+  }
+
+  <Dialog class="add-place" aria-label="Places to add" on.close={on.close()}>
+    <header>
+      <h2>"What shall we measure?"</h2>
+      <button class="ghost" on.click={on.close()}>"Cancel"</button>
+    </header>
+    <div class="offers">
+      for offer in offers {
+        <button
+          class="plain"
+          aria-label="Add {offer.kind.label}"
+          on.click={add(offer.kind.label, offer.kind, offer.plan)}
+        >
+          <Thumbnail offer={offer}/>
+          {offer.kind.label}
+        </button>
+      }
+    </div>
+    <SizeForm on.make={add(value.0, :custom, value.1)}/>
+  </Dialog>
+}
+
+view Thumbnail(offer: Offer) {
+  <svg viewBox="0 0 320 170" aria-hidden="true">
+    <OnGrid frame={Frame(offer.plan.bounds(), width: 320.0, height: 170.0, margin: 8.0)}>
+      <Surface plan={offer.plan} kind={offer.kind}/>
+      <Markings kind={offer.kind}/>
+      <path class="outline" d={offer.walls}/>
+    </OnGrid>
+  </svg>
+}
+
+view SizeForm(on.make: (Text, Plan)) {
+  var name = ""
+  var length: F64? = none
+  var width: F64? = none
+  var is_refused = false
+
+  fn side(entered: F64?) -> Int? { desk.units.squares_in(try entered, longest_side) }
+
+  fn submit() {
+    (some(across), some(down)) = (side(@length), side(@width)) else {
+      @is_refused = true
+      return
+    }
+
+    trimmed = unicode.trim(@name)
+    on.make(
+      (
+        if trimmed.is_empty() { Kind.custom.label } else { trimmed },
+        catalog.rectangle(across, down),
+      )
+    )
+  }
+
+  <form on.submit={submit()}>
+    <p><b>"Or a place you know. "</b>"Start from its size, and reshape it afterward."</p>
+    <label>"Name" <input maxlength="40" placeholder="Grandma's garden" value={edit @name}/></label>
+    <label>"Length ({desk.units.symbol})" <input inputmode="decimal" value={edit @length}/></label>
+    <label>"Width ({desk.units.symbol})" <input inputmode="decimal" value={edit @width}/></label>
+    <button class="primary">"Add"</button>
+    if @is_refused {
+      <p class="danger" role="alert">
+        "Give a length and a width, each from {desk.units.length(1)} to {desk.units.length(longest_side)}."
+      </p>
+    }
+  </form>
+}
