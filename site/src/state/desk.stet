@@ -4,7 +4,7 @@ import extra/undo { History }
 import ../rules/bedroom { Bedroom }
 import ../rules/catalog { Kind }
 import ../rules/plan { Plan }
-import ../rules/project { Project, most_places }
+import ../rules/project { Place, Project, most_places }
 import ../rules/room { Room }
 import ../rules/units { Units }
 
@@ -53,6 +53,11 @@ pub fn add_place(name: Str, kind: Kind, plan: Plan) {
   var project = copy @saved.value
   choose(project.add(name, kind, plan))
   save(project)
+}
+
+pub fn set_place(changed: Place) {
+  with_change = @places.map(place => if place.id == changed.id { changed } else { place })
+  save(Project { ..@saved.value, places: with_change })
 }
 
 pub fn remove_place(id: Int) {

@@ -1,4 +1,4 @@
-.picture { display: block; width: 100%; max-height: max(22rem, 100dvh - 17rem) }
+.picture { display: block; width: 100%; max-height: var(--picture-height) }
 
 .surface[data-surface="tile"] { fill: light-dark(#dfe3e6, #59606b) }
 .surface[data-surface="wood"] { fill: #b98552 }

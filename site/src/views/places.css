@@ -3,6 +3,8 @@ header :global([role="tablist"]) { flex: 1; min-width: 0; overflow-x: auto }
 
 .empty { margin-block: 8rem }
 
+section { --picture-height: max(22rem, 100dvh - 17rem) }
+
 /* A picture shrinks with the window, so its labels have to grow to stay legible. */
 section { --label-size: 17px }
 

@@ -18,11 +18,12 @@ pub view Sketchpad(
   on.finish: Stroke,
   ...svg,
 ) {
-  var cursor = Square(sheet.x + sheet.width / 2, sheet.y + sheet.height / 2)
+  var aim = Square(sheet.x + sheet.width / 2, sheet.y + sheet.height / 2)
   var held_by: Int? = none
+  live cursor = sheet.nearest(@aim)
 
   fn move_to(square: Square) {
-    @cursor = sheet.nearest(square)
+    @aim = square
     if edit @stroke is some(it) { it.extend(@cursor) }
   }
 

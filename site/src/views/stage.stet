@@ -2,16 +2,18 @@
 import extra/zoomable { Zoomable }
 import ../rules/project { Place }
 import ../state/desk
-import ../state/results
+import ../state/results { Outcome }
 import ./answer { Answer, MeltedAnswer, NoAnswer, TryHarder }
 import ./ground { PlacePicture }
 import ./ledger { Ledger }
 import ./melted { MeltedLabels, MeltedSquares }
 import ./packed { PackedRooms }
+import ./reshape { Reshape }
 
 pub table Mode | label: Str {
   packed       | "Pack"
   melted       | "Melt"
+  reshaping    | "Reshape"
 }
 
 pub view Stage(place: Place, edit mode: Mode) {
@@ -21,7 +23,7 @@ pub view Stage(place: Place, edit mode: Mode) {
     <div class="answer" aria-live="polite">
       match (@outcome, @mode) {
         (none, _) => <NoAnswer/>
-        (some(outcome), :packed) => <Answer outcome={outcome}/>
+        (some(outcome), :packed | :reshaping) => <Answer outcome={outcome}/>
         (some(outcome), :melted) => <MeltedAnswer outcome={outcome}/>
       }
     </div>
@@ -31,31 +33,36 @@ pub view Stage(place: Place, edit mode: Mode) {
       }
     </div>
   </div>
+  if @mode == :reshaping {
+    <Reshape place={place}/>
+  } else {
+    <Scene place={place} outcome={@outcome} mode={@mode}/>
+    <div class="controls">
+      if @outcome is some(outcome) {
+        <Ledger packing={outcome.packing}/>
+        <TryHarder outcome={outcome} on.ask={results.try_harder(place.id)}/>
+      }
+    </div>
+  }
+}
+
+view Scene(place: Place, outcome: Outcome?, mode: Mode) {
   <Zoomable class="plan" label="Floor plan" most={16.0}>
     <PlacePicture
       plan={place.plan}
       kind={place.kind}
-      label="{place.name}, with {@mode.name} bedrooms"
+      label="{place.name}, with {mode.name} bedrooms"
     >
       view labels(frame) {
-        if @mode == :melted and @outcome is some(outcome) {
-          <MeltedLabels packing={outcome.packing} frame={frame}/>
+        if mode == :melted and outcome is some(found) {
+          <MeltedLabels packing={found.packing} frame={frame}/>
         }
       }
-      match (@outcome, @mode) {
-        (none, _) => {}
-        (some(outcome), :packed) => <PackedRooms packing={outcome.packing} bedroom={desk.bedroom}/>
-        (some(outcome), :melted) => <MeltedSquares
-          packing={outcome.packing}
-          bedroom={desk.bedroom}
-        />
+      match (outcome, mode) {
+        (none, _) | (_, :reshaping) => {}
+        (some(found), :packed) => <PackedRooms packing={found.packing} bedroom={desk.bedroom}/>
+        (some(found), :melted) => <MeltedSquares packing={found.packing} bedroom={desk.bedroom}/>
       }
     </PlacePicture>
   </Zoomable>
-  <div class="controls">
-    if @outcome is some(outcome) {
-      <Ledger packing={outcome.packing}/>
-      <TryHarder outcome={outcome} on.ask={results.try_harder(place.id)}/>
-    }
-  </div>
 }

@@ -1,0 +1,19 @@
+import ./grid { Square }
+import ./pictures { floor_of }
+
+fn gives(work: Work, before: Str, from: (Int, Int), to: (Int, Int), after: Str) -> Bool {
+  stroke = Stroke { from: Square(from.0, from.1), to: Square(to.0, to.1) }
+  work.done_on(Plan(floor_of(before)), stroke) == Plan(floor_of(after))
+}
+
+expect gives(:add, "aab aab", (4, 0), (3, 0), "aabbb aab")
+expect gives(:add, "aab aab", (2, 1), (0, 1), "aab bbb")
+expect gives(:add, "aab aab", (2, 2), (2, 1), "aab aab ..b")
+expect gives(:add, "aa", (3, 0), (4, 0), "aa.bb")
+expect gives(:wall_off, "aaa aaa", (1, 1), (3, 1), "aaa abbb")
+expect gives(:cut, "aab aab", (2, 0), (1, 0), "a.. aab")
+
+test "nothing is built off the site" {
+  stroke = Stroke { from: Square(-50, 0), to: Square(500, 0) }
+  expect Work.add.done_on(Plan(floor_of("a")), stroke).area() == site.width
+}
