@@ -2,12 +2,13 @@
 import json { Json }
 import ./bedroom { Bedroom }
 import ./catalog { Kind }
+import ./guess { Guess }
 import ./plan { Plan }
 
 // Each place is packed again whenever the bedroom changes, so there can only be so many.
 pub const most_places = 12
 
-pub data Place { key id: Int, name: Text, kind: Kind, plan: Plan }
+pub data Place { key id: Int, name: Text, kind: Kind, plan: Plan, guess: Guess = :skipped }
 
 pub data Project { bedroom: Bedroom, places: List<Place> = [], next_id: Int = 1 }
 pub Project is Json
@@ -19,14 +20,29 @@ pub fn Project.example() -> Project {
 }
 
 // Returns the new place's id. A name that's taken gets a number, so that the two can be told apart.
-pub fn Project.add(edit self, wanted_name: Str, kind: Kind, take plan: Plan) -> ignorable Int {
+pub fn Project.add(
+  edit self,
+  wanted_name: Str,
+  kind: Kind,
+  take plan: Plan,
+  guess: Guess = :skipped,
+) -> ignorable Int {
   var name: Text = wanted_name, number = 1
   while @places.any(place => place.name == name) {
     number += 1
     name = "{wanted_name} {number}"
   }
 
-  @places.push(Place { id: @next_id, name, kind, plan })
+  @places.push(Place { id: @next_id, name, kind, plan, guess })
   @next_id += 1
   @next_id - 1
+}
+
+// A guess was about one outline, so it's dropped when that changes.
+pub fn Project.set_bedroom(edit self, take bedroom: Bedroom) {
+  for edit place in @places {
+    if place.guess is :made(_) and bedroom.squares != @bedroom.squares { place.guess = :skipped }
+  }
+
+  @bedroom = bedroom
 }

@@ -46,12 +46,16 @@ pub fn step_forward() {
   if @history.redo(edit project) { @saved.set(project) }
 }
 
-pub fn set_bedroom(take sketched: Bedroom) { save(Project { ..@saved.value, bedroom: sketched }) }
+pub fn set_bedroom(take sketched: Bedroom) {
+  var project = copy @saved.value
+  project.set_bedroom(sketched)
+  save(project)
+}
 
 pub fn add_place(name: Str, kind: Kind, plan: Plan) {
   if @is_full { return }
   var project = copy @saved.value
-  choose(project.add(name, kind, plan))
+  choose(project.add(name, kind, plan, guess: :awaited))
   save(project)
 }
 

@@ -1,11 +1,12 @@
 // How many bedrooms fit, and how sure the page is of that.
 import icons { Icon }
+import ../rules/guess { Guess, remark }
 import ../rules/room { least_area }
 import ../rules/verdict { headline, melted_headline, reason, verdict_on, waste }
 import ../state/desk
 import ../state/results { Outcome }
 
-pub view Answer(outcome: Outcome) {
+pub view Answer(outcome: Outcome, guess: Guess) {
   live verdict = verdict_on(outcome.packing.value)
 
   <h2>{headline(outcome.packing.value)}</h2>
@@ -14,6 +15,9 @@ pub view Answer(outcome: Outcome) {
     " "
     <span class="reason">{reason(outcome.packing.value, outcome.tries)}</span>
   </p>
+  if guess is :made(guessed) {
+    <p class="remark">{remark(guessed, outcome.packing.copies.size)}</p>
+  }
 }
 
 pub view MeltedAnswer(outcome: Outcome) {

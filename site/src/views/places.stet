@@ -10,6 +10,14 @@ pub view Places() {
   var mode = Mode.packed
   var is_adding = false
 
+  action show_new_place() {
+    restart if running
+
+    (@is_adding, @mode) = (false, :packed)
+    await next_draw()
+    Window.focus("guess")
+  }
+
   <section id="stage" class="sheet-of-paper" aria-label="Big places">
     <header>
       if desk.chosen is some(place) { <PlaceTabs chosen={place}/> }
@@ -27,7 +35,7 @@ pub view Places() {
       <p class="empty">"Add an apartment, a gym or a playing field to fill with bedrooms."</p>
     }
     if @is_adding {
-      <AddPlace on.close={@is_adding = false} on.add={(@is_adding, @mode) = (false, :packed)}/>
+      <AddPlace on.close={@is_adding = false} on.add={show_new_place()}/>
     }
   </section>
 }

@@ -5,9 +5,10 @@ import ../state/desk
 import ../state/results { Outcome }
 import ./answer { Answer, MeltedAnswer, NoAnswer, TryHarder }
 import ./ground { PlacePicture }
+import ./guessing { GuessForm }
 import ./ledger { Ledger }
 import ./melted { MeltedLabels, MeltedSquares }
-import ./packed { PackedRooms }
+import ./packed { OneRoom, PackedRooms }
 import ./reshape { Reshape }
 
 pub table Mode | label: Str {
@@ -22,8 +23,12 @@ pub view Stage(place: Place, edit mode: Mode) {
   <div class="top">
     <div class="answer" aria-live="polite">
       match (@outcome, @mode) {
+        _ if place.guess == :awaited and desk.room is not none => {
+          <h2>"How many do you think will fit?"</h2>
+          <GuessForm on.guess={desk.set_place(Place { ..place, guess: value })}/>
+        }
         (none, _) => <NoAnswer/>
-        (some(outcome), :packed | :reshaping) => <Answer outcome={outcome}/>
+        (some(outcome), :packed | :reshaping) => <Answer outcome={outcome} guess={place.guess}/>
         (some(outcome), :melted) => <MeltedAnswer outcome={outcome}/>
       }
     </div>
@@ -38,7 +43,11 @@ pub view Stage(place: Place, edit mode: Mode) {
   } else {
     <Scene place={place} outcome={@outcome} mode={@mode}/>
     <div class="controls">
-      if @outcome is some(outcome) {
+      if place.guess == :awaited {
+        if @outcome is some(outcome) and not outcome.packing.copies.is_empty() {
+          <span class="muted">"One bedroom is already in, for scale."</span>
+        }
+      } else if @outcome is some(outcome) {
         <Ledger packing={outcome.packing}/>
         <TryHarder outcome={outcome} on.ask={results.try_harder(place.id)}/>
       }
@@ -54,12 +63,16 @@ view Scene(place: Place, outcome: Outcome?, mode: Mode) {
       label="{place.name}, with {mode.name} bedrooms"
     >
       view labels(frame) {
-        if mode == :melted and outcome is some(found) {
+        if mode == :melted and place.guess != :awaited and outcome is some(found) {
           <MeltedLabels packing={found.packing} frame={frame}/>
         }
       }
       match (outcome, mode) {
         (none, _) | (_, :reshaping) => {}
+        (some(found), _) if place.guess == :awaited => <OneRoom
+          packing={found.packing}
+          bedroom={desk.bedroom}
+        />
         (some(found), :packed) => <PackedRooms packing={found.packing} bedroom={desk.bedroom}/>
         (some(found), :melted) => <MeltedSquares packing={found.packing} bedroom={desk.bedroom}/>
       }

@@ -1,0 +1,1 @@
+input { width: 7rem }
