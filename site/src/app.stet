@@ -4,6 +4,7 @@ import widgets/shortcuts { Command }
 import widgets/tooltips { Tooltips }
 import ./rules/units { Units }
 import ./state/desk
+import ./views/comparison { Comparison }
 import ./views/places { Places }
 import ./views/sketch { Sketch }
 
@@ -35,6 +36,7 @@ view Page() {
     </header>
     <Sketch/>
     <Places/>
+    <Comparison/>
     <Tooltips/>
   </main>
 }

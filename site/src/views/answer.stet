@@ -1,23 +1,28 @@
 // How many bedrooms fit, and how sure the page is of that.
 import icons { Icon }
 import ../rules/guess { Guess, remark }
+import ../rules/packing { Packing }
 import ../rules/room { least_area }
 import ../rules/verdict { headline, melted_headline, reason, verdict_on, waste }
 import ../state/desk
 import ../state/results { Outcome }
 
 pub view Answer(outcome: Outcome, guess: Guess) {
-  live verdict = verdict_on(outcome.packing.value)
-
   <h2>{headline(outcome.packing.value)}</h2>
   <p>
-    <span class="badge" class.success={@verdict == :maximum}>{@verdict.label}</span>
+    <VerdictBadge packing={outcome.packing}/>
     " "
     <span class="reason">{reason(outcome.packing.value, outcome.tries)}</span>
   </p>
   if guess is :made(guessed) {
     <p class="remark">{remark(guessed, outcome.packing.copies.size)}</p>
   }
+}
+
+pub view VerdictBadge(packing: Frozen<Packing>) {
+  found = verdict_on(packing.value)
+
+  <span class="badge" class.success={found == :maximum}>{found.label}</span>
 }
 
 pub view MeltedAnswer(outcome: Outcome) {

@@ -1,6 +1,7 @@
 import test_tabs { BrowserTab, role }
+import ../rules/catalog { rectangle }
 import ../rules/pictures { open_floor }
-import ../visitor { open_with, shown }
+import ../visitor { open_project, open_with, project_of, shown }
 
 with test_tabs
 
@@ -52,8 +53,10 @@ test "the last place can be removed, and brought back" {
 }
 
 test "twelve places are the limit, and a double click removes only one" {
-  tab = open_hall()
-  for _ in 0..11 { add_by_size(tab, "2", "1") }
+  var project = project_of("#### ####", open_floor(8, 2))
+  for _ in 0..10 { project.add("My place", :custom, rectangle(4, 2)) }
+  tab = open_project(project)
+  add_by_size(tab, "2", "1")
   expect tab.is_disabled("12 is the limit")
   tab.double_click("Remove My place 11")
   expect tab.count(role(:tab)) == 11 and tab.is_enabled("Add a place")
