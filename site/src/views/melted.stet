@@ -1,59 +1,55 @@
 // The copies melt into loose squares, which pour to the bottom of the floor.
 import ../rules/bedroom { Bedroom }
 import ../rules/grid { Square }
-import ../rules/melt { Grain, Melt, every_other_room, grains }
+import ../rules/melt { Melt, every_other_room }
 import ../rules/packing { Packing }
 import ../rules/verdict { wasted_count }
 import ./frame { Frame }
 import ./packed { PackedRooms }
 import ./paths
+import ./pouring { Pouring }
 
-// The animations in melted.css are over by then.
-const pouring_time = 3s
-const most_grains = 2400
+// These are seconds into the melt. The settled picture fades in just before the end (melted.css).
+const rooms_are_gone = 0.6
+const melt_is_over = 2.9
 
-pub view MeltedSquares(packing: Frozen<Packing>, bedroom: Bedroom) {
-  var is_pouring = true
-  live melt = Melt(packing.value)
+// The copies, whole or melted.
+pub view Copies(packing: Frozen<Packing>, bedroom: Bedroom, is_melted: Bool) {
+  var seconds = 0.0
 
-  task pour {
-    await sleep(pouring_time)
-    @is_pouring = false
+  task keep_time {
+    restart on is_melted
+
+    @seconds = 0.0
+    if not is_melted { return }
+    if Window.matches_media("(prefers-reduced-motion: reduce)") { @seconds = melt_is_over }
+    start = await Window.next_frame()
+    while @seconds < melt_is_over {
+      now = await Window.next_frame()
+      @seconds = (now - start) / 1000.0
+    }
   }
 
-  if @is_pouring {
-    stride = max(1, packing.floor.area().ceil_div(most_grains))
-    <g class="pouring">
-      <Grains class="spare" all={grains(packing.leftover, @melt.spare)} stride={stride}/>
-      <Grains class="pool" all={grains(packing.covered, @melt.pool)} stride={stride}/>
-      <g class="dissolving"><PackedRooms packing={packing} bedroom={bedroom} flies_in={false}/></g>
+  if is_melted {
+    if @seconds < melt_is_over {
+      <Pouring packing={packing} seconds={max(0.0, @seconds - rooms_are_gone)}/>
+    }
+    <Settled packing={packing}/>
+  }
+  if @seconds < rooms_are_gone {
+    <g opacity={1.0 - @seconds / rooms_are_gone}>
+      <PackedRooms packing={packing} bedroom={bedroom} flies_in={not is_melted}/>
     </g>
   }
-  <g class="settled">
-    <Layer class="pool" squares={@melt.pool} room_area={packing.room.area()}/>
-    <Layer class="spare" squares={@melt.spare} room_area={packing.room.area()}/>
-    <path class="grout" clip-path="url(#floor)" d={paths.of_grid(packing.floor.bounds(), 1)}/>
-  </g>
 }
 
-// A big floor has too many squares to move one by one, so there a grain stands for `stride` of
-// them. The remainders only scatter the grains and their timing, so that they don't fall in ranks.
-view Grains(all: [Grain], stride: Int, ...g) {
-  side = 0.88 * F64(stride).sqrt()
-  <g ...>
-    for number in 0..all.size / stride {
-      grain = all[number * stride + number * 37 % stride]
-      delay = 0.6 + 0.7 * F64(number * stride) / F64(all.size) + 0.02 * F64(number * 5 % 13)
-      <rect
-        class="grain"
-        x={grain.to.x}
-        y={grain.to.y}
-        width={side}
-        height={side}
-        style.--from="{grain.from.x - grain.to.x}px, {grain.from.y - grain.to.y}px"
-        style.animation-delay="{delay.round_to(2)}s"
-      />
-    }
+view Settled(packing: Frozen<Packing>) {
+  melted = Melt(packing.value)
+
+  <g class="settled">
+    <Layer class="pool" squares={melted.pool} room_area={packing.room.area()}/>
+    <Layer class="spare" squares={melted.spare} room_area={packing.room.area()}/>
+    <path class="grout" clip-path="url(#floor)" d={paths.of_grid(packing.floor.bounds(), 1)}/>
   </g>
 }
 

@@ -7,9 +7,11 @@ with test_tabs
 test "melting pours the covered squares to the bottom, and says what was wasted" {
   tab = open_with("### ### ###", open_floor(7, 4))
   tab.click("Melt")
-  expect (tab.count(css(".pool .grain")), tab.count(css(".spare .grain"))) == (18, 10)
-  wait(3s)
-  expect (tab.count(css(".grain")), tab.count(css(".copy"))) == (0, 0)
+  wait(2.6s)
+  expect (tab.attribute(css(".sinking"), "d") else "").bytes.count(byte => byte == 'M') == 18
+  expect (tab.attribute(css(".rising"), "d") else "").starts_with("M4.06 1.06h0.88")
+  wait(1s)
+  expect (tab.count(css(".pouring")), tab.count(css(".copy"))) == (0, 0)
   expect headline(tab) == "Melted, it holds 3.1 bedrooms"
   expect shown(tab, ".answer p").starts_with("Awkward corners wasted 35.7% of the floor.")
   expect shown(tab, ".caption") == "2 packed | 1.1 wasted"
@@ -23,5 +25,5 @@ test "a perfect fit wastes nothing, and can be packed again in the middle of mel
   tab.click("Melt")
   expect shown(tab, ".answer") == "Melted, it holds 2 bedrooms Not one square was wasted."
   tab.click("Pack")
-  expect (tab.count(css(".grain")), tab.count(css(".copy"))) == (0, 2)
+  expect (tab.count(css(".pouring")), tab.count(css(".copy"))) == (0, 2)
 }

@@ -7,7 +7,7 @@ import ./answer { Answer, MeltedAnswer, NoAnswer, TryHarder }
 import ./ground { PlacePicture }
 import ./guessing { GuessForm }
 import ./ledger { Ledger }
-import ./melted { MeltedLabels, MeltedSquares }
+import ./melted { Copies, MeltedLabels }
 import ./packed { OneRoom, PackedRooms }
 import ./reshape { Reshape }
 
@@ -41,7 +41,7 @@ pub view Stage(place: Place, edit mode: Mode) {
   if @mode == :reshaping {
     <Reshape place={place}/>
   } else {
-    <Scene place={place} outcome={@outcome} mode={@mode}/>
+    <Scene place={place} outcome={@outcome} is_melted={@mode == :melted}/>
     <div class="controls">
       if place.guess == :awaited {
         if @outcome is some(outcome) and not outcome.packing.copies.is_empty() {
@@ -55,26 +55,20 @@ pub view Stage(place: Place, edit mode: Mode) {
   }
 }
 
-view Scene(place: Place, outcome: Outcome?, mode: Mode) {
+view Scene(place: Place, outcome: Outcome?, is_melted: Bool) {
   <Zoomable class="plan" label="Floor plan" most={16.0}>
-    <PlacePicture
-      plan={place.plan}
-      kind={place.kind}
-      label="{place.name}, with {mode.name} bedrooms"
-    >
+    <PlacePicture plan={place.plan} kind={place.kind} label="{place.name}, filled with bedrooms">
       view labels(frame) {
-        if mode == :melted and place.guess != :awaited and outcome is some(found) {
+        if is_melted and place.guess != :awaited and outcome is some(found) {
           <MeltedLabels packing={found.packing} frame={frame}/>
         }
       }
-      match (outcome, mode) {
-        (none, _) | (_, :reshaping) => {}
-        (some(found), _) if place.guess == :awaited => <OneRoom
-          packing={found.packing}
-          bedroom={desk.bedroom}
-        />
-        (some(found), :packed) => <PackedRooms packing={found.packing} bedroom={desk.bedroom}/>
-        (some(found), :melted) => <MeltedSquares packing={found.packing} bedroom={desk.bedroom}/>
+      if outcome is some(found) {
+        if place.guess == :awaited {
+          <OneRoom packing={found.packing} bedroom={desk.bedroom}/>
+        } else {
+          <Copies packing={found.packing} bedroom={desk.bedroom} is_melted={is_melted}/>
+        }
       }
     </PlacePicture>
   </Zoomable>
