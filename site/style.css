@@ -19,6 +19,7 @@ html, body { background: var(--desk) }
 h2 { margin: 0; font-family: var(--font-heading); font-size: 1.35rem }
 
 .sheet-of-paper {
+  --background: var(--paper);
   min-width: 0;
   padding: 0.9rem clamp(0.75rem, 2vw, 1.25rem) 1.1rem;
   border-radius: 14px;

@@ -32,3 +32,12 @@ test "the ledger accounts for every square, in either units" {
     == "18 squares 48 ft² covered + 10 squares 27 ft² left over = 28 squares 75 ft² in all"
   expect shown(tab, ".picture .dimension") == "11.5 ft | 6.6 ft"
 }
+
+test "the page and its dialog fit a phone" {
+  tab = open_with("### ### ###", open_floor(60, 40))
+  tab.resize(340, 700)
+  for step in ["Melt", "Reshape", "Add a place"] {
+    tab.click(step)
+    expect not tab.overflows_horizontally(css("html, dialog"))
+  }
+}

@@ -11,4 +11,5 @@ header { display: flex; align-items: center; justify-content: space-between }
 
 form { display: grid; grid-template-columns: 2fr 1fr 1fr auto; align-items: end; gap: 0.5rem; max-width: none }
 form p { grid-column: 1 / -1 }
+form button { align-self: end }
 input { width: 100% }

@@ -1,1 +1,1 @@
-input { width: 7rem }
+input { flex: none; width: 7rem }

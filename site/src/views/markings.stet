@@ -5,7 +5,7 @@ pub view Markings(kind: Kind) {
   <g class="markings">
     match kind {
       :studio | :apartment | :custom => {}
-      :circus => <path d="M13 6l4.1 12.7l-10.8-7.9h13.4l-10.8 7.9z{circle(13, 13, 11)}"/>
+      :circus => <path d="M13 9l1.2 2.4l2.6 .4l-1.9 1.8l.5 2.6l-2.4-1.2l-2.4 1.2l.5-2.6l-1.9-1.8l2.6-.4z{circle(13, 13, 11)}"/>
       :tennis => <BothEnds length={48} lines="M0 2.75h24M0 19.25h24M11 2.75v16.5M11 11h13M24 0v22"/>
       :gym => <BothEnds
         length={62}

@@ -1,7 +1,8 @@
 .sketch { --label-size: 18px; display: flex; flex-direction: column; gap: 0.6rem }
 
 /* The graph paper shows through the floor here. */
-.sketch :global(.carpet) { fill: #f3c66d; fill-opacity: 0.66 }
+.sketch :global(.carpet) { fill: light-dark(#f3c66da8, #ffe2aaed) }
+.sketch :global(.sketchpad) { align-self: center; width: min(100% + 1.25rem, 30rem); margin-top: auto }
 
 header { display: flex; align-items: center; justify-content: space-between }
 .segmented { display: flex; width: 100% }
@@ -26,5 +27,5 @@ p { margin: 0 }
 
 .picker svg { flex: none; width: 1.5rem; height: 1.6rem; opacity: 0.45 }
 
-.picker [aria-pressed="true"] { border: 1px solid var(--room-deep); background: light-dark(#fbeed2, #6b5c40); color: var(--foreground) }
+.picker [aria-pressed="true"] { border: 1px solid var(--room-deep); background: light-dark(#fbeed2, #d9c49a); color: #2b2a38 }
 .picker [aria-pressed="true"] svg { opacity: 1 }

@@ -4,6 +4,8 @@
 .fine { opacity: 0.22 }
 .bold { opacity: 0.4 }
 
+.sketchpad:focus:not(:focus-visible) { outline: none }
+
 .sketchpad { --pen: var(--ring) }
 .sketchpad[data-tool="cut"] { --pen: var(--waste) }
 .sketchpad[data-tool="arrange"] { cursor: grab }

@@ -7,3 +7,16 @@
 .plan :global(:has(> [aria-label="Zoom in"])) { flex-direction: column; inset-inline-end: 0 }
 
 .controls { display: flex; flex-wrap: wrap; align-items: center; gap: 0.5rem; min-height: 2.25rem }
+
+.top .segmented [aria-pressed="true"] { background: var(--ink); color: var(--paper) }
+
+@media (width < 40rem) {
+  .answer { min-height: 5.5rem }
+  .top .segmented { display: flex; width: 100%; margin-block: 0.25rem 0.5rem }
+  .top .segmented button { flex: 1 }
+  .controls { justify-content: end }
+
+  /* There's no room beside the floor on a phone, so the zoom buttons go under it. */
+  .plan :global(.picture) { box-sizing: content-box; padding-bottom: 2.5rem }
+  .plan :global(:has(> [aria-label="Zoom in"])) { flex-direction: row }
+}
