@@ -6,7 +6,8 @@
   --font-heading: "Iowan Old Style", "Palatino Linotype", Palatino, Georgia, "Liberation Serif", serif;
   --radius: 10px;
   --desk: light-dark(#f5efe3, #191a20);
-  --paper: light-dark(#fffdf8, #23252d);
+  --background: light-dark(#fffdf8, #23252d);
+  --paper: var(--background);
   --ink: light-dark(#2b2a38, #e9e5da);
   --room: #f6d9a0;
   --room-deep: #e7b662;
@@ -19,7 +20,6 @@ html, body { background: var(--desk) }
 h2 { margin: 0; font-family: var(--font-heading); font-size: 1.35rem }
 
 .sheet-of-paper {
-  --background: var(--paper);
   min-width: 0;
   padding: 0.9rem clamp(0.75rem, 2vw, 1.25rem) 1.1rem;
   border-radius: 14px;

@@ -15,7 +15,7 @@ fn add_tennis_court() -> BrowserTab {
 test "nothing gives the answer away before the guess" {
   tab = add_tennis_court()
   tab.reload()
-  for mode in ["Reshape", "Melt", "Pack"] {
+  for mode in ["Pack", "Reshape", "Melt"] {
     tab.click(mode)
     expect headline(tab) == "How many do you think will fit?"
     expect not tab.screen().contains("132")
@@ -31,6 +31,7 @@ test "a guess is compared with the count, until the bedroom's outline changes" {
   tab = add_tennis_court()
   tab.type("Your guess", "100")
   tab.press("enter")
+  expect tab.is_focused("Pack")
   tab.click("Cat")
   expect shown(tab, ".remark") == "You guessed 100, and 32 more went in."
   tab.click("Add floor")

@@ -14,7 +14,7 @@ const rooms_are_gone = 0.6
 const melt_is_over = 2.9
 
 // The copies, whole or melted.
-pub view Copies(packing: Frozen<Packing>, bedroom: Bedroom, is_melted: Bool) {
+pub view Copies(packing: Frozen<Packing>, bedroom: Bedroom, is_melted: Bool, is_zoomed_in: Bool) {
   var seconds = 0.0
 
   task keep_time {
@@ -38,7 +38,12 @@ pub view Copies(packing: Frozen<Packing>, bedroom: Bedroom, is_melted: Bool) {
   }
   if @seconds < rooms_are_gone {
     <g opacity={1.0 - @seconds / rooms_are_gone}>
-      <PackedRooms packing={packing} bedroom={bedroom} flies_in={not is_melted}/>
+      <PackedRooms
+        packing={packing}
+        bedroom={bedroom}
+        flies_in={not is_melted}
+        is_zoomed_in={is_zoomed_in}
+      />
     </g>
   }
 }

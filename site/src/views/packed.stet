@@ -7,15 +7,24 @@ import ./frame { Frame }
 import ./furnished { FurnishedRoom }
 import ./paths
 
-const most_seen_up_close = 150
+// Past these counts, fine details and then the flight itself are too slow to draw.
+const most_in_detail = 150
 const most_that_fly = 1200
 
-pub view PackedRooms(packing: Frozen<Packing>, bedroom: Bedroom, flies_in: Bool = true) {
+pub view PackedRooms(
+  packing: Frozen<Packing>,
+  bedroom: Bedroom,
+  flies_in: Bool,
+  is_zoomed_in: Bool,
+) {
   live count = packing.copies.size
   live bounds = packing.floor.bounds()
   live seconds_apart = min(0.16, 2.2 / F64(max(@count, 1)))
 
-  <Original bedroom={bedroom} is_near={@count <= most_seen_up_close}/>
+  <Original
+    bedroom={bedroom}
+    is_near={@count <= if is_zoomed_in { most_that_fly } else { most_in_detail }}
+  />
   <Hatching spacing={7.0 / Frame(@bounds).scale}/>
   <path
     class="leftover"

@@ -23,6 +23,7 @@ p { margin: 0 }
   border-radius: var(--radius);
   color: var(--muted-foreground);
   font-size: 0.8rem;
+  white-space: nowrap;
 }
 
 .picker svg { flex: none; width: 1.5rem; height: 1.6rem; opacity: 0.45 }

@@ -3,8 +3,10 @@
 .answer { flex: 1 1 20rem; min-height: 4.6rem }
 .answer :global(h2) { font-size: clamp(1.6rem, 3vw, 2.3rem); line-height: 1.15; margin-bottom: 0.35rem }
 
+.plan { margin-block: 0.35rem 0.5rem; border-radius: var(--radius) }
+
 /* The zoom buttons stand in a column, where they keep clear of the floor. */
-.plan :global(:has(> [aria-label="Zoom in"])) { flex-direction: column; inset-inline-end: 0 }
+.plan :global(:has(> [aria-label="Zoom in"])) { flex-direction: column; inset-inline-end: 0.25rem }
 
 .controls { display: flex; flex-wrap: wrap; align-items: center; gap: 0.5rem; min-height: 2.25rem }
 

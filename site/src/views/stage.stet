@@ -1,5 +1,6 @@
 // One place, with its picture and its answer.
-import extra/zoomable { Zoomable }
+import extra/zoomable { Zoom, Zoomable }
+import ../rules/guess { Guess }
 import ../rules/project { Place }
 import ../state/desk
 import ../state/results { Outcome }
@@ -20,12 +21,18 @@ pub table Mode | label: Str {
 pub view Stage(place: Place, edit mode: Mode) {
   live outcome = results.outcome_for(place.id)
 
+  fn take_guess(guess: Guess) {
+    desk.set_place(Place { ..place, guess })
+    @mode = :packed
+    Window.focus("view-packed")
+  }
+
   <div class="top">
     <div class="answer" aria-live="polite">
       match (@outcome, @mode) {
         _ if place.guess == :awaited and desk.room is not none => {
           <h2>"How many do you think will fit?"</h2>
-          <GuessForm on.guess={desk.set_place(Place { ..place, guess: value })}/>
+          <GuessForm on.guess={take_guess(value)}/>
         }
         (none, _) => <NoAnswer/>
         (some(outcome), :packed | :reshaping) => <Answer outcome={outcome} guess={place.guess}/>
@@ -34,7 +41,9 @@ pub view Stage(place: Place, edit mode: Mode) {
     </div>
     <div class="segmented" role="group" aria-label="View">
       for choice in Mode.all {
-        <button aria-pressed={choice == @mode} on.click={@mode = choice}>{choice.label}</button>
+        <button id="view-{choice.name}" aria-pressed={choice == @mode} on.click={@mode = choice}>
+          {choice.label}
+        </button>
       }
     </div>
   </div>
@@ -56,7 +65,10 @@ pub view Stage(place: Place, edit mode: Mode) {
 }
 
 view Scene(place: Place, outcome: Outcome?, is_melted: Bool) {
-  <Zoomable class="plan" label="Floor plan" most={16.0}>
+  var zoom = Zoom.new()
+  live is_zoomed_in = @zoom.scale >= 4.0
+
+  <Zoomable class="plan" label="Floor plan" zoom={edit @zoom} most={16.0}>
     <PlacePicture plan={place.plan} kind={place.kind} label="{place.name}, filled with bedrooms">
       view labels(frame) {
         if is_melted and place.guess != :awaited and outcome is some(found) {
@@ -67,7 +79,12 @@ view Scene(place: Place, outcome: Outcome?, is_melted: Bool) {
         if place.guess == :awaited {
           <OneRoom packing={found.packing} bedroom={desk.bedroom}/>
         } else {
-          <Copies packing={found.packing} bedroom={desk.bedroom} is_melted={is_melted}/>
+          <Copies
+            packing={found.packing}
+            bedroom={desk.bedroom}
+            is_melted={is_melted}
+            is_zoomed_in={@is_zoomed_in}
+          />
         }
       }
     </PlacePicture>
