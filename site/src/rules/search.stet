@@ -68,6 +68,7 @@ fn Search.try_sweeps(edit self) {
 fn Search.try_wallpapers(edit self) {
   if @is_finished() { return }
   wallpapers = wallpapers_for(@board)
+  if wallpapers.is_empty() { return }
   for attempt in 0..wallpaper_hangings {
     @board.truncate(0)
     start = @random_square()

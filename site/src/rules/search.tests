@@ -30,6 +30,16 @@ test "L-shaped rooms nest" {
   expect packed(room_of("##.. ##.. #### ####"), open_floor(12, 8)).leftover.is_empty()
 }
 
+test "crosses interlock on a big floor, where rows of them would cover barely half" {
+  cross = room_of("..##.. ..##.. ###### ###### ..##.. ..##..")
+  expect packed(cross, open_floor(100, 100)).covered.size >= 9000
+}
+
+test "a hollow room, which has no tight pattern, is still packed" {
+  hollow = room_of("###### #....# #....# #....# #....# ######")
+  expect packed(hollow, open_floor(13, 13)).copies.size == 4
+}
+
 test "each space is packed by itself" {
   expect packed(plain_room(4, 2), floor_of("aaaaaabbbbbb aaaaaabbbbbb")).copies.size == 2
 }

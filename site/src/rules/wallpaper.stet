@@ -55,17 +55,18 @@ pub fn wallpapers_for(board: Board) -> List<Wallpaper> {
   found.sorted_by(wallpaper => wallpaper.area())
 }
 
-// This always ends, since a brick that's big enough holds the two side by side.
+// It gives up on patterns that waste over a third of the floor, which take seconds to find.
 fn tightest(first: Stamp, second: Stamp) -> List<Wallpaper> {
-  var found = List<Wallpaper>(), area = first.squares.size + second.squares.size
-  while found.is_empty() {
+  covered = first.squares.size + second.squares.size
+  var found = List<Wallpaper>()
+  for area in covered..=covered * 3 / 2 {
     for brick in bricks_of_area(area) {
       if found.size < patterns_wanted and pair_up(brick, first, second) is some(partner) {
         found.push(Wallpaper { brick, copies: [Placement(0, 0, first.turn), partner] })
       }
     }
 
-    area += 1
+    if not found.is_empty() { break }
   }
 
   found
