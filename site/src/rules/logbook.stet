@@ -3,13 +3,12 @@
 import json { Json }
 import ./placement { Placement }
 
-// The browser's storage is small. These leave space for a full set of the largest places.
-const most_copies = 110_000
-const most_entries = 1000
+// The browser's storage is small, so this limits what's kept for outlines that are no longer drawn.
+const history_limit = 20_000
 
 pub data Entry { puzzle: Text, copies: List<Placement> = [], rounds: u32 = 0, tries: u32 = 0 }
 
-// The entries run from the one that was used longest ago to the latest.
+// The entries run from the one that was written longest ago to the latest.
 pub data Logbook { entries: List<Entry> = [] }
 pub Logbook is Json
 
@@ -17,20 +16,26 @@ pub fn Logbook.look_up(self, puzzle: Str) -> Entry {
   @entries.first_where(entry => entry.puzzle == puzzle) else Entry { puzzle }
 }
 
-pub fn Logbook.write(edit self, take entry: Entry, copy_limit: Int = most_copies) {
+// The space that an entry takes, in copies. Its name and its counts are worth about five.
+fn Entry.weight(self) -> Int { @copies.size + 5 }
+
+// The oldest entries make way if they have to, but never one whose puzzle is `in_use`.
+pub fn Logbook.write(edit self, take entry: Entry, in_use: [Text], limit: Int = history_limit) {
   @entries.retain(other => other.puzzle != entry.puzzle)
   @entries.push(entry)
-  while @entries.size > most_entries or @entries.sum(it => it.copies.size) > copy_limit {
-    @entries.remove(0)
+
+  var weight = @entries.sum(it => if in_use.has(it.puzzle) { 0 } else { it.weight() })
+  while weight > limit and @entries.find_where(it => not in_use.has(it.puzzle)) is some(oldest) {
+    weight -= @entries.remove(oldest).weight()
   }
 }
 
-test "when it's full, the entry that was used longest ago goes" {
+test "when it's full, the oldest entry that isn't in use goes" {
   var logbook = Logbook {}
-  for puzzle in ["gym", "pool", "gym", "rink"] {
-    logbook.write(Entry { puzzle, copies: [Placement(0, 0, :upright)] }, copy_limit: 2)
+  for puzzle in ["field", "gym", "pool", "gym", "rink"] {
+    logbook.write(Entry { puzzle, copies: [Placement(0, 0, :upright)] }, ["field"], limit: 12)
   }
 
-  expect logbook.entries.map(entry => entry.puzzle) == ["gym", "rink"]
+  expect logbook.entries.map(entry => entry.puzzle) == ["field", "gym", "rink"]
   expect logbook.look_up("pool").copies.is_empty()
 }

@@ -48,6 +48,8 @@ live puzzles: Map<Int, Puzzle> = match desk.room {
   none => Map()
 }
 
+live names_in_use = @puzzles.map((_, puzzle) => puzzle.name)
+
 // The place that's on show goes first.
 live next_id =
   @puzzles.keys().filter(id => needs_search(@puzzles[id].name)).min_by(id => id != desk.chosen?.id)
@@ -90,8 +92,7 @@ fn run_round(puzzle: Puzzle, best: [Placement], round: Int) -> search.Proposal {
 
 // Takes up a puzzle from wherever the logbook left it.
 fn begin(puzzle: Puzzle) {
-  current = @puzzles.map((_, it) => it.name)
-  @outcomes.retain((name, _) => current.has(name))
+  @outcomes.retain((name, _) => @names_in_use.has(name))
 
   entry = @logbook.value.look_up(puzzle.name)
   packing = Frozen.of(Packing(puzzle.room, puzzle.plan.floor(), entry.copies))
@@ -118,6 +119,7 @@ fn finish_round(name: Str, proposal: search.Proposal) {
     tries: u32(outcome.tries),
   }
 
-  @logbook.change(it => it.write(entry))
+  in_use = @names_in_use
+  @logbook.change(it => it.write(entry, in_use))
   @outcomes[name] = outcome
 }

@@ -1,6 +1,6 @@
 import test_tabs { css, open_tab, wait }
 import ../rules/pictures { open_floor }
-import ../visitor { headline, open_with, shown }
+import ../visitor { headline, open_with, shown, sketch }
 
 with test_tabs
 
@@ -52,6 +52,20 @@ test "what trying harder gains is kept, through a reload and in another tab" {
   expect headline(other) == "At least 4 bedrooms fit"
   tab.reload()
   expect headline(tab) == "At least 4 bedrooms fit"
+}
+
+test "a packing outlasts new furniture, and comes back with its outline" {
+  tab = open_with("### ### ###", open_floor(5, 5))
+
+  // No search would leave its copy in the middle of the floor.
+  log(tab, [Placement(1, 1, :upright)])
+  tab.reload()
+  sketch(tab, (1, 1), (5, 5))
+  expect headline(tab) == "Exactly 1 bedroom fits"
+  tab.click("Undo")
+  tab.click("Cat")
+  wait(1s)
+  expect (tab.attribute(css(".copy"), "style") else "").contains("translate(1px, 1px)")
 }
 
 test "saved copies that overlap or stick out are neither drawn nor counted" {
