@@ -41,3 +41,16 @@ test "the page and its dialog fit a phone" {
     expect not tab.overflows_horizontally(css("html, dialog"))
   }
 }
+
+test "a saved project that makes no sense gives way to the example" {
+  tab = open_with("### ### ###", open_floor(7, 4))
+  saved = tab.stored(:local, "project") else ""
+  tab.store(:local, "project", saved.replace(`"width":7`, `"width":7000000000`))
+  tab.reload()
+  expect tab.texts(role(:tab)) == ["School gym", "Family apartment", "Soccer field"]
+}
+
+test "random use never breaks the page" {
+  set_time_limit(120s)
+  open_with("#### ###. #...", open_floor(12, 9)).run_random_steps(80)
+}
