@@ -1,4 +1,4 @@
-import test_tabs { css, open_tab, wait }
+import test_tabs { BrowserTab, css, open_tab, wait }
 import ../rules/pictures { open_floor }
 import ../visitor { headline, open_with, shown, sketch }
 
@@ -31,9 +31,13 @@ test "a floor that's too small is told apart from one that's too narrow" {
   expect headline(open_with(bed_sized, open_floor(8, 1))) == "No bedroom has fit so far"
 }
 
+fn saved_book(tab: BrowserTab) -> Logbook {
+  json.decode<Logbook>(tab.stored(:local, "packings") else "")
+}
+
 // Writes over the hall's entry, as if these copies were the best that had been found.
-fn log(tab: test_tabs.BrowserTab, copies: [Placement]) {
-  var book = json.decode<Logbook>(tab.stored(:local, "packings") else "")
+fn log(tab: BrowserTab, copies: [Placement]) {
+  var book = saved_book(tab)
   book.entries[0] = Entry { puzzle: book.entries[0].puzzle, copies, rounds: 2 }
   tab.store(:local, "packings", json.encode(book))
 }
@@ -52,6 +56,19 @@ test "what trying harder gains is kept, through a reload and in another tab" {
   expect headline(other) == "At least 4 bedrooms fit"
   tab.reload()
   expect headline(tab) == "At least 4 bedrooms fit"
+}
+
+test "a better packing from another tab is taken up, and not written over" {
+  tab = open_with("### ### ###", open_floor(8, 8))
+  log(tab, [])
+  tab.reload()
+  expect headline(tab) == "No bedroom has fit so far"
+
+  in_corners = [(0, 0), (5, 0), (0, 5), (5, 5)].map(((x, y)) => Placement(x, y, :upright))
+  log(tab, in_corners)
+  tab.click("Try harder")
+  expect headline(tab) == "At least 4 bedrooms fit"
+  expect saved_book(tab).entries[0].copies == in_corners
 }
 
 test "a packing outlasts new furniture, and comes back with its outline" {

@@ -18,6 +18,7 @@ test "each row has its own place's figures, and leads to it" {
 
   tab.click("Wasted")
   expect tab.texts(css("tbody .link")) == ["Barn", "Hall", "Shed"]
+  expect (tab.attribute(css("tbody tr:first-child .bar span"), "style") else "").contains("10%")
   tab.click("Show Barn")
   expect headline(tab) == "Exactly 6 bedrooms fit"
 }

@@ -15,7 +15,7 @@ pub view Places() {
 
     (@is_adding, @mode) = (false, :packed)
     await next_draw()
-    Window.focus("guess")
+    if desk.room is not none { Window.focus("guess") }
   }
 
   <section id="stage" class="sheet-of-paper" aria-label="Big places">
