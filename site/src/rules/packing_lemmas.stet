@@ -8,10 +8,6 @@ proof fn is_apart_from_earlier(room: Room, copies: [Placement], at: Int) {
   claim if squares_under(room, copies).all_distinct(square => square) {
     (squares_under(room, copies[..at]) + latest).all_distinct(square => square)
   }
-
-  prove copies == copies[..at] + [copies[at]] + copies[at + 1..]
-  prove squares_under(room, copies)
-    == squares_under(room, copies[..at]) + latest + squares_under(room, copies[at + 1..])
 }
 
 proof fn splits_exactly(whole: [Square], piece: [Square]) {
