@@ -7,6 +7,9 @@ pub table Verdict | label: Str {
 }
 
 pub fn verdict_on(packing: Packing) -> Verdict {
+  claim (result == :maximum)
+    == (packing.copies.size == packing.floor.spaces.size / packing.room.squares.size)
+
   if packing.is_maximum() { :maximum } else { :best_so_far }
 }
 
