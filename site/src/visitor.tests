@@ -2,6 +2,7 @@
 import json
 import test_tabs { BrowserTab, css, open_blank_tab, wait }
 import ./rules/bedroom { Bedroom }
+import ./rules/building { Work }
 import ./rules/floor { Floor }
 import ./rules/grid { Block, Square }
 import ./rules/pictures { floor_of }
@@ -46,6 +47,29 @@ pub fn sketch(tab: BrowserTab, from: (Int, Int), to: (Int, Int)) {
   tab.pointer_down()
   point_at_square(tab, to.0, to.1)
   tab.pointer_up()
+}
+
+const outline_editor = ".reshape .sketchpad"
+
+// Makes one change to the chosen place, by the keys, and lets no time pass.
+pub fn reshape(tab: BrowserTab, work: Work, from: (Int, Int), to: (Int, Int)) {
+  tab.click("Reshape")
+  tab.click(work.label)
+  tab.focus(css(outline_editor))
+  for (x, y) in [from, to] {
+    move_cursor(tab, "x", x, "left", "right")
+    move_cursor(tab, "y", y, "up", "down")
+    tab.press("space")
+  }
+
+  tab.click("Pack")
+}
+
+fn move_cursor(tab: BrowserTab, axis: Str, to: Int, back: Str, forward: Str) {
+  distance = to - numbers_in(tab.attribute(css("{outline_editor} .cursor"), axis) else "")[0]
+  arrow = if distance < 0 { back } else { forward }
+  for _ in 0..distance.abs() / 10 { tab.press("shift+{arrow}") }
+  for _ in 0..distance.abs() % 10 { tab.press(arrow) }
 }
 
 // The squares that a path of blocks fills, in reading order.
