@@ -83,6 +83,21 @@ pub fn drawn_squares(tab: BrowserTab, selector: Str) -> List<Square> {
   squares.sorted_by(square => (square.y, square.x))
 }
 
+// The squares that one copy is drawn on. This follows SVG's own rule for a transform, and uses none
+// of the page's geometry.
+pub fn squares_of_copy(tab: BrowserTab, number: Int) -> List<Square> {
+  shift = numbers_in(tab.attribute(css("#bedroom"), "transform") else "")
+  style = tab.attribute(css(".copy:nth-of-type({number})"), "style") else ""
+  transform = numbers_in(style.cut_text("translate").1 else "")
+  angle = F64(transform[2]) * 3.14159265 / 180.0
+  drawn_squares(tab, "#bedroom .carpet").map(square => {
+    (x, y) = (F64(square.x + shift[0]) + 0.5, F64(square.y + shift[1]) + 0.5)
+    right = (x * angle.cos() - y * angle.sin()).floor().to_int_clamped(-99, 99)
+    down = (x * angle.sin() + y * angle.cos()).floor().to_int_clamped(-99, 99)
+    Square(transform[0] + right, transform[1] + down)
+  })
+}
+
 pub fn numbers_in(text: Str) -> List<Int> {
   spaced = text.bytes.map(byte => if byte.is_digit() or byte == '-' { byte } else { ' ' })
   spaced.utf8_lossy().words().list().filter_map(word => word.to_int())

@@ -1,10 +1,13 @@
 // Reshaping a place costs only the copies that the change runs into.
+import json
 import test_tabs { BrowserTab, css, open_tab, role, wait }
 import ../rules/bedroom { Bedroom }
-import ../rules/grid { Block }
+import ../rules/building { Work }
+import ../rules/floor { Floor }
+import ../rules/grid { Block, Square }
 import ../rules/pictures { open_floor }
 import ../rules/project { Project }
-import ../visitor { headline, numbers_in, open_project, open_with, reshape, shown }
+import ../visitor { headline, numbers_in, open_project, open_with, reshape, shown, squares_of_copy }
 
 with test_tabs
 
@@ -88,4 +91,62 @@ test "the new floor is judged by its own area, and is searched too" {
   reshape(tab, :add, (12, 0), (15, 1))
   expect headline(tab) == "Exactly 4 bedrooms fit"
   expect shown(tab, ".ledger b") == "32 squares | 0 squares | 32 squares"
+}
+
+type Column = Int where -2 <= it <= 28
+type Row = Int where -2 <= it <= 20
+type Reach = Int where -3 <= it <= 3
+type Change = drag(work: Work, x: Column, y: Row, right: Reach, down: Reach) | undo | redo
+
+// A round of the search takes 10 ms in a test, and a new outline gets two.
+type Afterward = hurry | wait_one_round | wait_it_out | reload
+type Steps = List<(Change, Afterward)> where 1 <= it.size <= 6
+
+fn saved_floor(tab: BrowserTab) -> Floor {
+  json.decode<Project>(tab.stored(:local, "project") else "").places[0].plan.floor()
+}
+
+fn fits(squares: [Square], floor: Floor) -> Bool {
+  spaces = Set.of(squares.map(square => floor.spaces.get(square)))
+  spaces.size == 1 and not spaces.has(none)
+}
+
+// The squares of each copy that's drawn. It checks that they fit, and that the figures agree.
+fn drawn_copies(tab: BrowserTab) -> List<List<Square>> {
+  copies = List.filled_by(tab.count(css(".copy")), index => squares_of_copy(tab, index + 1))
+  (floor, covered) = (saved_floor(tab), copies.flat_map(squares => squares))
+  expect copies.all(squares => fits(squares, floor)) and Set.of(covered).size == covered.size
+  expect numbers_in(tab.texts(css(".answer h2, .ledger b, tbody b")).join(" "))
+    == [copies.size, covered.size, floor.area() - covered.size, floor.area(), copies.size]
+  copies
+}
+
+test "no count ever shows that's below what still fits of the last one" (steps: Steps) {
+  set_time_limit(120s)
+
+  // This packing is so tight that a first search seldom matches it, so a lost copy shows.
+  tab = open_with("##### ####. #....", open_floor(27, 19))
+  expect try_harder(tab) == 51
+
+  var owed = drawn_copies(tab)
+  for index, (change, afterward) in steps {
+    match change {
+      :drag(work, x, y, right, down) => reshape(tab, work, (x, y), (x + right, y + down))
+      :undo => if tab.is_enabled("Undo") { tab.click("Undo") }
+      :redo => if tab.is_enabled("Redo") { tab.click("Redo") }
+    }
+
+    match afterward {
+      :hurry => {}
+      :wait_one_round => wait(15ms)
+      :wait_it_out => wait(1s)
+      :reload => tab.reload()
+    }
+
+    if index == steps.size - 1 { expect headline(tab) != "Packing…" }
+    if tab.is_visible("Packing…") { continue }
+    (floor, drawn) = (saved_floor(tab), drawn_copies(tab))
+    expect drawn.size >= owed.count(squares => fits(squares, floor))
+    owed = drawn
+  }
 }
