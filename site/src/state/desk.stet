@@ -7,6 +7,7 @@ import ../rules/plan { Plan }
 import ../rules/project { Place, Project, most_places }
 import ../rules/room { Room }
 import ../rules/units { Units }
+import ./results
 
 const example = Project.example()
 
@@ -29,21 +30,27 @@ pub live is_full = @places.size >= most_places
 pub live can_undo = @history.can_undo()
 pub live can_redo = @history.can_redo()
 
+// The copies are saved first, so neither a reload nor another tab finds an outline without them.
+fn change_to(project: Project) {
+  for place in project.places { results.carry_copies_to(place) }
+  @saved.set(project)
+}
+
 // Saves the project as one step that can be undone.
 fn save(project: Project) {
   if project == @saved.value { return }
   @history.record(@saved.value)
-  @saved.set(project)
+  change_to(project)
 }
 
 pub fn step_back() {
   var project = copy @saved.value
-  if @history.undo(edit project) { @saved.set(project) }
+  if @history.undo(edit project) { change_to(project) }
 }
 
 pub fn step_forward() {
   var project = copy @saved.value
-  if @history.redo(edit project) { @saved.set(project) }
+  if @history.redo(edit project) { change_to(project) }
 }
 
 pub fn set_bedroom(take sketched: Bedroom) {

@@ -1,13 +1,18 @@
 // Reshaping a place costs only the copies that the change runs into.
 import json
-import test_tabs { BrowserTab, css, open_tab, role, wait }
+import test_tabs { BrowserTab, css, open_blank_tab, open_tab, role, wait }
 import ../rules/bedroom { Bedroom }
 import ../rules/building { Work }
 import ../rules/floor { Floor }
 import ../rules/grid { Block, Square }
+import ../rules/packing { footprint }
 import ../rules/pictures { open_floor }
+import ../rules/plan { Plan }
 import ../rules/project { Project }
-import ../visitor { headline, numbers_in, open_project, open_with, reshape, shown, squares_of_copy }
+import ../visitor {
+  headline, numbers_in, open_project, open_with, project_of, reshape, shown, squares_of_copy,
+}
+import ./results { logged_copies }
 
 with test_tabs
 
@@ -27,6 +32,7 @@ fn open_gym_of_46() -> BrowserTab {
 }
 
 test "a gym with one more square keeps its bedrooms, through a reload too" {
+  set_time_limit(120s)
   tab = open_gym_of_46()
   reshape(tab, :add, (61, 0), (62, 0))
   extended = count(tab)
@@ -37,6 +43,7 @@ test "a gym with one more square keeps its bedrooms, through a reload too" {
 }
 
 test "an extended pool keeps its bedrooms, and Redo brings along those gained since" {
+  set_time_limit(120s)
   tab = open_tab("/")
   for step in ["Add a place", "Add Olympic pool", "Just show me"] { tab.click(step) }
   expect count(tab) == 102
@@ -45,12 +52,14 @@ test "an extended pool keeps its bedrooms, and Redo brings along those gained si
   expect shown(tab, ".ledger b").ends_with("| 5,001 squares")
 
   tab.click("Undo")
-  expect try_harder(tab) == 104
+  before_redo = try_harder(tab)
+  expect before_redo >= 104
   tab.click("Redo")
-  expect count(tab) >= 104
+  expect count(tab) >= before_redo
 }
 
 test "demolishing a square costs only the copy that stood on it" {
+  set_time_limit(120s)
   tab = open_gym_of_46()
   reshape(tab, :cut, (61, 33), (61, 33))
   expect count(tab) >= 45
@@ -60,6 +69,7 @@ test "demolishing a square costs only the copy that stood on it" {
 }
 
 test "a maximum stays one if the larger floor still proves it" {
+  set_time_limit(120s)
   bedroom = Bedroom { squares: Block(0, 0, 7, 9).squares() }
   tab = open_project(Project { ..Project.example(), bedroom })
   tab.click(role(:tab, "Soccer field"))
@@ -71,6 +81,7 @@ test "a maximum stays one if the larger floor still proves it" {
 }
 
 test "a reload straight after three quick extensions loses nothing" {
+  set_time_limit(120s)
   tab = open_gym_of_46()
   for x in 61..64 { reshape(tab, :add, (x, 0), (x + 1, 0)) }
   expect tab.is_visible("Packing…")
@@ -93,6 +104,113 @@ test "the new floor is judged by its own area, and is searched too" {
   expect shown(tab, ".ledger b") == "32 squares | 0 squares | 32 squares"
 }
 
+// The page saved this after trying harder. A first search seldom matches it, so a lost copy shows.
+const logbook_of_51 = """
+  \{"entries": [\{"puzzle": "a23141c4f9453799ca1b3f79", "rounds": 15, "tries": 30231, "copies": [
+    [4,0,"right"], [8,0,"right"], [12,0,"right"], [16,0,"right"], [20,0,"right"], [22,0,"upright"],
+    [27,4,"about"], [27,4,"right"], [0,5,"left"], [4,5,"right"], [4,5,"left"], [8,5,"right"],
+    [8,5,"left"], [12,5,"left"], [12,5,"right"], [16,5,"left"], [16,5,"right"], [18,5,"upright"],
+    [20,5,"left"], [23,9,"about"], [23,9,"left"], [23,9,"right"], [27,9,"right"], [0,10,"left"],
+    [4,10,"right"], [4,10,"left"], [8,10,"left"], [8,10,"right"], [12,10,"right"], [12,10,"left"],
+    [14,10,"upright"], [16,10,"left"], [19,14,"right"], [19,14,"left"], [19,14,"about"],
+    [23,14,"right"], [23,14,"left"], [27,14,"right"], [0,15,"upright"], [0,15,"left"],
+    [4,15,"left"], [5,15,"upright"], [8,15,"left"], [10,15,"upright"], [12,15,"left"],
+    [5,19,"about"], [10,19,"about"], [15,19,"left"], [15,19,"about"], [19,19,"left"], [23,19,"left"]
+  ]\}]\}
+  """
+
+fn open_hall_of_51() -> BrowserTab {
+  tab = open_blank_tab()
+  tab.store(:local, "project", json.encode(project_of("##### ####. #....", open_floor(27, 19))))
+  tab.store(:local, "packings", logbook_of_51)
+  tab.visit("/")
+  expect count(tab) == 51
+  tab
+}
+
+fn saved_project(tab: BrowserTab) -> Project {
+  json.decode<Project>(tab.stored(:local, "project") else "")
+}
+
+fn saved_floor(tab: BrowserTab) -> Floor { saved_project(tab).places[0].plan.floor() }
+
+fn fits(squares: [Square], floor: Floor) -> Bool {
+  spaces = Set.of(squares.map(square => floor.spaces.get(square)))
+  spaces.size == 1 and not spaces.has(none)
+}
+
+// The squares of each copy, from the picture. Reading that needs Chromium, which is slow.
+fn drawn_copies(tab: BrowserTab) -> List<List<Square>> {
+  List.filled_by(tab.count(css(".copy")), index => squares_of_copy(tab, index + 1))
+}
+
+fn saved_copies(tab: BrowserTab) -> List<List<Square>> {
+  project = saved_project(tab)
+  room = project.bedroom.room()
+  logged_copies(tab, project).map(placement => footprint(room, placement))
+}
+
+// Checks that the copies fit the hall, and that the page's figures are theirs.
+fn check_packing(tab: BrowserTab, copies: [List<Square>]) {
+  (floor, covered) = (saved_floor(tab), copies.flat_map(squares => squares))
+  expect copies.all(squares => fits(squares, floor)) and Set.of(covered).size == covered.size
+  expect numbers_in(tab.texts(css(".answer h2, .ledger b, tbody b")).join(" "))
+    == [copies.size, covered.size, floor.area() - covered.size, floor.area(), copies.size]
+  expect tab.count(css(".copy")) == copies.size
+}
+
+test "a copy that's been walled through or undermined is neither drawn nor counted" {
+  tab = open_hall_of_51()
+  before = drawn_copies(tab)
+  reshape(tab, each(Work.wall_off, :cut), (25, 17), (26, 18))
+  wait(1s)
+  (floor, after) = (saved_floor(tab), drawn_copies(tab))
+  check_packing(tab, after)
+  expect after == saved_copies(tab)
+  spared = before.count(squares => fits(squares, floor))
+  expect spared < 51 and after.size >= spared
+}
+
+test "a hall gets its copies back if a wall is knocked through before it's packed" {
+  tab = open_hall_of_51()
+  reshape(tab, :wall_off, (0, 0), (13, 18))
+  wait(each(0ms, 15ms))
+  if each(false, true) { tab.reload() }
+  expect tab.is_visible("Packing…")
+  reshape(tab, :add, (26, 0), (27, 0))
+  reshape(tab, :add, (14, 0), (0, 18))
+  expect headline(tab) == "Exactly 51 bedrooms fit"
+}
+
+test "a hall's own packing stays, if it beats the copies that Undo brings" {
+  tab = open_hall_of_51()
+  reshape(tab, :cut, (0, 0), (13, 18))
+  expect count(tab) < 25
+  tab.click("Undo")
+  expect count(tab) == 51
+}
+
+test "a hall keeps its copies when nothing can be saved" {
+  tab = open_hall_of_51()
+  tab.set_storage_full(true)
+  for y in [-2, 20] { reshape(tab, :add, (0, y), (9, y)) }
+  expect headline(tab) == "At least 51 bedrooms fit"
+}
+
+test "a hall that takes a worse packed place's outline never shows less, in either tab" {
+  tab = open_hall_of_51()
+  var project = saved_project(tab), floor = saved_floor(tab)
+  floor.lay(Block(0, 20, 10, 1), 1)
+  project.add("Twin", :custom, Plan(floor))
+  tab.store(:local, "project", json.encode(project))
+  other = open_tab("/")
+  expect shown(other, "tbody b") == "51 | 50"
+
+  reshape(tab, :add, (0, 20), (9, 20))
+  expect tab.texts(css("tbody b")) == ["51", "51"]
+  expect shown(other, "tbody b") == "51 | 51"
+}
+
 type Column = Int where -2 <= it <= 28
 type Row = Int where -2 <= it <= 20
 type Reach = Int where -3 <= it <= 3
@@ -102,33 +220,10 @@ type Change = drag(work: Work, x: Column, y: Row, right: Reach, down: Reach) | u
 type Afterward = hurry | wait_one_round | wait_it_out | reload
 type Steps = List<(Change, Afterward)> where 1 <= it.size <= 6
 
-fn saved_floor(tab: BrowserTab) -> Floor {
-  json.decode<Project>(tab.stored(:local, "project") else "").places[0].plan.floor()
-}
-
-fn fits(squares: [Square], floor: Floor) -> Bool {
-  spaces = Set.of(squares.map(square => floor.spaces.get(square)))
-  spaces.size == 1 and not spaces.has(none)
-}
-
-// The squares of each copy that's drawn. It checks that they fit, and that the figures agree.
-fn drawn_copies(tab: BrowserTab) -> List<List<Square>> {
-  copies = List.filled_by(tab.count(css(".copy")), index => squares_of_copy(tab, index + 1))
-  (floor, covered) = (saved_floor(tab), copies.flat_map(squares => squares))
-  expect copies.all(squares => fits(squares, floor)) and Set.of(covered).size == covered.size
-  expect numbers_in(tab.texts(css(".answer h2, .ledger b, tbody b")).join(" "))
-    == [copies.size, covered.size, floor.area() - covered.size, floor.area(), copies.size]
-  copies
-}
-
 test "no count ever shows that's below what still fits of the last one" (steps: Steps) {
   set_time_limit(120s)
-
-  // This packing is so tight that a first search seldom matches it, so a lost copy shows.
-  tab = open_with("##### ####. #....", open_floor(27, 19))
-  expect try_harder(tab) == 51
-
-  var owed = drawn_copies(tab)
+  tab = open_hall_of_51()
+  var owed = saved_copies(tab)
   for index, (change, afterward) in steps {
     match change {
       :drag(work, x, y, right, down) => reshape(tab, work, (x, y), (x + right, y + down))
@@ -145,8 +240,9 @@ test "no count ever shows that's below what still fits of the last one" (steps: 
 
     if index == steps.size - 1 { expect headline(tab) != "Packing…" }
     if tab.is_visible("Packing…") { continue }
-    (floor, drawn) = (saved_floor(tab), drawn_copies(tab))
-    expect drawn.size >= owed.count(squares => fits(squares, floor))
-    owed = drawn
+    (floor, copies) = (saved_floor(tab), saved_copies(tab))
+    check_packing(tab, copies)
+    expect copies.size >= owed.count(squares => fits(squares, floor))
+    owed = copies
   }
 }

@@ -9,6 +9,7 @@ import ../rules/logbook { Entry, Logbook }
 import ../rules/packing { Packing }
 import ../rules/placement { Placement }
 import ../rules/plan { Plan }
+import ../rules/project { Place }
 import ../rules/room { Room }
 import ../rules/search
 import ./desk
@@ -35,11 +36,29 @@ pub data Outcome {
   rounds_wanted: Int = first_rounds,
   // How many copies it had when the person last asked for a harder try.
   count_before: Int? = none,
+  // What was on show before the place was reshaped, whether or not it fits here.
+  earlier_copies: List<Placement>,
 }
 
 pub fn Outcome.is_searching(self) -> Bool { @rounds < @rounds_wanted and not @packing.is_maximum() }
 
-live logbook = storage.slot("packings", Logbook {})
+// It isn't shown until the first rounds are over, so that the copies only fly in once.
+fn Outcome.is_ready(self) -> Bool { @rounds >= first_rounds or not @is_searching() }
+
+fn Outcome.keep_better(edit self, copies: [Placement]) {
+  if copies.size <= @packing.copies.size { return }
+  @packing.edit_value(packing => packing.keep_better(copies))
+}
+
+// Tries copies from elsewhere. A harder try that's already over gets no credit for them.
+fn Outcome.inherit(edit self, copies: [Placement]) {
+  count = @packing.copies.size
+  @keep_better(copies)
+  if @is_searching() { return }
+  @count_before = @count_before.map(before => before + @packing.copies.size - count)
+}
+
+live logbook = storage.slot("packings", Logbook {}, on.outside_change: follow_logbook())
 var outcomes = Map<Text, Outcome>()
 
 // Each place's puzzle, by the place's id.
@@ -58,10 +77,9 @@ live next_puzzle = @next_id.map(id => @puzzles[id])
 
 fn needs_search(name: Str) -> Bool { @outcomes.get(name)?.is_searching() else true }
 
-// This is none until the first rounds are over, so that the copies only fly in once.
 pub fn outcome_for(place_id: Int) -> Outcome? {
   outcome = try @outcomes.get((try @puzzles.get(place_id)).name)
-  if outcome.rounds < first_rounds and outcome.is_searching() { none } else { outcome }
+  if outcome.is_ready() { outcome } else { none }
 }
 
 pub fn try_harder(place_id: Int) {
@@ -72,11 +90,37 @@ pub fn try_harder(place_id: Int) {
   }
 }
 
+// If a place is about to get a different outline, this starts that off with the copies that still
+// fit, unless it has a better packing already.
+pub fn carry_copies_to(place: Place) {
+  before = @puzzles.get(place.id) else return
+  if place.plan == before.plan { return }
+
+  puzzle = Puzzle(before.room, place.plan)
+  var outcome = take_up(puzzle)
+  current = take_up(before)
+
+  // Of several quick changes, one may give back the floor that another took.
+  outcome.earlier_copies = if current.is_ready() {
+    current.packing.copies
+  } else {
+    current.earlier_copies
+  }
+
+  // Another tab may have logged a different packing of the same count.
+  logged = @logbook.value.look_up(before.name)
+  for copies in Set.of([current.packing.copies, outcome.earlier_copies, logged.copies]) {
+    outcome.inherit(copies)
+  }
+
+  record(puzzle.name, outcome)
+}
+
 task keep_searching {
   restart on @next_puzzle
 
   puzzle = copy @next_puzzle else return
-  if not @outcomes.has(puzzle.name) { begin(puzzle) }
+  if not @outcomes.has(puzzle.name) { @outcomes[puzzle.name] = take_up(puzzle) }
   while needs_search(puzzle.name) {
     (best, round) = (copy @outcomes[puzzle.name].packing.copies, @outcomes[puzzle.name].rounds)
     proposal = await worker.run(() => run_round(puzzle, best, round))
@@ -90,13 +134,25 @@ fn run_round(puzzle: Puzzle, best: [Placement], round: Int) -> search.Proposal {
   search.propose(Packing(puzzle.room, puzzle.plan.floor(), best), round)
 }
 
-// Takes up a puzzle from wherever the logbook left it.
-fn begin(puzzle: Puzzle) {
+// Takes up a puzzle from wherever this tab left it, or else the logbook.
+fn take_up(puzzle: Puzzle) -> Outcome {
   @outcomes.retain((name, _) => @names_in_use.has(name))
+  @logbook.read_again()
+  if @outcomes.get(puzzle.name) is some(outcome) { return outcome }
 
   entry = @logbook.value.look_up(puzzle.name)
   packing = Frozen.of(Packing(puzzle.room, puzzle.plan.floor(), entry.copies))
-  @outcomes[puzzle.name] = Outcome { packing, rounds: entry.rounds, tries: entry.tries }
+  Outcome {
+    packing,
+    rounds: entry.rounds,
+    tries: entry.tries,
+    earlier_copies: entry.earlier_copies,
+  }
+}
+
+// Another tab may be about to reshape a place into an outline that this one has packed less well.
+fn follow_logbook() {
+  for name in @outcomes.keys() { @outcomes[name].inherit(@logbook.value.look_up(name).copies) }
 }
 
 fn finish_round(name: Str, proposal: search.Proposal) {
@@ -105,21 +161,23 @@ fn finish_round(name: Str, proposal: search.Proposal) {
   logged = @logbook.value.look_up(name)
 
   var outcome = @outcomes[name]
-  for copies in [logged.copies, proposal.copies] {
-    if copies.size <= outcome.packing.copies.size { continue }
-    outcome.packing.edit_value(packing => packing.keep_better(copies))
-  }
-
+  for copies in [logged.copies, proposal.copies] { outcome.keep_better(copies) }
   outcome.rounds += 1
   outcome.tries += proposal.tries
+  record(name, outcome)
+}
+
+fn record(name: Str, take outcome: Outcome) {
+  if outcome.is_ready() { outcome.earlier_copies.clear() }
   entry = Entry {
     puzzle: name,
     copies: outcome.packing.copies,
     rounds: u32(outcome.rounds),
     tries: u32(outcome.tries),
+    earlier_copies: outcome.earlier_copies,
   }
 
-  in_use = @names_in_use
+  in_use = @names_in_use + [entry.puzzle]
   @logbook.change(it => it.write(entry, in_use))
   @outcomes[name] = outcome
 }

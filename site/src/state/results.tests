@@ -1,5 +1,6 @@
 import test_tabs { BrowserTab, css, open_tab, wait }
 import ../rules/pictures { open_floor }
+import ../rules/project { Project }
 import ../visitor { headline, open_with, shown, sketch }
 
 with test_tabs
@@ -33,6 +34,11 @@ test "a floor that's too small is told apart from one that's too narrow" {
 
 fn saved_book(tab: BrowserTab) -> Logbook {
   json.decode<Logbook>(tab.stored(:local, "packings") else "")
+}
+
+// The copies that are saved for the outline that the hall has in this project.
+pub fn logged_copies(tab: BrowserTab, project: Project) -> List<Placement> {
+  saved_book(tab).look_up(Puzzle(project.bedroom.room(), project.places[0].plan).name).copies
 }
 
 // Writes over the hall's entry, as if these copies were the best that had been found.
