@@ -25,9 +25,16 @@ spec fn squares_under(room: Room, copies: [Placement]) -> [Square] {
   copies.flat_map(placement => room.squares.map(square => placement.carry(square)))
 }
 
+spec fn are_apart(room: Room, copies: [Placement]) -> Bool {
+  squares_under(room, copies).all_distinct(square => square)
+}
+
+spec fn those_within_walls(room: Room, copies: [Placement], floor: Floor) -> [Placement] {
+  copies.filter(placement => is_within_walls(room, placement, floor))
+}
+
 spec fn all_fit(room: Room, copies: [Placement], floor: Floor) -> Bool {
-  copies.all(placement => is_within_walls(room, placement, floor))
-    and squares_under(room, copies).all_distinct(square => square)
+  copies.all(placement => is_within_walls(room, placement, floor)) and are_apart(room, copies)
 }
 
 pub type Packing {
@@ -51,12 +58,17 @@ pub type Packing {
 pub fn Packing.new(take room: Room, take floor: Floor, proposed: [Placement]) -> Packing {
   claim identical(result.room, room) and identical(result.floor, floor)
   claim if all_fit(room, proposed, floor) { result.copies == proposed }
+  claim if are_apart(room, proposed) { result.copies == those_within_walls(room, proposed, floor) }
 
   var copies = List<Placement>(), cover = Cover {}
   for at, placement in proposed {
     invariant cover.squares == squares_under(room, copies)
     invariant every square in cover.squares { floor.spaces.has(square) }
     invariant if all_fit(room, proposed, floor) { copies == proposed[..at] }
+    invariant every square in cover.squares { squares_under(room, proposed[..at]).has(square) }
+    invariant if are_apart(room, proposed) {
+      copies == those_within_walls(room, proposed[..at], floor)
+    }
 
     proof is_apart_from_earlier(room, proposed, at)
     if is_in_one_space(room, placement, floor) and cover.add(footprint(room, placement)) {
@@ -101,6 +113,11 @@ pub fn Packing.keep_better(edit self, proposed: [Placement]) {
   claim @room == old @room and @floor == old @floor
   claim @copies.size > old @copies.size or identical(self, old self)
   claim if all_fit(old @room, proposed, old @floor) { @copies.size >= proposed.size }
+
+  // So copies from another floor cost no more than those that this floor's walls run into.
+  claim if are_apart(old @room, proposed) {
+    @copies.size >= those_within_walls(old @room, proposed, old @floor).size
+  }
 
   if proposed.size <= @copies.size { return }
   rival = Packing(@room, @floor, proposed)
