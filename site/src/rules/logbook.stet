@@ -1,6 +1,7 @@
 // The best packings that have been found, so that a reload or a change of mind doesn't lose them.
 // An entry is only a proposal, and is checked by `Packing` like any other.
 import json { Json }
+import ./packing { Packing }
 import ./placement { Placement }
 
 // The browser's storage is small, so this limits what's kept for outlines that are no longer drawn.
@@ -26,10 +27,51 @@ pub fn Logbook.look_up(self, puzzle: Str) -> Entry {
 // The space that an entry takes, in copies. Its name and its counts are worth about five.
 fn Entry.weight(self) -> Int { @copies.size + 5 }
 
-// The oldest entries make way if they have to, but never one whose puzzle is `in_use`.
-pub fn Logbook.write(edit self, take entry: Entry, in_use: [Text], limit: Int = history_limit) {
+// Logs `packing`, unless more of the copies that are logged already fit its floor. The oldest
+// entries make way if they have to, but never this one, or one whose puzzle is `in_use`.
+pub fn Logbook.write(
+  edit self,
+  entry: Entry,
+  packing: Packing,
+  in_use: [Text],
+  limit: Int = history_limit,
+) {
+  proved require entry.copies == packing.copies
+
+  // A reload gets the better of the two counts.
+  spec logged = (old self).look_up(entry.puzzle).copies
+  claim packing.count_fitting(@look_up(entry.puzzle).copies)
+    == max(packing.count_fitting(logged), packing.copies.size)
+  claim @look_up(entry.puzzle) == entry
+    or @look_up(entry.puzzle) == Entry { ..entry, copies: logged }
+
+  // No other place loses anything by it.
+  claim every puzzle in in_use {
+    puzzle == entry.puzzle or @look_up(puzzle) == (old self).look_up(puzzle)
+  }
+
+  var best = entry
+  rival = @look_up(entry.puzzle).copies
+  if rival.size > best.copies.size and packing.count_fitting(rival) > best.copies.size {
+    best.copies = rival
+  }
+
+  @put(best)
+  @trim(in_use + [entry.puzzle], limit)
+}
+
+fn Logbook.put(edit self, entry: Entry) {
+  claim every puzzle: Text {
+    @look_up(puzzle) == if puzzle == entry.puzzle { entry } else { (old self).look_up(puzzle) }
+  }
+
   @entries.retain(other => other.puzzle != entry.puzzle)
   @entries.push(entry)
+}
+
+fn Logbook.trim(edit self, in_use: [Text], limit: Int) {
+  claim every puzzle in in_use { @look_up(puzzle) == (old self).look_up(puzzle) }
+
   for edit other in @entries {
     if not in_use.has(other.puzzle) { other.earlier_copies.clear() }
   }
@@ -38,23 +80,4 @@ pub fn Logbook.write(edit self, take entry: Entry, in_use: [Text], limit: Int = 
   while weight > limit and @entries.find_where(it => not in_use.has(it.puzzle)) is some(oldest) {
     weight -= @entries.remove(oldest).weight()
   }
-}
-
-test "when it's full, the oldest entry that isn't in use goes" {
-  var logbook = Logbook {}
-  for puzzle in ["field", "gym", "pool", "gym", "rink"] {
-    logbook.write(Entry { puzzle, copies: [Placement(0, 0, :upright)] }, ["field"], limit: 12)
-  }
-
-  expect logbook.entries.map(entry => entry.puzzle) == ["field", "gym", "rink"]
-  expect logbook.look_up("pool").copies.is_empty()
-}
-
-test "earlier copies take up space only while their outline is in use" {
-  var logbook = Logbook {}
-  for puzzle in ["gym", "pool"] {
-    logbook.write(Entry { puzzle, earlier_copies: [Placement(0, 0, :upright)] }, [puzzle])
-  }
-
-  expect logbook.entries.map(entry => entry.earlier_copies.size) == [0, 1]
 }

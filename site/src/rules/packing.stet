@@ -57,6 +57,7 @@ pub type Packing {
 // Lays the proposed copies in order, and leaves out any that doesn't fit.
 pub fn Packing.new(take room: Room, take floor: Floor, proposed: [Placement]) -> Packing {
   claim identical(result.room, room) and identical(result.floor, floor)
+  claim result.copies.size <= proposed.size
   claim if all_fit(room, proposed, floor) { result.copies == proposed }
   claim if are_apart(room, proposed) { result.copies == those_within_walls(room, proposed, floor) }
 
@@ -122,6 +123,14 @@ pub fn Packing.keep_better(edit self, proposed: [Placement]) {
   if proposed.size <= @copies.size { return }
   rival = Packing(@room, @floor, proposed)
   if rival.copies.size > @copies.size { self = rival }
+}
+
+// How many of these copies would stay, if they were laid on this packing's floor instead.
+pub fn Packing.count_fitting(self, proposed: [Placement]) -> Int {
+  claim result <= proposed.size
+  claim if all_fit(@room, proposed, @floor) { result == proposed.size }
+
+  Packing(@room, @floor, proposed).copies.size
 }
 
 // How many whole rooms the floor's area would hold, if their shape didn't matter.

@@ -177,7 +177,7 @@ fn record(name: Str, take outcome: Outcome) {
     earlier_copies: outcome.earlier_copies,
   }
 
-  in_use = @names_in_use + [entry.puzzle]
-  @logbook.change(it => it.write(entry, in_use))
+  (packing, in_use) = (copy outcome.packing, copy @names_in_use)
   @outcomes[name] = outcome
+  @logbook.change(it => it.write(entry, packing.value, in_use))
 }

@@ -1,7 +1,8 @@
 import test_tabs { BrowserTab, css, open_tab, wait }
+import ../rules/catalog { rectangle }
 import ../rules/pictures { open_floor }
 import ../rules/project { Project }
-import ../visitor { headline, open_with, shown, sketch }
+import ../visitor { headline, open_project, open_with, project_of, reshape, shown, sketch }
 
 with test_tabs
 
@@ -42,10 +43,10 @@ pub fn logged_copies(tab: BrowserTab, project: Project) -> List<Placement> {
 }
 
 // Writes over the hall's entry, as if these copies were the best that had been found.
-fn log(tab: BrowserTab, copies: [Placement]) {
+fn log(tab: BrowserTab, copies: [Placement], is_heard: Bool = true) {
   var book = saved_book(tab)
   book.entries[0] = Entry { puzzle: book.entries[0].puzzle, copies, rounds: 2 }
-  tab.store(:local, "packings", json.encode(book))
+  tab.store(:local, "packings", json.encode(book), is_heard: is_heard)
 }
 
 test "what trying harder gains is kept, through a reload and in another tab" {
@@ -64,17 +65,33 @@ test "what trying harder gains is kept, through a reload and in another tab" {
   expect headline(tab) == "At least 4 bedrooms fit"
 }
 
+const in_corners = [(0, 0), (5, 0), (0, 5), (5, 5)].map(((x, y)) => Placement(x, y, :upright))
+
 test "a better packing from another tab is taken up, and not written over" {
   tab = open_with("### ### ###", open_floor(8, 8))
   log(tab, [])
   tab.reload()
   expect headline(tab) == "No bedroom has fit so far"
 
-  in_corners = [(0, 0), (5, 0), (0, 5), (5, 5)].map(((x, y)) => Placement(x, y, :upright))
   log(tab, in_corners)
   tab.click("Try harder")
   expect headline(tab) == "At least 4 bedrooms fit"
   expect saved_book(tab).entries[0].copies == in_corners
+}
+
+test "a tab that missed a better packing doesn't write over it by reshaping a place" {
+  var project = project_of("### ### ###", open_floor(8, 8))
+  project.add("Closet", :custom, rectangle(4, 4))
+  tab = open_project(project)
+  log(tab, [Placement(2, 2, :upright)])
+  tab.reload()
+  expect shown(tab, "tbody b") == "1 | 1"
+
+  log(tab, in_corners, is_heard: false)
+  tab.click("Show Closet")
+  reshape(tab, :add, (0, 0), (7, 7))
+  expect logged_copies(tab, project) == in_corners
+  expect shown(tab, "tbody b") == "4 | 4"
 }
 
 test "a packing outlasts new furniture, and comes back with its outline" {

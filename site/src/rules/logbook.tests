@@ -1,0 +1,73 @@
+import ./pictures { open_floor, plain_room }
+
+// Copies side by side, of which the hall holds three.
+fn row_of(count: Int, from: Int = 0) -> List<Placement> {
+  List.filled_by(count, index => Placement(from + 4 * index, 0, :upright))
+}
+
+fn hall_with(count: Int) -> Packing { Packing(plain_room(4, 2), open_floor(12, 2), row_of(count)) }
+
+test "when it's full, the oldest entry that isn't in use goes" {
+  var logbook = Logbook {}
+  for puzzle in ["field", "gym", "pool", "gym", "rink"] {
+    logbook.write(Entry { puzzle, copies: row_of(1) }, hall_with(1), ["field"], limit: 6)
+  }
+
+  expect logbook.entries.map(entry => entry.puzzle) == ["field", "gym", "rink"]
+  expect logbook.look_up("pool").copies.is_empty()
+}
+
+test "earlier copies take up space only while their outline is in use" {
+  var logbook = Logbook {}
+  for puzzle in ["gym", "pool"] {
+    logbook.write(Entry { puzzle, earlier_copies: row_of(1) }, hall_with(0), [puzzle])
+  }
+
+  expect logbook.entries.map(entry => entry.earlier_copies.size) == [0, 1]
+}
+
+fn after_writing_two(logged: [Placement]) -> List<Placement> {
+  var logbook = Logbook { entries: [Entry { puzzle: "hall", copies: logged }] }
+  logbook.write(Entry { puzzle: "hall", copies: row_of(2) }, hall_with(2), [], limit: 0)
+  logbook.look_up("hall").copies
+}
+
+expect after_writing_two(row_of(1)) == row_of(2)
+expect after_writing_two(row_of(3)) == row_of(3)
+
+// A tie goes to the copies that are on show, so that a reload doesn't move them.
+expect after_writing_two(row_of(2, from: 1)) == row_of(2)
+
+// A damaged entry can't keep a real packing out, however many copies it lists.
+expect after_writing_two(row_of(9, from: 8)) == row_of(2)
+
+type Name = gym | pool | rink | field
+type Count = Int where 0 <= it <= 3
+type Limit = Int where 0 <= it <= 24
+
+test "it keeps the best of each puzzle in use, and of the latest others that there's room for" (
+  writes: List<(Name, Count, Set<Name>)>,
+  limit: Limit,
+) {
+  var logbook = Logbook {}, model = List<(Name, Int)>()
+  for (name, count, in_use) in writes {
+    names: List<Text> = in_use.keys().map(it => "{it.name}")
+    logbook.write(
+      Entry { puzzle: name.name, copies: row_of(count) },
+      hall_with(count),
+      names,
+      limit,
+    )
+
+    best = max(count, model.first_where(it => it.0 == name)?.1 else 0)
+    var latest_first: List<(Name, Int)> = [(name, best)], spent = 0
+    for (other, copies) in model.reversed().filter(it => it.0 != name) {
+      if not in_use.has(other) { spent += copies + 5 }
+      if in_use.has(other) or spent <= limit { latest_first.push((other, copies)) }
+    }
+
+    model = latest_first.reversed()
+    expect logbook.entries.map(it => "{it.puzzle} {it.copies.size}")
+      == model.map(it => "{it.0.name} {it.1}")
+  }
+}
