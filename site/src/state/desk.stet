@@ -32,9 +32,14 @@ pub live can_redo = @history.can_redo()
 
 // The copies are saved first, so neither a reload nor another tab finds an outline without them.
 fn change_to(project: Project) {
-  for place in project.places { results.carry_copies_to(place) }
-  @saved.set(project)
+  claim store(project) called
+
+  results.carry_copies_to(project)
+  store(project)
 }
+
+// The claims in app.stet make this the only way to save a project, and `change_to` its only caller.
+fn store(project: Project) { @saved.set(project) }
 
 // Saves the project as one step that can be undone.
 fn save(project: Project) {

@@ -9,7 +9,7 @@ import ../rules/logbook { Entry, Logbook }
 import ../rules/packing { Packing }
 import ../rules/placement { Placement }
 import ../rules/plan { Plan }
-import ../rules/project { Place }
+import ../rules/project { Place, Project }
 import ../rules/room { Room }
 import ../rules/search
 import ./desk
@@ -90,9 +90,16 @@ pub fn try_harder(place_id: Int) {
   }
 }
 
+// Has to be called while the page still has the project that this one replaces.
+pub fn carry_copies_to(project: Project) {
+  claim every place in project.places { carry_copies_of(place) called }
+
+  for place in project.places { carry_copies_of(place) }
+}
+
 // If a place is about to get a different outline, this starts that off with the copies that still
 // fit, unless it has a better packing already.
-pub fn carry_copies_to(place: Place) {
+fn carry_copies_of(place: Place) {
   before = @puzzles.get(place.id) else return
   if place.plan == before.plan { return }
 

@@ -1,7 +1,6 @@
 import test_tabs { BrowserTab, css, open_tab, wait }
 import ../rules/catalog { rectangle }
 import ../rules/pictures { open_floor }
-import ../rules/project { Project }
 import ../visitor { headline, open_project, open_with, project_of, reshape, shown, sketch }
 
 with test_tabs
