@@ -29,6 +29,10 @@ pub fn open_with(bedroom: Str, hall: Floor) -> BrowserTab {
   open_project(project_of(bedroom, hall))
 }
 
+pub fn saved_project(tab: BrowserTab) -> Project {
+  json.decode<Project>(tab.stored(:local, "project") else "")
+}
+
 // The text of what matches, once any search is over.
 pub fn shown(tab: BrowserTab, selector: Str) -> Text {
   wait(1s)
@@ -49,24 +53,25 @@ pub fn sketch(tab: BrowserTab, from: (Int, Int), to: (Int, Int)) {
   tab.pointer_up()
 }
 
-const outline_editor = ".reshape .sketchpad"
-
 // Makes one change to the chosen place, by the keys, and lets no time pass.
 pub fn reshape(tab: BrowserTab, work: Work, from: (Int, Int), to: (Int, Int)) {
   tab.click("Reshape")
   tab.click(work.label)
-  tab.focus(css(outline_editor))
-  for (x, y) in [from, to] {
-    move_cursor(tab, "x", x, "left", "right")
-    move_cursor(tab, "y", y, "up", "down")
-    tab.press("space")
-  }
-
+  drag_by_keys(tab, ".reshape .sketchpad", from, to)
   tab.click("Pack")
 }
 
-fn move_cursor(tab: BrowserTab, axis: Str, to: Int, back: Str, forward: Str) {
-  distance = to - numbers_in(tab.attribute(css("{outline_editor} .cursor"), axis) else "")[0]
+pub fn drag_by_keys(tab: BrowserTab, pad: Str, from: (Int, Int), to: (Int, Int)) {
+  tab.focus(css(pad))
+  for (x, y) in [from, to] {
+    move_cursor(tab, pad, "x", x, "left", "right")
+    move_cursor(tab, pad, "y", y, "up", "down")
+    tab.press("space")
+  }
+}
+
+fn move_cursor(tab: BrowserTab, pad: Str, axis: Str, to: Int, back: Str, forward: Str) {
+  distance = to - numbers_in(tab.attribute(css("{pad} .cursor"), axis) else "")[0]
   arrow = if distance < 0 { back } else { forward }
   for _ in 0..distance.abs() / 10 { tab.press("shift+{arrow}") }
   for _ in 0..distance.abs() % 10 { tab.press(arrow) }

@@ -24,3 +24,9 @@ pub fn open_floor(width: Int, height: Int) -> Floor {
 }
 
 pub fn plain_room(width: Int, height: Int) -> Room { Room(Block(0, 0, width, height).squares()) }
+
+// Whether the squares are all on the floor, and in one space.
+pub fn fits(squares: [Square], floor: Floor) -> Bool {
+  spaces = Set.of(squares.map(square => floor.spaces.get(square)))
+  spaces.size == 1 and not spaces.has(none)
+}

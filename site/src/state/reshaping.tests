@@ -6,11 +6,11 @@ import ../rules/building { Work }
 import ../rules/floor { Floor }
 import ../rules/grid { Block, Square }
 import ../rules/packing { footprint }
-import ../rules/pictures { open_floor }
+import ../rules/pictures { fits, open_floor }
 import ../rules/plan { Plan }
 import ../rules/project { Project }
 import ../visitor {
-  headline, numbers_in, open_project, open_with, project_of, reshape, shown, squares_of_copy,
+  headline, numbers_in, open_project, open_with, project_of, reshape, saved_project, shown, squares_of_copy,
 }
 import ./results { logged_copies }
 
@@ -128,16 +128,7 @@ fn open_hall_of_51() -> BrowserTab {
   tab
 }
 
-fn saved_project(tab: BrowserTab) -> Project {
-  json.decode<Project>(tab.stored(:local, "project") else "")
-}
-
 fn saved_floor(tab: BrowserTab) -> Floor { saved_project(tab).places[0].plan.floor() }
-
-fn fits(squares: [Square], floor: Floor) -> Bool {
-  spaces = Set.of(squares.map(square => floor.spaces.get(square)))
-  spaces.size == 1 and not spaces.has(none)
-}
 
 // The squares of each copy, from the picture. Reading that needs Chromium, which is slow.
 fn drawn_copies(tab: BrowserTab) -> List<List<Square>> {

@@ -32,13 +32,15 @@ test "a floor that's too small is told apart from one that's too narrow" {
   expect headline(open_with(bed_sized, open_floor(8, 1))) == "No bedroom has fit so far"
 }
 
-fn saved_book(tab: BrowserTab) -> Logbook {
+pub fn saved_book(tab: BrowserTab) -> Logbook {
   json.decode<Logbook>(tab.stored(:local, "packings") else "")
 }
 
+pub fn puzzle_name(room: Room, plan: Plan) -> Text { Puzzle(room, plan).name }
+
 // The copies that are saved for the outline that the hall has in this project.
 pub fn logged_copies(tab: BrowserTab, project: Project) -> List<Placement> {
-  saved_book(tab).look_up(Puzzle(project.bedroom.room(), project.places[0].plan).name).copies
+  saved_book(tab).look_up(puzzle_name(project.bedroom.room(), project.places[0].plan)).copies
 }
 
 // Writes over the hall's entry, as if these copies were the best that had been found.

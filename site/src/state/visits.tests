@@ -1,0 +1,242 @@
+// Whole visits, with several places, bedrooms and tabs, in which no place may lose a bedroom.
+//
+// A search would soon make up a loss on floors this small. So the logbook is read straight after
+// each step, before any search has run.
+import json
+import test_tabs { BrowserTab, css, open_blank_tab, open_tab, role, wait }
+import ../rules/building { Work }
+import ../rules/catalog { rectangle }
+import ../rules/grid { Square }
+import ../rules/logbook { Entry, Logbook }
+import ../rules/packing { footprint }
+import ../rules/pictures { fits, open_floor }
+import ../rules/placement { Placement }
+import ../rules/plan { Plan }
+import ../rules/project { Place }
+import ../visitor { drag_by_keys, numbers_in, project_of, reshape, saved_project }
+import ./results { puzzle_name, saved_book }
+
+with test_tabs
+
+// There are few drags, so that outlines often come back, and two places often share one.
+table Drag   | from: (Int, Int) | to: (Int, Int) {
+  everything | (0, 0)           | (9, 6)
+  west_end   | (0, 0)           | (1, 6)
+  east_end   | (7, 0)           | (9, 6)
+  pillar     | (4, 3)           | (4, 3)
+}
+
+// The last of these leaves the bedroom in pieces.
+table Sketch | tool: Str   | from: (Int, Int) | to: (Int, Int) {
+  widen      | "Add floor" | (1, 1)           | (4, 3)
+  narrow     | "Cut away"  | (4, 1)           | (4, 3)
+  add_nook   | "Add floor" | (2, 1)           | (2, 4)
+  split      | "Cut away"  | (2, 1)           | (2, 4)
+}
+
+type Position = Int where 0 <= it <= 2
+
+type Step =
+  | reshape(Position, Work, Drag)
+  | try_harder(Position)
+  | remove(Position)
+  | add_place
+  | sketch(Sketch)
+  | furnish
+  | undo
+  | redo
+  | fill_logbook
+  | switch_tabs
+
+// A round of the search takes 10 ms in a test.
+type Afterward = hurry | wait_one_round | wait_it_out | reload
+
+data Outlines { room: List<Square>, plan: Plan }
+
+type Visit {
+  // The person is at the first of these.
+  tabs: List<BrowserTab>,
+  // The most copies that have been logged, for all that the page has to remember.
+  records: Map<Outlines, Int> = Map(),
+  // The squares of the copies that each place last showed, by its id and the bedroom.
+  last_shown: Map<(Int, List<Square>), List<List<Square>>> = Map(),
+  is_logbook_full: Bool = false,
+}
+
+// Each place starts with a poor packing, so that trying harder has something to gain.
+fn Visit.new() -> Visit {
+  var project = project_of("### ### ###", open_floor(10, 7))
+  project.add("Barn", :custom, rectangle(7, 7))
+  room = project.bedroom.room()
+  entries = project.places.map(place => Entry {
+    puzzle: puzzle_name(room, place.plan),
+    copies: [Placement(1, 0, :upright), Placement(4, 3, :upright)],
+    rounds: 2,
+  })
+
+  tab = open_blank_tab()
+  tab.store(:local, "project", json.encode(project))
+  tab.store(:local, "packings", json.encode(Logbook { entries }))
+  tab.visit("/")
+  var visit = Visit { tabs: [tab] }
+  visit.pause(:wait_it_out)
+  visit
+}
+
+// Returns none if there are no places.
+fn choose(tab: BrowserTab, position: Position) -> Text? {
+  names = tab.texts(role(:tab))
+  name = try names.get(position % max(names.size, 1))
+  tab.click(role(:tab, name))
+  name
+}
+
+const filler = Entry { puzzle: "filler", copies: List.filled(20_000, Placement(0, 0, :left)) }
+
+fn Visit.take_step(edit self, step: Step) {
+  tab = copy @tabs[0]
+  match step {
+    :reshape(position, work, drag) => if choose(tab, position) is not none {
+      reshape(tab, work, drag.from, drag.to)
+    }
+    :try_harder(position) => if choose(tab, position) is not none and tab.is_visible("Try harder") {
+      tab.click("Try harder")
+    }
+    :remove(position) => if choose(tab, position) is some(name) { tab.click("Remove {name}") }
+    :add_place => {
+      tab.click("Add a place")
+      tab.type("Length (m)", "5")
+      tab.type("Width (m)", "3.5")
+      tab.click("Add")
+      if tab.is_visible("Just show me") { tab.click("Just show me") }
+    }
+    :sketch(sketch) => {
+      tab.click(sketch.tool)
+      drag_by_keys(tab, ".sketch .sketchpad", sketch.from, sketch.to)
+
+      // A click that took the focus from the paper would need Chromium, which is slow.
+      tab.focus(sketch.tool)
+    }
+    :furnish => tab.click("Cat")
+    :undo => if tab.is_enabled("Undo") { tab.click("Undo") }
+    :redo => if tab.is_enabled("Redo") { tab.click("Redo") }
+    :fill_logbook => if not @is_logbook_full {
+      // It's the latest entry, so the next write drops every other that it's allowed to.
+      tab.store(:local, "packings", json.encode(Logbook {
+        entries: saved_book(tab).entries + [filler],
+      }))
+    }
+    :switch_tabs => {
+      if @tabs.size == 1 { @tabs.push(open_tab("/")) }
+      @tabs.reverse()
+    }
+  }
+
+  @check()
+}
+
+fn Visit.pause(edit self, afterward: Afterward) {
+  match afterward {
+    :hurry => return
+    :wait_one_round => wait(15ms)
+    :reload => @tabs[0].reload()
+    :wait_it_out => {
+      wait(3s)
+      expect not @tabs[0].is_visible("Packing…")
+      expect @tabs.all(tab => tab.texts(css("tbody tr")) == @tabs[0].texts(css("tbody tr")))
+    }
+  }
+
+  @check()
+}
+
+// The place's count in the table, if it has one.
+fn shown_count(rows: [Text], place: Place) -> Int? {
+  at = rows.find(place.name) else panic("every place has a row")
+  (try rows.get(at + 1)).to_int()
+}
+
+fn Visit.check(edit self) {
+  tab = copy @tabs[0]
+  (project, book) = (saved_project(tab), saved_book(tab))
+  rows = tab.texts(css("tbody .link, tbody b"))
+  shown_before = replace(edit @last_shown, Map())
+  room = project.bedroom.room() catch _ {
+    expect rows.size == project.places.size
+    return
+  }
+
+  for place in project.places {
+    floor = place.plan.floor()
+    copies = book.look_up(puzzle_name(room, place.plan)).copies.map(at => footprint(room, at))
+    covered = copies.flat_map(squares => squares)
+    expect copies.all(squares => fits(squares, floor)) and Set.of(covered).size == covered.size
+
+    outlines = Outlines { room: room.squares, plan: place.plan }
+    expect copies.size >= (@records.get(outlines) else 0)
+    @records[outlines] = copies.size
+
+    owed = shown_before.get((place.id, room.squares)) else []
+    expect copies.size >= owed.count(squares => fits(squares, floor))
+    count = shown_count(rows, place)
+    expect count is none or count == copies.size
+    @last_shown[(place.id, room.squares)] = if count is none { owed } else { copies }
+  }
+
+  if @is_logbook_full {
+    @records.retain(
+      (it, _) => it.room == room.squares and project.places.any(place => place.plan == it.plan)
+    )
+  }
+
+  @is_logbook_full = book.entries.any(entry => entry.puzzle == filler.puzzle)
+}
+
+// Returns the counts at the end, from the smallest floor to the largest.
+fn counts_after(steps: [(Step, Afterward)]) -> List<Int> {
+  var visit = Visit()
+  for (step, afterward) in steps {
+    visit.take_step(step)
+    visit.pause(afterward)
+  }
+
+  visit.pause(:wait_it_out)
+  numbers_in(visit.tabs[0].texts(css("tbody b")).join(" "))
+}
+
+test "what trying harder gained comes back with a removed place, or an earlier bedroom" {
+  detour = each(Step.remove(0), :sketch(:widen), :sketch(:split))
+  expect counts_after([(:try_harder(0), :wait_it_out), (detour, :wait_it_out), (:undo, :reload)])
+    == [2, 6]
+}
+
+test "a place that's reshaped while it's trying harder keeps what it has gained" {
+  expect counts_after([
+    (:try_harder(0), :wait_one_round),
+    (:reshape(0, :wall_off, :east_end), :hurry),
+    (:undo, :reload),
+  ]) == [2, 6]
+}
+
+test "a full logbook drops no place's packing, whichever place is being packed" {
+  expect counts_after([
+    (:fill_logbook, :hurry),
+    (:try_harder(0), :wait_it_out),
+    (:fill_logbook, :hurry),
+    (:reshape(0, :wall_off, :east_end), :reload),
+  ]) == [2, 6]
+}
+
+test "two tabs that try harder at once keep each other's gains" {
+  expect counts_after([
+    (:try_harder(0), :hurry), (:switch_tabs, :hurry), (:try_harder(1), :wait_it_out),
+    (:furnish, :reload),
+  ]) == [4, 6]
+}
+
+type Steps = List<(Step, Afterward)> where 4 <= it.size <= 10
+
+test "no visit loses a bedroom that the page should have kept" (steps: Steps) {
+  set_time_limit(120s)
+  _ = counts_after(steps)
+}
