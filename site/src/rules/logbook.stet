@@ -12,9 +12,11 @@ pub data Entry {
   copies: List<Placement> = [],
   rounds: u32 = 0,
   tries: u32 = 0,
-  // While a reshaped place waits for its count, these are the copies that it last showed.
-  earlier_copies: List<Placement> = [],
+  // While reshaped places wait for this count, these are the copies that each of them last showed.
+  earlier_packings: List<List<Placement>> = [],
 }
+
+pub Entry is Json { removed = ["earlier_copies"] }
 
 // The entries run from the one that was written longest ago to the latest.
 pub data Logbook { entries: List<Entry> = [] }
@@ -73,7 +75,7 @@ fn Logbook.trim(edit self, in_use: [Text], limit: Int) {
   claim every puzzle in in_use { @look_up(puzzle) == (old self).look_up(puzzle) }
 
   for edit other in @entries {
-    if not in_use.has(other.puzzle) { other.earlier_copies.clear() }
+    if not in_use.has(other.puzzle) { other.earlier_packings.clear() }
   }
 
   var weight = @entries.sum(it => if in_use.has(it.puzzle) { 0 } else { it.weight() })

@@ -1,3 +1,4 @@
+import json
 import ./pictures { open_floor, plain_room }
 
 // Copies side by side, of which the hall holds three.
@@ -20,10 +21,15 @@ test "when it's full, the oldest entry that isn't in use goes" {
 test "earlier copies take up space only while their outline is in use" {
   var logbook = Logbook {}
   for puzzle in ["gym", "pool"] {
-    logbook.write(Entry { puzzle, earlier_copies: row_of(1) }, hall_with(0), [puzzle])
+    logbook.write(Entry { puzzle, earlier_packings: [row_of(1)] }, hall_with(0), [puzzle])
   }
 
-  expect logbook.entries.map(entry => entry.earlier_copies.size) == [0, 1]
+  expect logbook.entries.map(entry => entry.earlier_packings.size) == [0, 1]
+}
+
+test "an entry from before `earlier_packings` keeps its copies" {
+  saved = `{"puzzle": "gym", "copies": [[0, 0, "upright"]], "earlier_copies": [[4, 0, "left"]]}`
+  expect json.decode<Entry>(saved) == Entry { puzzle: "gym", copies: row_of(1) }
 }
 
 fn after_writing_two(logged: [Placement]) -> List<Placement> {

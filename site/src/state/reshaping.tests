@@ -10,7 +10,8 @@ import ../rules/pictures { fits, open_floor }
 import ../rules/plan { Plan }
 import ../rules/project { Project }
 import ../visitor {
-  headline, numbers_in, open_project, open_with, project_of, reshape, saved_project, shown, squares_of_copy,
+  headline, numbers_in, open_project, open_with, project_of, reshape, saved_project, shown,
+  squares_of_copy,
 }
 import ./results { logged_copies }
 

@@ -36,8 +36,8 @@ pub data Outcome {
   rounds_wanted: Int = first_rounds,
   // How many copies it had when the person last asked for a harder try.
   count_before: Int? = none,
-  // What was on show before the place was reshaped, whether or not it fits here.
-  earlier_copies: List<Placement>,
+  // What each place showed before it was reshaped into this outline, whether or not it fits here.
+  earlier_packings: List<List<Placement>>,
 }
 
 pub fn Outcome.is_searching(self) -> Bool { @rounds < @rounds_wanted and not @packing.is_maximum() }
@@ -108,15 +108,18 @@ fn carry_copies_of(place: Place) {
   current = take_up(before)
 
   // Of several quick changes, one may give back the floor that another took.
-  outcome.earlier_copies = if current.is_ready() {
-    current.packing.copies
+  last_shown: List<List<Placement>> = if current.is_ready() {
+    [current.packing.copies]
   } else {
-    current.earlier_copies
+    current.earlier_packings
   }
+
+  // Another place may be waiting on this outline already.
+  outcome.earlier_packings = Set.of(outcome.earlier_packings + last_shown).keys()
 
   // Another tab may have logged a different packing of the same count.
   logged = @logbook.value.look_up(before.name)
-  for copies in Set.of([current.packing.copies, outcome.earlier_copies, logged.copies]) {
+  for copies in Set.of([current.packing.copies] + last_shown + [logged.copies]) {
     outcome.inherit(copies)
   }
 
@@ -153,7 +156,7 @@ fn take_up(puzzle: Puzzle) -> Outcome {
     packing,
     rounds: entry.rounds,
     tries: entry.tries,
-    earlier_copies: entry.earlier_copies,
+    earlier_packings: entry.earlier_packings,
   }
 }
 
@@ -175,13 +178,13 @@ fn finish_round(name: Str, proposal: search.Proposal) {
 }
 
 fn record(name: Str, take outcome: Outcome) {
-  if outcome.is_ready() { outcome.earlier_copies.clear() }
+  if outcome.is_ready() { outcome.earlier_packings.clear() }
   entry = Entry {
     puzzle: name,
     copies: outcome.packing.copies,
     rounds: u32(outcome.rounds),
     tries: u32(outcome.tries),
-    earlier_copies: outcome.earlier_copies,
+    earlier_packings: outcome.earlier_packings,
   }
 
   (packing, in_use) = (copy outcome.packing, copy @names_in_use)

@@ -234,6 +234,17 @@ test "two tabs that try harder at once keep each other's gains" {
   ]) == [4, 6]
 }
 
+test "two places that pass through one outline are each offered the copies that they last showed" {
+  expect counts_after([
+    (:reshape(0, :cut, :pillar), :wait_it_out),
+    (:add_place, :wait_it_out),
+    (:reshape(0, :wall_off, :west_end), :hurry),
+    (:reshape(2, :wall_off, :west_end), :hurry),
+    (:reshape(2, :cut, :pillar), each(Afterward.hurry, :reload)),
+    (:reshape(0, :add, :everything), :hurry),
+  ]) == [2, 4, 6]
+}
+
 type Steps = List<(Step, Afterward)> where 4 <= it.size <= 10
 
 test "no visit loses a bedroom that the page should have kept" (steps: Steps) {
