@@ -20,6 +20,22 @@ pub proof fn is_never_shown_up(packing: Packing, rival: Packing) {
 }
 
 pub fn headline(packing: Packing) -> Text {
+  spec is_sure = verdict_on(packing) == :maximum
+  spec has_any = packing.copies.size > 0
+  claim result.starts_with("Exactly ") == (is_sure and has_any)
+  claim result.starts_with("At least ") == (not is_sure and has_any)
+  claim (result == "Not even one bedroom fits") == (is_sure and not has_any)
+  claim (result == "No bedroom has fit so far") == (not is_sure and not has_any)
+
+  // The number that comes next is the count.
+  claim if has_any {
+    appears_at(
+      result,
+      decimal_with_commas(packing.copies.size) + " bedroom",
+      if is_sure { "Exactly ".size } else { "At least ".size },
+    )
+  }
+
   count = packing.copies.size
   rooms_fit = if count == 1 { "1 bedroom fits" } else { "{count.with_commas()} bedrooms fit" }
   match (verdict_on(packing), count) {
@@ -28,6 +44,14 @@ pub fn headline(packing: Packing) -> Text {
     (:best_so_far, 0) => "No bedroom has fit so far"
     (:best_so_far, _) => "At least {rooms_fit}"
   }
+}
+
+// Nor can anybody show up the page's own words.
+pub proof fn never_boasts(packing: Packing, rival: Packing) {
+  require rival.room == packing.room, rival.floor == packing.floor
+  claim if headline(packing).starts_with("Exactly ") { rival.copies.size <= packing.copies.size }
+  claim if headline(packing).starts_with("Not even one") { rival.copies.is_empty() }
+  claim if verdict_on(packing).label != "Best so far" { rival.copies.size <= packing.copies.size }
 }
 
 pub fn reason(packing: Packing, tries: Int) -> Text {
