@@ -38,11 +38,20 @@ pub fn Bedroom.room(self) -> Room { Room(@squares) }
 pub fn Bedroom.bounds(self) -> Block { Block.around(@squares) }
 
 pub fn Bedroom.add_floor(edit self, block: Block) {
+  claim every square: Square {
+    @squares.has(square)
+      == ((old @squares).has(square) or (block.covers(square) and paper.covers(square)))
+  }
+
   @squares = paper.squares().filter(square => @squares.has(square) or block.has(square))
   @refurnish()
 }
 
 pub fn Bedroom.cut_floor(edit self, block: Block) {
+  claim every square: Square {
+    @squares.has(square) == ((old @squares).has(square) and not block.covers(square))
+  }
+
   @squares.retain(square => not block.has(square))
   @refurnish()
 }
@@ -53,6 +62,8 @@ pub fn Bedroom.has(self, item: Item) -> Bool {
 
 // Brings the item in, or takes it out if it's there.
 pub fn Bedroom.toggle(edit self, item: Item) {
+  claim @squares == old @squares
+
   if @has(item) {
     @furniture.retain(piece => piece.item != item)
     @waiting.retain(other => other != item)
@@ -66,6 +77,8 @@ pub fn Bedroom.toggle(edit self, item: Item) {
 // A drag moves the topmost piece where it began, and a tap turns it. Either way the piece ends up
 // on the nearest spot where it can stand.
 pub fn Bedroom.arrange(edit self, stroke: Stroke) {
+  claim @squares == old @squares
+
   under = @furniture.filter(piece => piece.block().has(stroke.from))
   held = copy under.max_by(piece => Int(piece.item)) else return
   aim = Square(held.x + stroke.to.x - stroke.from.x, held.y + stroke.to.y - stroke.from.y)
@@ -83,6 +96,8 @@ pub fn Bedroom.arrange(edit self, stroke: Stroke) {
 
 // Takes up whatever has lost its floor, and then finds a spot for all that's waiting, if it can.
 fn Bedroom.refurnish(edit self) {
+  claim @squares == old @squares
+
   stranded = @furniture.filter(piece => not @can_stand(piece))
   @furniture.retain(piece => not stranded.has(piece))
   for item in replace(edit @waiting, []) + stranded.map(piece => piece.item) {

@@ -18,8 +18,22 @@ pub data Block { x: Int, y: Int, width: Int, height: Int }
 
 pub fn Block.new(x: Int, y: Int, width: Int, height: Int) -> Block { Block { x, y, width, height } }
 
+// What claims mean by a block's squares.
+pub spec fn Block.covers(self, square: Square) -> Bool {
+  0 <= square.x - @x < @width and 0 <= square.y - @y < @height
+}
+
 // The smallest block that holds all of the squares.
 pub fn Block.around(squares: [Square]) -> Block {
+  claim every square in squares { result.covers(square) }
+  claim if not squares.is_empty() {
+    squares.any(it => it.x == result.x) and squares.any(it => it.x == result.x + result.width - 1)
+  }
+
+  claim if not squares.is_empty() {
+    squares.any(it => it.y == result.y) and squares.any(it => it.y == result.y + result.height - 1)
+  }
+
   first = squares.first() else return Block(0, 0, 0, 0)
   var left = first.x, top = first.y, right = first.x, bottom = first.y
   for square in squares {
@@ -54,6 +68,10 @@ pub fn Block.grown(self, margin: Int) -> Block {
 
 // The part of this block that's inside the other.
 pub fn Block.within(self, other: Block) -> Block {
+  claim every square: Square {
+    result.covers(square) == (@covers(square) and other.covers(square))
+  }
+
   (left, top) = (max(@x, other.x), max(@y, other.y))
   (right, bottom) = (min(@right(), other.right()), min(@bottom(), other.bottom()))
   Block(left, top, max(0, right - left), max(0, bottom - top))
@@ -72,6 +90,8 @@ pub fn Block.distance_to(self, other: Block) -> Int {
 
 // Its squares, in reading order.
 pub fn Block.squares(self) -> List<Square> {
+  claim every square: Square { result.has(square) == @covers(square) }
+
   var squares = List<Square>()
   for y in @y..@bottom() {
     for x in @x..@right() { squares.push(Square(x, y)) }

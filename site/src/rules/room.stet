@@ -14,10 +14,27 @@ pub type Room { pub readonly squares: List<Square> }
   claim @squares.all_distinct(square => square)
   claim every square in @squares { is_in_reach(square) }
 
+spec fn is_moved(original: Square, corner: Block, moved: Square) -> Bool {
+  moved.x == original.x - corner.x and moved.y == original.y - corner.y
+}
+
 pub fn Room.new(sketched: [Square]) -> Room fails Flaw {
+  // The room is the sketch, only moved.
+  spec corner = Block.around(sketched)
+  claim if succeeds {
+    every square in sketched { result.squares.any(it => is_moved(square, corner, it)) }
+  }
+
+  claim if succeeds {
+    every square in result.squares { sketched.any(it => is_moved(it, corner, square)) }
+  }
+
   bounds = Block.around(sketched)
+  in_order = sketched.sorted_by(it => (it.y, it.x))
   var squares = List<Square>()
-  for original in sketched.sorted_by(it => (it.y, it.x)) {
+  for at, original in in_order {
+    invariant every done in in_order[..at] { squares.any(it => is_moved(done, bounds, it)) }
+
     square = original.moved(-bounds.x, -bounds.y)
     if not is_in_reach(square) { panic("a room is larger than any paper") }
     if not squares.has(square) { squares.push(square) }

@@ -10,4 +10,14 @@ pub fn Stroke.extend(edit self, to: Square) {
   if to != @to { self = Stroke { from: @from, to } }
 }
 
-pub fn Stroke.block(self) -> Block { Block.around([@from, @to]) }
+// Whether the square is in the rectangle that has the stroke's two ends at opposite corners.
+pub spec fn Stroke.spans(self, square: Square) -> Bool {
+  min(@from.x, @to.x) <= square.x <= max(@from.x, @to.x)
+    and min(@from.y, @to.y) <= square.y <= max(@from.y, @to.y)
+}
+
+pub fn Stroke.block(self) -> Block {
+  claim every square: Square { result.covers(square) == @spans(square) }
+
+  Block.around([@from, @to])
+}
