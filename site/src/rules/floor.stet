@@ -7,6 +7,10 @@ pub data Floor { spaces: Map<Square, Int> = Map() }
 
 // A floor with no inside walls.
 pub fn Floor.open(squares: [Square]) -> Floor {
+  claim every square: Square {
+    result.spaces.get(square) == if squares.has(square) { some(0) } else { none }
+  }
+
   Floor { spaces: Map.of(squares, square => (square, 0)) }
 }
 
@@ -18,6 +22,28 @@ pub fn Floor.has_wall_between(self, one: Square, other: Square) -> Bool {
   @spaces.get(one) != @spaces.get(other)
 }
 
+// Whether the two have the same squares in the same spaces, however those are numbered.
+pub spec fn Floor.matches(self, other: Floor) -> Bool {
+  every a: Square {
+    @spaces.has(a) == other.spaces.has(a) and every b: Square {
+      (@spaces.get(a) == @spaces.get(b)) == (other.spaces.get(a) == other.spaces.get(b))
+    }
+  }
+}
+
 pub fn Floor.lay(edit self, block: Block, space: Int) {
-  for square in block.squares() { @spaces[square] = space }
+  claim every square: Square {
+    @spaces.get(square)
+      == if block.covers(square) { some(space) } else { (old @spaces).get(square) }
+  }
+
+  squares = block.squares()
+  for at, square in squares {
+    invariant every other: Square {
+      @spaces.get(other)
+        == if squares[..at].has(other) { some(space) } else { (old @spaces).get(other) }
+    }
+
+    @spaces[square] = space
+  }
 }

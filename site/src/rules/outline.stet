@@ -2,10 +2,21 @@
 import ./floor { Floor }
 import ./grid { Block, Square }
 
+pub spec fn is_in_any(square: Square, blocks: [Block]) -> Bool {
+  any block in blocks { block.covers(square) }
+}
+
 // The unbroken stretches in each row, in reading order.
 fn runs_of(squares: [Square]) -> List<Block> {
+  claim every run in result { run.height == 1 and run.width >= 1 }
+  claim every square: Square { is_in_any(square, result) == squares.has(square) }
+
+  in_order = squares.sorted_by(it => (it.y, it.x))
   var runs = List<Block>()
-  for square in squares.sorted_by(it => (it.y, it.x)) {
+  for at, square in in_order {
+    invariant every run in runs { run.height == 1 and run.width >= 1 }
+    invariant every other: Square { is_in_any(other, runs) == in_order[..at].has(other) }
+
     if runs.last() is some(run) and run.y == square.y and run.right() == square.x {
       runs[runs.size - 1].width += 1
     } else {
@@ -16,13 +27,28 @@ fn runs_of(squares: [Square]) -> List<Block> {
   runs
 }
 
+spec fn carries_on(run: Block, block: Block) -> Bool {
+  block.height >= 1
+    and (run.x, run.width, run.height) == (block.x, block.width, 1)
+    and run.y == block.y + block.height
+}
+
 // Blocks that hold each of the squares once, and nothing else.
 pub fn blocks_of(squares: [Square]) -> List<Block> {
+  claim every square: Square { is_in_any(square, result) == squares.has(square) }
+
+  runs = runs_of(squares)
   var blocks = List<Block>()
 
   // For each block, this has the run that would carry it on into the next row.
   var awaited = Map<Block, Int>()
-  for run in runs_of(squares) {
+  for at, run in runs {
+    invariant every next, index in awaited {
+      0 <= index < blocks.size and carries_on(next, blocks[index])
+    }
+
+    invariant every square: Square { is_in_any(square, blocks) == is_in_any(square, runs[..at]) }
+
     index = awaited.swap_remove(run) else blocks.size
     if index == blocks.size { blocks.push(run) } else { blocks[index].height += 1 }
     awaited[Block { ..run, y: run.y + 1 }] = index

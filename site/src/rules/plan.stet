@@ -1,7 +1,7 @@
 // A floor in the short form in which it's saved and compared.
 import ./floor { Floor }
 import ./grid { Block, Square, squares_per_meter }
-import ./outline { blocks_of }
+import ./outline { blocks_of, is_in_any }
 
 // The longest side that a new place may have, in squares.
 pub const longest_side = 120 * squares_per_meter
@@ -15,22 +15,109 @@ pub data Plan { patches: List<Patch> }
 
 // Two floors that are divided into the same spaces get the same plan, however they were drawn.
 pub fn Plan.new(floor: Floor) -> Plan {
-  var by_space = Map<Int, List<Square>>()
-  for square, space in floor.spaces { by_space.get_or_insert(space, []).push(square) }
+  claim result.describes(floor)
 
+  outlines = outlines_of(floor)
   var patches = List<Patch>()
-  outlines = by_space.map((_, squares) => blocks_of(squares))
-  for space, blocks in outlines.sorted_by(it => (it[0].y, it[0].x)) {
-    for block in blocks { patches.push(Patch { block, space }) }
+  for space, outline in outlines {
+    invariant every patch in patches {
+      0 <= patch.space < space and outlines[patch.space].blocks.has(patch.block)
+    }
+
+    invariant every done in outlines[..space] {
+      every block in done.blocks {
+        any patch in patches { patch.block == block }
+      }
+    }
+
+    patches.append(outline.blocks.map(block => Patch { block, space }))
+  }
+
+  prove every patch in patches {
+    every square: Square {
+      if patch.block.covers(square) { floor.spaces.get(square) == outlines[patch.space].space }
+    }
   }
 
   Plan { patches }
 }
 
+// The patches cover just the floor, and two have the same number just where it has one space.
+pub spec fn Plan.describes(self, floor: Floor) -> Bool {
+  (every square: Square { floor.spaces.has(square) == @covers(square) }) and every one in @patches {
+    every other in @patches {
+      every a: Square {
+        every b: Square {
+          if one.block.covers(a) and other.block.covers(b) {
+            (one.space == other.space) == (floor.spaces.get(a) == floor.spaces.get(b))
+          }
+        }
+      }
+    }
+  }
+}
+
+spec fn Plan.covers(self, square: Square) -> Bool {
+  any patch in @patches { patch.block.covers(square) }
+}
+
+data Outline { space: Int, blocks: List<Block> }
+
+// One for each of the floor's spaces, in reading order.
+fn outlines_of(floor: Floor) -> List<Outline> {
+  claim result.all_distinct(outline => outline.space)
+  claim every _, space in floor.spaces {
+    any outline in result { outline.space == space }
+  }
+
+  claim every outline in result {
+    every square: Square {
+      is_in_any(square, outline.blocks) == (floor.spaces.get(square) == outline.space)
+    }
+  }
+
+  outlines =
+    squares_by_space(floor).map((space, squares) => Outline { space, blocks: blocks_of(squares) })
+  outlines.sorted_by(it => (it.blocks[0].y, it.blocks[0].x))
+}
+
+fn squares_by_space(floor: Floor) -> Map<Int, List<Square>> {
+  claim every _, space in floor.spaces { result.has(space) }
+  claim every space, squares in result {
+    every square: Square { squares.has(square) == (floor.spaces.get(square) == space) }
+  }
+
+  var by_space = Map<Int, List<Square>>()
+  for square, space in floor.spaces {
+    invariant every other: Square {
+      every number: Int {
+        (by_space.has(number) and by_space[number].has(other))
+          == (floor.spaces.get(other) == number and not _rest.has(other))
+      }
+    }
+
+    by_space.get_or_insert(space, []).push(square)
+  }
+
+  by_space
+}
+
 pub fn Plan.floor(self) -> Floor {
+  claim every square: Square { result.spaces.has(square) == @covers(square) }
+  claim every square, space in result.spaces {
+    any patch in @patches { patch.block.covers(square) and patch.space == space }
+  }
+
   var floor = Floor {}
   for patch in @patches { floor.lay(patch.block, patch.space) }
   floor
+}
+
+// Saving a floor as a plan neither adds nor loses a square or a wall.
+pub proof fn reads_back(floor: Floor) {
+  claim if Plan(floor) returns plan {
+    if plan.floor() returns restored { restored.matches(floor) }
+  }
 }
 
 pub fn Plan.blocks(self) -> List<Block> { @patches.map(patch => patch.block) }

@@ -16,3 +16,11 @@ test "a plan keeps every square and every wall" (marks: List<(u8, u8)>) {
     }
   }
 }
+
+// Packings are filed by their plan, so a floor with two plans would lose its packing.
+test "a floor has one plan, in whatever order it was laid and numbered" (marks: List<(u8, u8)>) {
+  var floor = Floor {}, twin = Floor {}
+  for (spot, space) in marks { floor.spaces[Square(spot % 5, spot / 5 % 4)] = space % 3 }
+  for square in floor.spaces.keys().reversed() { twin.spaces[square] = 7 - floor.spaces[square] }
+  expect Plan(twin) == Plan(floor)
+}
