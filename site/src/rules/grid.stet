@@ -13,6 +13,9 @@ pub fn Square.neighbors(self) -> List<Square> {
   [@moved(1, 0), @moved(0, 1), @moved(-1, 0), @moved(0, -1)]
 }
 
+pub spec fn Square.is_above(self, next: Square) -> Bool { next.x == @x and next.y == @y + 1 }
+pub spec fn Square.is_left_of(self, next: Square) -> Bool { next.x == @x + 1 and next.y == @y }
+
 // A rectangle of whole squares.
 pub data Block { x: Int, y: Int, width: Int, height: Int }
 

@@ -57,21 +57,83 @@ pub fn blocks_of(squares: [Square]) -> List<Block> {
   blocks
 }
 
+pub spec fn has_wall_above(square: Square, walls: [Block]) -> Bool {
+  any wall in walls { wall.y == square.y and 0 <= square.x - wall.x < wall.width }
+}
+
+pub spec fn has_wall_left_of(square: Square, walls: [Block]) -> Bool {
+  any wall in walls { wall.x == square.x and 0 <= square.y - wall.y < wall.height }
+}
+
+// Whether the walls run between just those neighbors that aren't in the same space.
+pub spec fn are_walls_of(walls: [Block], floor: Floor) -> Bool {
+  every a: Square {
+    every b: Square {
+      are_apart = floor.spaces.get(a) != floor.spaces.get(b)
+      (if a.is_above(b) { has_wall_above(b, walls) == are_apart })
+        and if a.is_left_of(b) { has_wall_left_of(b, walls) == are_apart }
+    }
+  }
+}
+
 // Each straight wall, as a block that has no width or no height.
 pub fn walls_of(floor: Floor) -> List<Block> {
-  // The second set has x and y swapped, so that its walls run along rows too.
-  var across = Set<Square>(), down = Set<Square>()
-  for square, _ in floor.spaces {
-    for neighbor in square.neighbors() {
-      if not floor.has_wall_between(square, neighbor) { continue }
-      if neighbor.x == square.x {
-        across.add(Square(square.x, max(square.y, neighbor.y)))
-      } else {
-        down.add(Square(square.y, max(square.x, neighbor.x)))
+  claim every wall in result {
+    (wall.width == 0 and wall.height > 0) or (wall.height == 0 and wall.width > 0)
+  }
+
+  claim are_walls_of(result, floor)
+
+  below = squares_past_walls(floor, 0, 1)
+
+  // These have x and y swapped, so that their walls run along rows too.
+  beside = squares_past_walls(floor, 1, 0)
+  swapped = beside.map(square => Square(square.y, square.x))
+  (rows, columns) = (runs_of(below), runs_of(swapped))
+  across = rows.map(run => Block { ..run, height: 0 })
+  down = columns.map(run => Block(run.y, run.x, 0, run.width))
+  prove every square: Square {
+    has_wall_above(square, across + down) == is_in_any(square, rows)
+  }
+
+  prove every square: Square {
+    has_wall_left_of(square, across + down) == is_in_any(Square(square.y, square.x), columns)
+  }
+
+  prove every square: Square {
+    swapped.has(Square(square.y, square.x)) == beside.has(square)
+  }
+
+  across + down
+}
+
+// The squares that are reached by crossing a wall, in one step of this direction.
+fn squares_past_walls(floor: Floor, right: Int, down: Int) -> List<Square> {
+  claim every from: Square {
+    every to: Square {
+      if to.x == from.x + right and to.y == from.y + down {
+        result.has(to) == (floor.spaces.get(from) != floor.spaces.get(to))
       }
     }
   }
 
-  runs_of(across.keys()).map(run => Block { ..run, height: 0 })
-    + runs_of(down.keys()).map(run => Block(run.y, run.x, 0, run.width))
+  var reached = Set<Square>()
+  for square, _ in floor.spaces {
+    invariant every from: Square {
+      every to: Square {
+        is_from_done = floor.spaces.has(from) and not _rest.has(from)
+        is_to_done = floor.spaces.has(to) and not _rest.has(to)
+        if to.x == from.x + right and to.y == from.y + down {
+          reached.has(to)
+            == ((is_from_done or is_to_done) and floor.spaces.get(from) != floor.spaces.get(to))
+        }
+      }
+    }
+
+    (behind, ahead) = (square.moved(-right, -down), square.moved(right, down))
+    if floor.has_wall_between(behind, square) { reached.add(square) }
+    if floor.has_wall_between(square, ahead) { reached.add(ahead) }
+  }
+
+  reached.keys()
 }

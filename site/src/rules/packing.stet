@@ -2,6 +2,7 @@
 // so whatever proposed its copies, it keeps the claims below.
 import ./floor { Floor }
 import ./grid { Square }
+import ./outline { has_wall_above, has_wall_left_of, walls_of }
 import ./placement { Placement }
 import ./room { Room }
 
@@ -141,6 +142,24 @@ pub fn Packing.is_maximum(self) -> Bool {
   claim result == (@copies.size == @ceiling())
 
   @leftover.size < @room.area()
+}
+
+// None of the walls that are drawn runs between two squares of a copy.
+pub proof fn no_wall_runs_through(
+  packing: Packing,
+  placement: Placement,
+  one: Square,
+  other: Square,
+) {
+  require packing.copies.has(placement)
+  require packing.room.squares.has(one), packing.room.squares.has(other)
+
+  spec a = placement.carry(one)
+  spec b = placement.carry(other)
+  claim if walls_of(packing.floor) returns walls {
+    not (a.is_above(b) and has_wall_above(b, walls))
+      and not (a.is_left_of(b) and has_wall_left_of(b, walls))
+  }
 }
 
 pub proof fn nothing_beats_the_ceiling(packing: Packing, rival: Packing) {
