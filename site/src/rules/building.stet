@@ -1,6 +1,6 @@
 // The ways to reshape a place.
 import ./floor { Floor }
-import ./grid { Block }
+import ./grid { Block, Square }
 import ./plan { Plan, site }
 import ./stroke { Stroke }
 
@@ -11,22 +11,63 @@ pub table Work | label: Str | hint: Str {
 }
 
 pub fn Work.done_on(self, plan: Plan, stroke: Stroke) -> Plan {
-  var floor = plan.floor()
-  block = stroke.block().within(site)
+  claim result.describes(@rebuilt(plan.floor(), stroke))
 
-  // A plan numbers its spaces from 0, so none has this number yet.
-  new_space = -1
+  Plan(@rebuilt(plan.floor(), stroke))
+}
+
+spec fn is_worked_on(square: Square, stroke: Stroke) -> Bool {
+  stroke.spans(square) and site.covers(square)
+}
+
+fn Work.rebuilt(self, take floor: Floor, stroke: Stroke) -> Floor {
+  // Nothing changes outside the stroke. Inside it, all is demolished, or all is floor with no wall.
+  claim every square: Square {
+    if is_worked_on(square, stroke) {
+      result.spaces.has(square) == (self != :cut)
+    } else {
+      result.spaces.get(square) == (old floor).spaces.get(square)
+    }
+  }
+
+  claim every a: Square {
+    every b: Square {
+      if is_worked_on(a, stroke) and is_worked_on(b, stroke) {
+        result.spaces.get(a) == result.spaces.get(b)
+      }
+    }
+  }
+
+  // What's walled off has walls all round, and an extension opens into the space where it began.
+  claim every inside: Square {
+    every outside: Square {
+      if self == :wall_off and is_worked_on(inside, stroke) and not is_worked_on(outside, stroke) {
+        result.spaces.get(inside) != result.spaces.get(outside)
+      }
+    }
+  }
+
+  claim every square: Square {
+    if self == :add and is_worked_on(square, stroke) and (old floor).spaces.has(stroke.from) {
+      result.spaces.get(square) == (old floor).spaces.get(stroke.from)
+    }
+  }
+
+  block = stroke.block().within(site)
+  new_space = (floor.spaces.values().max() else 0) + 1
   match self {
     :add => floor.lay(block, space_to_extend(floor, stroke) else new_space)
     :wall_off => floor.lay(block, new_space)
     :cut => floor.spaces.retain((square, _) => not block.has(square))
   }
 
-  Plan(floor)
+  floor
 }
 
 // The space in which the stroke began, or else one that it overlaps, or else one that it touches.
 fn space_to_extend(floor: Floor, stroke: Stroke) -> Int? {
+  claim if floor.spaces.has(stroke.from) { result == floor.spaces.get(stroke.from) }
+
   inside = stroke.block().squares()
   for square in [stroke.from] + inside + inside.flat_map(it => it.neighbors()) {
     if floor.spaces.get(square) is some(space) { return space }
