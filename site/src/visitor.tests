@@ -80,12 +80,34 @@ fn move_cursor(tab: BrowserTab, pad: Str, axis: Str, to: Int, back: Str, forward
 // The squares that a path of blocks fills, in reading order.
 pub fn drawn_squares(tab: BrowserTab, selector: Str) -> List<Square> {
   path = tab.attribute(css(selector), "d") else panic("that isn't a path")
-  var squares = List<Square>()
+  var squares = List<Square>(), understood = ""
   for block in numbers_in(path).chunks(5) {
-    squares.append(Block(block[0], block[1], block[2], block[3]).squares())
+    [x, y, width, height, _] = block else panic("a block has five numbers")
+    understood.add("M{x} {y}h{width}v{height}h{-width}z")
+    squares.append(Block(x, y, width, height).squares())
   }
 
+  expect understood == path
   squares.sorted_by(square => (square.y, square.x))
+}
+
+// One side of a square, as the two squares that it's between. The upper or the left one is first.
+pub data Side { before: Square, after: Square }
+
+// The sides that a path of straight walls runs along.
+pub fn drawn_walls(tab: BrowserTab, selector: Str) -> Set<Side> {
+  path = tab.attribute(css(selector), "d") else panic("that isn't a path")
+  var sides = Set<Side>(), understood = ""
+  for wall in numbers_in(path).chunks(4) {
+    [x, y, right, down] = wall else panic("a wall has four numbers")
+    expect min(right, down) == 0
+    understood.add("M{x} {y}l{right} {down}")
+    for at in x..x + right { sides.add(Side { before: Square(at, y - 1), after: Square(at, y) }) }
+    for at in y..y + down { sides.add(Side { before: Square(x - 1, at), after: Square(x, at) }) }
+  }
+
+  expect understood == path
+  sides
 }
 
 // The squares that one copy is drawn on. This follows SVG's own rule for a transform, and uses none
