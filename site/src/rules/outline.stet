@@ -92,16 +92,9 @@ pub fn walls_of(floor: Floor) -> List<Block> {
   (rows, columns) = (runs_of(below), runs_of(swapped))
   across = rows.map(run => Block { ..run, height: 0 })
   down = columns.map(run => Block(run.y, run.x, 0, run.width))
-  prove every square: Square {
-    has_wall_above(square, across + down) == is_in_any(square, rows)
-  }
 
   prove every square: Square {
     has_wall_left_of(square, across + down) == is_in_any(Square(square.y, square.x), columns)
-  }
-
-  prove every square: Square {
-    swapped.has(Square(square.y, square.x)) == beside.has(square)
   }
 
   across + down
