@@ -102,8 +102,13 @@ pub fn drawn_walls(tab: BrowserTab, selector: Str) -> Set<Side> {
     [x, y, right, down] = wall else panic("a wall has four numbers")
     expect min(right, down) == 0
     understood.add("M{x} {y}l{right} {down}")
-    for at in x..x + right { sides.add(Side { before: Square(at, y - 1), after: Square(at, y) }) }
-    for at in y..y + down { sides.add(Side { before: Square(x - 1, at), after: Square(x, at) }) }
+    for at in x..x + right {
+      sides.add(Side { before: Square(at, y - 1), after: Square(at, y) })
+    }
+
+    for at in y..y + down {
+      sides.add(Side { before: Square(x - 1, at), after: Square(x, at) })
+    }
   }
 
   expect understood == path
