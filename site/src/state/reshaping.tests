@@ -10,10 +10,10 @@ import ../rules/pictures { fits, open_floor }
 import ../rules/plan { Plan }
 import ../rules/project { Project }
 import ../visitor {
-  headline, numbers_in, open_project, open_with, project_of, reshape, saved_project, shown,
-  squares_of_copy,
+  drag_by_keys, headline, numbers_in, open_project, open_with, project_of, reshape, saved_project,
+  shown, squares_of_copy,
 }
-import ./results { logged_copies }
+import ./results { fill_logbook, logged_copies }
 
 with test_tabs
 
@@ -179,6 +179,15 @@ test "a hall's own packing stays, if it beats the copies that Undo brings" {
   reshape(tab, :cut, (0, 0), (13, 18))
   expect count(tab) < 25
   tab.click("Undo")
+  expect count(tab) == 51
+}
+
+test "undoing a slip of the pen brings a hall's packing back, though the logbook is full" {
+  tab = open_hall_of_51()
+  fill_logbook(tab)
+  drag_by_keys(tab, ".sketch .sketchpad", (0, 1), (0, 1))
+  expect count(tab) < 50
+  tab.press("ctrl+z")
   expect count(tab) == 51
 }
 

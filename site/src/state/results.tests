@@ -43,6 +43,15 @@ pub fn logged_copies(tab: BrowserTab, project: Project) -> List<Placement> {
   saved_book(tab).look_up(puzzle_name(project.bedroom.room(), project.places[0].plan)).copies
 }
 
+pub const filler = Entry { puzzle: "filler", copies: List.filled(20_000, Placement(0, 0, :left)) }
+
+// It stands for a long run of edits, whose outlines have all been left since. It's the latest
+// entry, so the next write drops every other that it's allowed to.
+pub fn fill_logbook(tab: BrowserTab) {
+  book = Logbook { entries: saved_book(tab).entries + [filler] }
+  tab.store(:local, "packings", json.encode(book))
+}
+
 // Writes over the hall's entry, as if these copies were the best that had been found.
 fn log(tab: BrowserTab, copies: [Placement], is_heard: Bool = true) {
   var book = saved_book(tab)

@@ -14,7 +14,7 @@ import ../rules/placement { Placement }
 import ../rules/plan { Plan }
 import ../rules/project { Place }
 import ../visitor { drag_by_keys, numbers_in, project_of, reshape, saved_project }
-import ./results { puzzle_name, saved_book }
+import ./results { fill_logbook, filler, puzzle_name, saved_book }
 
 with test_tabs
 
@@ -91,8 +91,6 @@ fn choose(tab: BrowserTab, position: Position) -> Text? {
   name
 }
 
-const filler = Entry { puzzle: "filler", copies: List.filled(20_000, Placement(0, 0, :left)) }
-
 fn Visit.take_step(edit self, step: Step) {
   tab = copy @tabs[0]
   match step {
@@ -120,12 +118,7 @@ fn Visit.take_step(edit self, step: Step) {
     :furnish => tab.click("Cat")
     :undo => if tab.is_enabled("Undo") { tab.click("Undo") }
     :redo => if tab.is_enabled("Redo") { tab.click("Redo") }
-    :fill_logbook => if not @is_logbook_full {
-      // It's the latest entry, so the next write drops every other that it's allowed to.
-      tab.store(:local, "packings", json.encode(Logbook {
-        entries: saved_book(tab).entries + [filler],
-      }))
-    }
+    :fill_logbook => if not @is_logbook_full { fill_logbook(tab) }
     :switch_tabs => {
       if @tabs.size == 1 { @tabs.push(open_tab("/")) }
       @tabs.reverse()
