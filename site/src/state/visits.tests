@@ -60,7 +60,6 @@ type Visit {
   records: Map<Outlines, Int> = Map(),
   // The squares of the copies that each place last showed, by its id and the bedroom.
   last_shown: Map<(Int, List<Square>), List<List<Square>>> = Map(),
-  is_logbook_full: Bool = false,
 }
 
 // Each place starts with a poor packing, so that trying harder has something to gain.
@@ -118,7 +117,10 @@ fn Visit.take_step(edit self, step: Step) {
     :furnish => tab.click("Cat")
     :undo => if tab.is_enabled("Undo") { tab.click("Undo") }
     :redo => if tab.is_enabled("Redo") { tab.click("Redo") }
-    :fill_logbook => if not @is_logbook_full { fill_logbook(tab) }
+    :fill_logbook => if not saved_book(tab).entries.has(filler) {
+      fill_logbook(tab)
+      @forget_earlier_outlines()
+    }
     :switch_tabs => {
       if @tabs.size == 1 { @tabs.push(open_tab("/")) }
       @tabs.reverse()
@@ -175,14 +177,14 @@ fn Visit.check(edit self) {
     expect count is none or count == copies.size
     @last_shown[(place.id, room.squares)] = if count is none { owed } else { copies }
   }
+}
 
-  if @is_logbook_full {
-    @records.retain(
-      (it, _) => it.room == room.squares and project.places.any(place => place.plan == it.plan)
-    )
-  }
-
-  @is_logbook_full = book.entries.any(entry => entry.puzzle == filler.puzzle)
+// The page may now forget the outlines that have been left. It's still held to those that are
+// drawn, even after they've been left in their turn.
+fn Visit.forget_earlier_outlines(edit self) {
+  project = saved_project(@tabs[0])
+  room = project.bedroom.room().squares catch _ { List<Square>() }
+  @records.retain((it, _) => it.room == room and project.places.any(place => place.plan == it.plan))
 }
 
 // Returns the counts at the end, from the smallest floor to the largest.
@@ -218,6 +220,16 @@ test "a full logbook drops no place's packing, whichever place is being packed" 
     (:fill_logbook, :hurry),
     (:reshape(0, :wall_off, :east_end), :reload),
   ]) == [2, 6]
+}
+
+test "a full logbook drops what was left longest ago, and not what was packed longest ago" {
+  expect counts_after([
+    (:fill_logbook, :hurry),
+    (:remove(0), :hurry),
+    (:reshape(0, :cut, :pillar), :hurry),
+    (:undo, :hurry),
+    (:undo, :hurry),
+  ]) == [2, 2]
 }
 
 test "two tabs that try harder at once keep each other's gains" {
