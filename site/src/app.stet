@@ -9,9 +9,16 @@ import ./views/comparison { Comparison }
 import ./views/places { Places }
 import ./views/sketch { Sketch }
 
-// Each thing that's saved has one function that saves it. The project's is only reached through
-// `change_to`, so no handler, here or added later, can save an outline and leave its copies behind.
-claim never uses Storage.set except [desk.store, desk.choose, desk.measure_in, results.record]
+// Only these functions save anything. The project's is only reached through `change_to`, so no
+// handler, here or added later, can save an outline and leave its copies behind.
+claim never uses Storage.set except [
+  desk.store,
+  desk.choose,
+  desk.measure_in,
+  results.record,
+  results.set_aside_all_but,
+]
+
 claim never uses desk.store except [desk.change_to]
 claim before desk.store(project) { results.carry_copies_to(project) returned _ }
 

@@ -18,7 +18,7 @@ pub data Entry {
 
 pub Entry is Json { removed = ["earlier_copies"] }
 
-// The entries run from the one that was written longest ago to the latest.
+// The entries run from the one that was written or set aside longest ago to the latest.
 pub data Logbook { entries: List<Entry> = [] }
 pub Logbook is Json
 
@@ -60,6 +60,15 @@ pub fn Logbook.write(
 
   @put(best)
   @trim(in_use + [entry.puzzle], limit)
+}
+
+// Makes these the latest entries, since their outlines were drawn until now.
+pub fn Logbook.set_aside(edit self, puzzles: [Text]) {
+  claim every puzzle: Text { @look_up(puzzle) == (old self).look_up(puzzle) }
+
+  for puzzle in puzzles {
+    if @entries.any(entry => entry.puzzle == puzzle) { @put(@look_up(puzzle)) }
+  }
 }
 
 fn Logbook.put(edit self, entry: Entry) {

@@ -18,6 +18,17 @@ test "when it's full, the oldest entry that isn't in use goes" {
   expect logbook.look_up("pool").copies.is_empty()
 }
 
+test "an entry that's set aside outlasts those that were written after it" {
+  var logbook = Logbook {}
+  for puzzle in ["field", "gym"] {
+    logbook.write(Entry { puzzle, copies: row_of(1) }, hall_with(1), ["field"], limit: 6)
+  }
+
+  logbook.set_aside(["field", "never packed"])
+  logbook.write(Entry { puzzle: "rink", copies: row_of(1) }, hall_with(1), [], limit: 6)
+  expect logbook.entries.map(entry => entry.puzzle) == ["field", "rink"]
+}
+
 test "earlier copies take up space only while their outline is in use" {
   var logbook = Logbook {}
   for puzzle in ["gym", "pool"] {

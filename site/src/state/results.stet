@@ -95,6 +95,19 @@ pub fn carry_copies_to(project: Project) {
   claim every place in project.places { carry_copies_of(place) called }
 
   for place in project.places { carry_copies_of(place) }
+  set_aside_all_but(project)
+}
+
+// Undo may be about to ask for the outlines that this project leaves behind. So they have to be the
+// last that a full logbook drops, however long ago they were packed.
+fn set_aside_all_but(project: Project) {
+  room: Room? = some(project.bedroom.room()) catch _ { none }
+  leaving = @puzzles.values().filter(puzzle => {
+    puzzle.room != room or not project.places.any(place => place.plan == puzzle.plan)
+  })
+
+  names: List<Text> = leaving.map(puzzle => puzzle.name)
+  if not names.is_empty() { @logbook.change(it => it.set_aside(names)) }
 }
 
 // If a place is about to get a different outline, this starts that off with the copies that still
