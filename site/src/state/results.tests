@@ -75,6 +75,19 @@ test "what trying harder gains is kept, through a reload and in another tab" {
   expect headline(tab) == "At least 4 bedrooms fit"
 }
 
+test "a gain outlasts another tab's save of the logbook as it was before" {
+  tab = open_with("### ### ###", open_floor(8, 8))
+  log(tab, [Placement(2, 2, :upright)], is_heard: false)
+  tab.reload()
+  before = tab.stored(:local, "packings")
+  tab.click("Try harder")
+  expect headline(tab) == "At least 4 bedrooms fit"
+
+  tab.store(:local, "packings", before)
+  tab.reload()
+  expect headline(tab) == "At least 4 bedrooms fit"
+}
+
 const in_corners = [(0, 0), (5, 0), (0, 5), (5, 5)].map(((x, y)) => Placement(x, y, :upright))
 
 test "a better packing from another tab is taken up, and not written over" {
