@@ -48,8 +48,9 @@ type Step =
   | fill_logbook
   | switch_tabs
 
-// A round of the search takes 10 ms in a test.
-type Afterward = hurry | wait_one_round | wait_it_out | reload
+// A round of the search takes 10 ms in a test. In a lost race, a tab that hasn't heard of the step
+// saves the logbook as it was before.
+type Afterward = hurry | wait_one_round | wait_it_out | reload | lose_a_race
 
 data Outlines { room: List<Square>, plan: Plan }
 
@@ -60,6 +61,7 @@ type Visit {
   records: Map<Outlines, Int> = Map(),
   // The squares of the copies that each place last showed, by its id and the bedroom.
   last_shown: Map<(Int, List<Square>), List<List<Square>>> = Map(),
+  logbook_before_step: Text? = none,
 }
 
 // Each place starts with a poor packing, so that trying harder has something to gain.
@@ -92,6 +94,7 @@ fn choose(tab: BrowserTab, position: Position) -> Text? {
 
 fn Visit.take_step(edit self, step: Step) {
   tab = copy @tabs[0]
+  @logbook_before_step = tab.stored(:local, "packings")
   match step {
     :reshape(position, work, drag) => if choose(tab, position) is not none {
       reshape(tab, work, drag.from, drag.to)
@@ -135,6 +138,11 @@ fn Visit.pause(edit self, afterward: Afterward) {
     :hurry => return
     :wait_one_round => wait(15ms)
     :reload => @tabs[0].reload()
+    :lose_a_race => {
+      @pause(:wait_it_out)
+      @tabs[0].store(:local, "packings", @logbook_before_step)
+      @forget_earlier_outlines()
+    }
     :wait_it_out => {
       wait(3s)
       expect not @tabs[0].is_visible("Packing…")
@@ -237,6 +245,14 @@ test "two tabs that try harder at once keep each other's gains" {
     (:try_harder(0), :hurry), (:switch_tabs, :hurry), (:try_harder(1), :wait_it_out),
     (:furnish, :reload),
   ]) == [4, 6]
+}
+
+test "a lost race costs no place what it has gained or carried" {
+  expect counts_after([
+    (:try_harder(0), :lose_a_race),
+    (:reshape(0, :wall_off, :east_end), :lose_a_race),
+    (:furnish, :reload),
+  ]) == [2, 6]
 }
 
 test "two places that pass through one outline are each offered the copies that they last showed" {
