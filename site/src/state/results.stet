@@ -173,9 +173,19 @@ fn take_up(puzzle: Puzzle) -> Outcome {
   }
 }
 
-// Another tab may be about to reshape a place into an outline that this one has packed less well.
 fn follow_logbook() {
-  for name in @outcomes.keys() { @outcomes[name].inherit(@logbook.value.look_up(name).copies) }
+  for name in @outcomes.keys() {
+    // Another tab may be about to reshape a place into an outline that this one has packed less
+    // well.
+    logged = copy @logbook.value.look_up(name).copies
+    @outcomes[name].inherit(logged)
+
+    // The browser has no lock, so a tab that saved at the same moment may have written over a gain.
+    outcome = copy @outcomes[name]
+    if @names_in_use.has(name) and logged.size < outcome.packing.copies.size {
+      record(name, outcome)
+    }
+  }
 }
 
 fn finish_round(name: Str, proposal: search.Proposal) {

@@ -52,8 +52,9 @@ pub fn fill_logbook(tab: BrowserTab) {
   tab.store(:local, "packings", json.encode(book))
 }
 
-// Writes over the hall's entry, as if these copies were the best that had been found.
-fn log(tab: BrowserTab, copies: [Placement], is_heard: Bool = true) {
+// Writes over the hall's entry, as if these copies were the best that had been found. A page that
+// heard of a worse packing would put its own back.
+fn log(tab: BrowserTab, copies: [Placement], is_heard: Bool = false) {
   var book = saved_book(tab)
   book.entries[0] = Entry { puzzle: book.entries[0].puzzle, copies, rounds: 2 }
   tab.store(:local, "packings", json.encode(book), is_heard: is_heard)
@@ -77,7 +78,7 @@ test "what trying harder gains is kept, through a reload and in another tab" {
 
 test "a gain outlasts another tab's save of the logbook as it was before" {
   tab = open_with("### ### ###", open_floor(8, 8))
-  log(tab, [Placement(2, 2, :upright)], is_heard: false)
+  log(tab, [Placement(2, 2, :upright)])
   tab.reload()
   before = tab.stored(:local, "packings")
   tab.click("Try harder")
@@ -96,7 +97,7 @@ test "a better packing from another tab is taken up, and not written over" {
   tab.reload()
   expect headline(tab) == "No bedroom has fit so far"
 
-  log(tab, in_corners)
+  log(tab, in_corners, is_heard: true)
   tab.click("Try harder")
   expect headline(tab) == "At least 4 bedrooms fit"
   expect saved_book(tab).entries[0].copies == in_corners
@@ -110,7 +111,7 @@ test "a tab that missed a better packing doesn't write over it by reshaping a pl
   tab.reload()
   expect shown(tab, "tbody b") == "1 | 1"
 
-  log(tab, in_corners, is_heard: false)
+  log(tab, in_corners)
   tab.click("Show Closet")
   reshape(tab, :add, (0, 0), (7, 7))
   expect logged_copies(tab, project) == in_corners
