@@ -9,7 +9,7 @@ import tempfile
 import time
 
 sys.dont_write_bytecode = True
-from support.chromium import open_tab, serve
+from support.chromium import new_profile, open_tab, serve
 
 # What two rounds of search find in the apartment, the gym and the soccer field.
 FIRST_COUNTS = [6, 44, 622]
@@ -116,9 +116,34 @@ def the_largest_floor_is_packed_drawn_and_saved(tab, site):
         assert (tab.evaluate("heardFromWorkers.message") > 0) == is_first_visit
 
 
+def work_outlasts_a_killed_browser(site):
+    with new_profile() as profile:
+        with open_tab(profile) as tab:
+            tab.visit(site)
+            settle(tab)
+
+            # Chromium first writes its localStorage after five seconds, and then once a minute.
+            time.sleep(6)
+            tab.click("Try harder")
+            tab.wait_until("/Squeezed/.test(document.querySelector('.news').textContent)")
+            tab.click("Toys")
+            tab.click("Show Family apartment")
+            tab.click("Remove Family apartment")
+
+            # Nothing shows when a save has reached the disk, which should take milliseconds.
+            time.sleep(2)
+
+        with open_tab(profile) as tab:
+            tab.visit(site)
+            tab.wait_until("document.querySelectorAll('[role=tab]').length == 2")
+            assert settle(tab) == [46, 622]
+            assert "Toys" in tab.texts(".picker [aria-pressed=true]")
+    print("ok: work outlasts a killed browser")
+
+
 def run(check, site):
     start = time.monotonic()
-    with open_tab() as tab:
+    with new_profile() as profile, open_tab(profile) as tab:
         tab.run_before_each_page(WATCH_WORKERS)
         check(tab, site)
         assert tab.errors == [], tab.errors
@@ -130,6 +155,7 @@ with serve(os.environ["SITE"]) as address:
     run(each_square_of_the_gym_has_one_copy_or_is_hatched, address)
     run(gains_outlast_a_reshape_and_a_reload_that_interrupt_the_worker, address)
     run(the_largest_floor_is_packed_drawn_and_saved, address)
+    work_outlasts_a_killed_browser(address)
 
 with tempfile.TemporaryDirectory() as folder, serve(folder) as address:
     no_worker = shutil.ignore_patterns("worker*")

@@ -40,24 +40,27 @@ def find_chromium():
     raise SystemExit("Chromium isn't on the PATH.")
 
 
-@contextlib.contextmanager
-def open_tab():
-    """A blank tab, in a browser of its own that has nothing saved."""
-    with tempfile.TemporaryDirectory(ignore_cleanup_errors=True) as profile:
-        flags = ["--headless", "--remote-debugging-pipe", f"--user-data-dir={profile}"]
-        flags += ["--disable-background-networking", "--disable-component-update"]
-        if os.environ.get("STET_NO_BROWSER_SANDBOX") == "1":
-            flags.append("--no-sandbox")
+def new_profile():
+    return tempfile.TemporaryDirectory(ignore_cleanup_errors=True)
 
-        # Chromium reads its commands from descriptor 3, and answers on 4.
-        redirect = 'exec "$@" 3<&0 4>&1 </dev/null >/dev/null 2>&1'
-        command = ["sh", "-c", redirect, "sh", find_chromium(), *flags, "about:blank"]
-        pipes = {"stdin": subprocess.PIPE, "stdout": subprocess.PIPE}
-        with subprocess.Popen(command, **pipes, start_new_session=True) as browser:
-            try:
-                yield Tab(browser)
-            finally:
-                os.killpg(browser.pid, signal.SIGKILL)
+
+@contextlib.contextmanager
+def open_tab(profile):
+    """A blank tab, in a browser of its own that saves in this folder, and is killed afterward."""
+    flags = ["--headless", "--remote-debugging-pipe", f"--user-data-dir={profile}"]
+    flags += ["--disable-background-networking", "--disable-component-update"]
+    if os.environ.get("STET_NO_BROWSER_SANDBOX") == "1":
+        flags.append("--no-sandbox")
+
+    # Chromium reads its commands from descriptor 3, and answers on 4.
+    redirect = 'exec "$@" 3<&0 4>&1 </dev/null >/dev/null 2>&1'
+    command = ["sh", "-c", redirect, "sh", find_chromium(), *flags, "about:blank"]
+    pipes = {"stdin": subprocess.PIPE, "stdout": subprocess.PIPE}
+    with subprocess.Popen(command, **pipes, start_new_session=True) as browser:
+        try:
+            yield Tab(browser)
+        finally:
+            os.killpg(browser.pid, signal.SIGKILL)
 
 
 class Tab:
