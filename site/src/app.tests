@@ -1,6 +1,6 @@
 import test_tabs { css, open_tab, role }
 import ./rules/pictures { open_floor }
-import ./visitor { headline, open_with, shown }
+import ./visitor { headline, open_with, saved_text, shown }
 
 with test_tabs
 
@@ -44,8 +44,9 @@ test "the page and its dialog fit a phone" {
 
 test "a saved project that makes no sense gives way to the example" {
   tab = open_with("### ### ###", open_floor(7, 4))
-  saved = tab.stored(:local, "project") else ""
-  tab.store(:local, "project", saved.replace(`"width":7`, `"width":7000000000`))
+  saved = saved_text(tab, "project")
+  tab.store(:local, "project", none)
+  tab.store(each(:local, :unsent), "project", saved.replace(`"width":7`, `"width":7000000000`))
   tab.reload()
   expect tab.texts(role(:tab)) == ["School gym", "Family apartment", "Soccer field"]
 }

@@ -29,8 +29,14 @@ pub fn open_with(bedroom: Str, hall: Floor) -> BrowserTab {
   open_project(project_of(bedroom, hall))
 }
 
+// A test can't write to `:unsent` before the page has loaded. So it starts from where earlier
+// builds saved, which is what the page reads until it has saved something itself.
+pub fn saved_text(tab: BrowserTab, key: Str) -> Text {
+  tab.stored(:unsent, key) else tab.stored(:local, key) else ""
+}
+
 pub fn saved_project(tab: BrowserTab) -> Project {
-  json.decode<Project>(tab.stored(:local, "project") else "")
+  json.decode<Project>(saved_text(tab, "project"))
 }
 
 // The text of what matches, once any search is over.

@@ -13,8 +13,14 @@ const example = Project.example()
 
 var history = History<Project>.new(max_steps: 200)
 
-// Undo would erase what another tab has done, so a change from there ends the history.
-live saved = storage.slot("project", example, on.outside_change: @history.clear())
+// Earlier builds saved here. It's only read, and stands in until this one has saved.
+live saved_earlier = storage.slot("project", example)
+
+// Only `:unsent` outlasts a killed browser. Undo would erase what another tab has done, so a change
+// from there ends the history.
+live saved =
+  storage.slot("project", @saved_earlier.value, area: :unsent, on.outside_change: @history.clear())
+
 live chosen_id = storage.slot("chosen", 0, area: :session)
 live chosen_units = storage.slot("units", Units.meters)
 

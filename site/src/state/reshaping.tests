@@ -129,6 +129,21 @@ fn open_hall_of_51() -> BrowserTab {
   tab
 }
 
+test "what an earlier build saved is taken up, and is left as it was for a rollback" {
+  tab = open_blank_tab()
+  project = json.encode(project_of("##### ####. #....", open_floor(27, 19)))
+  tab.store(:local, "project", project)
+  tab.store(:local, "packings", logbook_of_51)
+  tab.visit("/")
+  expect headline(tab) == "Exactly 51 bedrooms fit"
+
+  reshape(tab, :add, (0, -2), (9, -2))
+  tab.reload()
+  expect headline(tab) == "At least 51 bedrooms fit"
+  expect tab.stored(:local, "project") == project
+    and tab.stored(:local, "packings") == logbook_of_51
+}
+
 fn saved_floor(tab: BrowserTab) -> Floor { saved_project(tab).places[0].plan.floor() }
 
 // The squares of each copy, from the picture. Reading that needs Chromium, which is slow.
@@ -203,7 +218,7 @@ test "a hall that takes a worse packed place's outline never shows less, in eith
   var project = saved_project(tab), floor = saved_floor(tab)
   floor.lay(Block(0, 20, 10, 1), 1)
   project.add("Twin", :custom, Plan(floor))
-  tab.store(:local, "project", json.encode(project))
+  tab.store(:unsent, "project", json.encode(project))
   other = open_tab("/")
   expect shown(other, "tbody b") == "51 | 50"
 

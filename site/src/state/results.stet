@@ -58,7 +58,16 @@ fn Outcome.inherit(edit self, copies: [Placement]) {
   @count_before = @count_before.map(before => before + @packing.copies.size - count)
 }
 
-live logbook = storage.slot("packings", Logbook {}, on.outside_change: follow_logbook())
+// These two are kept as the project is, in desk.stet.
+live earlier_logbook = storage.slot("packings", Logbook {})
+
+live logbook = storage.slot(
+  "packings",
+  @earlier_logbook.value,
+  area: :unsent,
+  on.outside_change: follow_logbook(),
+)
+
 var outcomes = Map<Text, Outcome>()
 
 // Each place's puzzle, by the place's id.

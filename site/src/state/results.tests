@@ -1,7 +1,9 @@
 import test_tabs { BrowserTab, css, open_tab, wait }
 import ../rules/catalog { rectangle }
 import ../rules/pictures { open_floor }
-import ../visitor { headline, open_project, open_with, project_of, reshape, shown, sketch }
+import ../visitor {
+  headline, open_project, open_with, project_of, reshape, saved_text, shown, sketch,
+}
 
 with test_tabs
 
@@ -32,9 +34,7 @@ test "a floor that's too small is told apart from one that's too narrow" {
   expect headline(open_with(bed_sized, open_floor(8, 1))) == "No bedroom has fit so far"
 }
 
-pub fn saved_book(tab: BrowserTab) -> Logbook {
-  json.decode<Logbook>(tab.stored(:local, "packings") else "")
-}
+pub fn saved_book(tab: BrowserTab) -> Logbook { json.decode<Logbook>(saved_text(tab, "packings")) }
 
 pub fn puzzle_name(room: Room, plan: Plan) -> Text { Puzzle(room, plan).name }
 
@@ -49,7 +49,7 @@ pub const filler = Entry { puzzle: "filler", copies: List.filled(20_000, Placeme
 // entry, so the next write drops every other that it's allowed to.
 pub fn fill_logbook(tab: BrowserTab) {
   book = Logbook { entries: saved_book(tab).entries + [filler] }
-  tab.store(:local, "packings", json.encode(book))
+  tab.store(:unsent, "packings", json.encode(book))
 }
 
 // Writes over the hall's entry, as if these copies were the best that had been found. A page that
@@ -57,7 +57,7 @@ pub fn fill_logbook(tab: BrowserTab) {
 fn log(tab: BrowserTab, copies: [Placement], is_heard: Bool = false) {
   var book = saved_book(tab)
   book.entries[0] = Entry { puzzle: book.entries[0].puzzle, copies, rounds: 2 }
-  tab.store(:local, "packings", json.encode(book), is_heard: is_heard)
+  tab.store(:unsent, "packings", json.encode(book), is_heard: is_heard)
 }
 
 test "what trying harder gains is kept, through a reload and in another tab" {
@@ -80,11 +80,11 @@ test "a gain outlasts another tab's save of the logbook as it was before" {
   tab = open_with("### ### ###", open_floor(8, 8))
   log(tab, [Placement(2, 2, :upright)])
   tab.reload()
-  before = tab.stored(:local, "packings")
+  before = saved_text(tab, "packings")
   tab.click("Try harder")
   expect headline(tab) == "At least 4 bedrooms fit"
 
-  tab.store(:local, "packings", before)
+  tab.store(:unsent, "packings", before)
   tab.reload()
   expect headline(tab) == "At least 4 bedrooms fit"
 }

@@ -13,7 +13,7 @@ import ../rules/pictures { fits, open_floor }
 import ../rules/placement { Placement }
 import ../rules/plan { Plan }
 import ../rules/project { Place }
-import ../visitor { drag_by_keys, numbers_in, project_of, reshape, saved_project }
+import ../visitor { drag_by_keys, numbers_in, project_of, reshape, saved_project, saved_text }
 import ./results { fill_logbook, filler, puzzle_name, saved_book }
 
 with test_tabs
@@ -61,7 +61,7 @@ type Visit {
   records: Map<Outlines, Int> = Map(),
   // The squares of the copies that each place last showed, by its id and the bedroom.
   last_shown: Map<(Int, List<Square>), List<List<Square>>> = Map(),
-  logbook_before_step: Text? = none,
+  logbook_before_step: Text = "",
 }
 
 // Each place starts with a poor packing, so that trying harder has something to gain.
@@ -94,7 +94,7 @@ fn choose(tab: BrowserTab, position: Position) -> Text? {
 
 fn Visit.take_step(edit self, step: Step) {
   tab = copy @tabs[0]
-  @logbook_before_step = tab.stored(:local, "packings")
+  @logbook_before_step = saved_text(tab, "packings")
   match step {
     :reshape(position, work, drag) => if choose(tab, position) is not none {
       reshape(tab, work, drag.from, drag.to)
@@ -140,7 +140,7 @@ fn Visit.pause(edit self, afterward: Afterward) {
     :reload => @tabs[0].reload()
     :lose_a_race => {
       @pause(:wait_it_out)
-      @tabs[0].store(:local, "packings", @logbook_before_step)
+      @tabs[0].store(:unsent, "packings", @logbook_before_step)
       @forget_earlier_outlines()
     }
     :wait_it_out => {
