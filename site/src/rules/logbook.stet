@@ -62,13 +62,15 @@ pub fn Logbook.write(
   @trim(in_use + [entry.puzzle], limit)
 }
 
-// Makes these the latest entries, since their outlines were drawn until now.
+// Makes these the latest entries, in the order that they had, since they were in use until now.
 pub fn Logbook.set_aside(edit self, puzzles: [Text]) {
   claim every puzzle: Text { @look_up(puzzle) == (old self).look_up(puzzle) }
 
-  for puzzle in puzzles {
-    if @entries.any(entry => entry.puzzle == puzzle) { @put(@look_up(puzzle)) }
-  }
+  (others, latest) = (
+    @entries.filter(it => not puzzles.has(it.puzzle)),
+    @entries.filter(it => puzzles.has(it.puzzle)),
+  )
+  @entries = others + latest
 }
 
 fn Logbook.put(edit self, entry: Entry) {

@@ -29,6 +29,12 @@ test "an entry that's set aside outlasts those that were written after it" {
   expect logbook.entries.map(entry => entry.puzzle) == ["field", "rink"]
 }
 
+test "entries that are set aside together keep their order" {
+  var logbook = Logbook { entries: ["field", "gym", "pool"].map(puzzle => Entry { puzzle }) }
+  logbook.set_aside(["gym", "field"])
+  expect logbook.entries.map(entry => entry.puzzle) == ["pool", "field", "gym"]
+}
+
 test "earlier copies take up space only while their outline is in use" {
   var logbook = Logbook {}
   for puzzle in ["gym", "pool"] {
