@@ -47,3 +47,12 @@ test "a place with no floor left still adds up" {
   tab.click("Undo")
   expect shown(tab, ".ledger b") == "16 squares | 0 squares | 16 squares"
 }
+
+test "a tool can be clicked straight after the keys were used on the paper" {
+  tab = open_hall()
+  tab.press_in("Outline of Hall", "left")
+  tab.point_at("Wall off", 20.0, 13.0)
+  tab.pointer_down()
+  tab.pointer_up()
+  expect tab.texts(css(".reshape [aria-pressed=true]")) == ["Wall off"]
+}
