@@ -42,6 +42,24 @@ test "the page and its dialog fit a phone" {
   }
 }
 
+// A press of the mouse moves the focus, and the click is lost if its button moves too.
+test "nothing moves when the focus does" {
+  tab = open_with("### ### ###", open_floor(7, 4))
+  tab.resize(each(340, 1400), 2400)
+  tab.click(each("Pack", "Reshape"))
+  landmarks = [css(".size"), css(".picker"), css("#stage"), css("main")]
+  before = landmarks.map(it => tab.bounding_box(it))
+
+  tab.focus("Meters")
+  for _ in 0..40 {
+    tab.press("tab")
+    expect landmarks.map(it => tab.bounding_box(it)) == before
+    if tab.is_focused("Show Hall") { break }
+  }
+
+  expect tab.is_focused("Show Hall")
+}
+
 test "a saved project that makes no sense gives way to the example" {
   tab = open_with("### ### ###", open_floor(7, 4))
   saved = saved_text(tab, "project")
