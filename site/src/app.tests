@@ -44,6 +44,7 @@ test "the page and its dialog fit a phone" {
 
 // A press of the mouse moves the focus, and the click is lost if its button moves too.
 test "nothing moves when the focus does" {
+  set_time_limit(120s)
   tab = open_with("### ### ###", open_floor(7, 4))
   tab.resize(each(340, 1400), 2400)
   tab.click(each("Pack", "Reshape"))

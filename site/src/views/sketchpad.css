@@ -30,5 +30,6 @@
   dominant-baseline: middle;
 }
 
-.keys { display: none; text-align: center }
-.sketchpad:focus-visible + .keys { display: block }
+/* It keeps its room while it's hidden, so that the buttons below don't move from under a click. */
+.keys { display: block; visibility: hidden; text-align: center }
+.sketchpad:focus-visible + .keys { visibility: visible }
