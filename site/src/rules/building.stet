@@ -5,7 +5,7 @@ import ./plan { Plan, site }
 import ./stroke { Stroke }
 
 pub table Work | label: Str | hint: Str {
-  add          | "Extend"   | "Drag out from the floor to extend it, or across a wall to knock through."
+  add          | "Extend"   | "Drag out from the floor to extend it, or across a wall to push it back."
   wall_off     | "Wall off" | "Drag out a space with walls of its own, which no bedroom may cross."
   cut          | "Demolish" | "Drag over a corner, a pillar or a stairwell to take it out."
 }

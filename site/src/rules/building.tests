@@ -10,6 +10,7 @@ expect gives(:add, "aab aab", (4, 0), (3, 0), "aabbb aab")
 expect gives(:add, "aab aab", (2, 1), (0, 1), "aab bbb")
 expect gives(:add, "aab aab", (2, 2), (2, 1), "aab aab ..b")
 expect gives(:add, "aa", (3, 0), (4, 0), "aa.bb")
+expect gives(:add, "aabb aabb aabb", (1, 1), (2, 1), "aabb aaab aabb")
 expect gives(:wall_off, "aaa aaa", (1, 1), (3, 1), "aaa abbb")
 expect gives(:cut, "aab aab", (2, 0), (1, 0), "a.. aab")
 
