@@ -59,6 +59,8 @@ pub type Packing {
 pub fn Packing.new(take room: Room, take floor: Floor, proposed: [Placement]) -> Packing {
   claim identical(result.room, room) and identical(result.floor, floor)
   claim result.copies.size <= proposed.size
+  claim result.copies.size <= those_within_walls(room, proposed, floor).size
+  claim if result.copies.size == proposed.size { result.copies == proposed }
   claim if all_fit(room, proposed, floor) { result.copies == proposed }
   claim if are_apart(room, proposed) { result.copies == those_within_walls(room, proposed, floor) }
 
@@ -66,6 +68,8 @@ pub fn Packing.new(take room: Room, take floor: Floor, proposed: [Placement]) ->
   for at, placement in proposed {
     invariant cover.squares == squares_under(room, copies)
     invariant every square in cover.squares { floor.spaces.has(square) }
+    invariant copies.size <= those_within_walls(room, proposed[..at], floor).size
+    invariant if copies.size == at { copies == proposed[..at] }
     invariant if all_fit(room, proposed, floor) { copies == proposed[..at] }
     invariant every square in cover.squares { squares_under(room, proposed[..at]).has(square) }
     invariant if are_apart(room, proposed) {
@@ -129,7 +133,10 @@ pub fn Packing.keep_better(edit self, proposed: [Placement]) {
 // How many of these copies would stay, if they were laid on this packing's floor instead.
 pub fn Packing.count_fitting(self, proposed: [Placement]) -> Int {
   claim result <= proposed.size
-  claim if all_fit(@room, proposed, @floor) { result == proposed.size }
+  claim (result == proposed.size) == all_fit(@room, proposed, @floor)
+  claim result <= those_within_walls(@room, proposed, @floor).size
+  claim result * @room.squares.size <= @floor.spaces.size
+  claim if are_apart(@room, proposed) { result == those_within_walls(@room, proposed, @floor).size }
 
   Packing(@room, @floor, proposed).copies.size
 }
