@@ -67,6 +67,12 @@ pub fn reshape(tab: BrowserTab, work: Work, from: (Int, Int), to: (Int, Int)) {
   tab.click("Pack")
 }
 
+// Makes one change to the bedroom in the same way.
+pub fn resketch(tab: BrowserTab, tool: Str, from: (Int, Int), to: (Int, Int)) {
+  tab.click(tool)
+  drag_by_keys(tab, ".sketch .sketchpad", from, to)
+}
+
 pub fn drag_by_keys(tab: BrowserTab, pad: Str, from: (Int, Int), to: (Int, Int)) {
   tab.focus(css(pad))
   for (x, y) in [from, to] {

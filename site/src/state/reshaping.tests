@@ -17,16 +17,16 @@ import ./results { fill_logbook, logged_copies }
 
 with test_tabs
 
-fn count(tab: BrowserTab) -> Int { numbers_in(headline(tab))[0] }
+pub fn count(tab: BrowserTab) -> Int { numbers_in(headline(tab))[0] }
 
-fn try_harder(tab: BrowserTab) -> Int {
+pub fn try_harder(tab: BrowserTab) -> Int {
   wait(1s)
   tab.click("Try harder")
   count(tab)
 }
 
 // The first search of the gym, or of anything much like it, finds only 44.
-fn open_gym_of_46() -> BrowserTab {
+pub fn open_gym_of_46() -> BrowserTab {
   tab = open_tab("/")
   expect try_harder(tab) == 46
   tab
@@ -120,7 +120,7 @@ const logbook_of_51 = """
   ]\}]\}
   """
 
-fn open_hall_of_51() -> BrowserTab {
+pub fn open_hall_of_51() -> BrowserTab {
   tab = open_blank_tab()
   tab.store(:local, "project", json.encode(project_of("##### ####. #....", open_floor(27, 19))))
   tab.store(:local, "packings", logbook_of_51)
@@ -147,18 +147,18 @@ test "what an earlier build saved is taken up, and is left as it was for a rollb
 fn saved_floor(tab: BrowserTab) -> Floor { saved_project(tab).places[0].plan.floor() }
 
 // The squares of each copy, from the picture. Reading that needs Chromium, which is slow.
-fn drawn_copies(tab: BrowserTab) -> List<List<Square>> {
+pub fn drawn_copies(tab: BrowserTab) -> List<List<Square>> {
   List.filled_by(tab.count(css(".copy")), index => squares_of_copy(tab, index + 1))
 }
 
-fn saved_copies(tab: BrowserTab) -> List<List<Square>> {
+pub fn saved_copies(tab: BrowserTab) -> List<List<Square>> {
   project = saved_project(tab)
   room = project.bedroom.room()
   logged_copies(tab, project).map(placement => footprint(room, placement))
 }
 
 // Checks that the copies fit the hall, and that the page's figures are theirs.
-fn check_packing(tab: BrowserTab, copies: [List<Square>]) {
+pub fn check_packing(tab: BrowserTab, copies: [List<Square>]) {
   (floor, covered) = (saved_floor(tab), copies.flat_map(squares => squares))
   expect copies.all(squares => fits(squares, floor)) and Set.of(covered).size == covered.size
   expect numbers_in(tab.texts(css(".answer h2, .ledger b, tbody b")).join(" "))
