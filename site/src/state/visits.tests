@@ -13,7 +13,7 @@ import ../rules/pictures { fits, open_floor }
 import ../rules/placement { Placement }
 import ../rules/plan { Plan }
 import ../rules/project { Place }
-import ../visitor { drag_by_keys, numbers_in, project_of, reshape, saved_project, saved_text }
+import ../visitor { numbers_in, project_of, reshape, resketch, saved_project, saved_text }
 import ./results { fill_logbook, filler, puzzle_name, saved_book }
 
 with test_tabs
@@ -26,10 +26,13 @@ table Drag   | from: (Int, Int) | to: (Int, Int) {
   pillar     | (4, 3)           | (4, 3)
 }
 
-// The last of these leaves the bedroom in pieces.
+// A cut from the left or the top moves the bedroom's corner. The last of these leaves it in pieces.
 table Sketch | tool: Str   | from: (Int, Int) | to: (Int, Int) {
   widen      | "Add floor" | (1, 1)           | (4, 3)
   narrow     | "Cut away"  | (4, 1)           | (4, 3)
+  trim_left  | "Cut away"  | (1, 1)           | (1, 3)
+  trim_top   | "Cut away"  | (1, 1)           | (4, 1)
+  nick       | "Cut away"  | (3, 3)           | (3, 3)
   add_nook   | "Add floor" | (2, 1)           | (2, 4)
   split      | "Cut away"  | (2, 1)           | (2, 4)
 }
@@ -59,8 +62,10 @@ type Visit {
   tabs: List<BrowserTab>,
   // The most copies that have been logged, for all that the page has to remember.
   records: Map<Outlines, Int> = Map(),
-  // The squares of the copies that each place last showed, by its id and the bedroom.
-  last_shown: Map<(Int, List<Square>), List<List<Square>>> = Map(),
+  // The squares of paper that the bedroom had when it was last whole, in reading order.
+  last_whole: List<Square> = [],
+  // The copies that each place last showed, by its id. Each lists where those squares landed.
+  last_shown: Map<Int, List<List<Square>>> = Map(),
   logbook_before_step: Text = "",
 }
 
@@ -111,8 +116,7 @@ fn Visit.take_step(edit self, step: Step) {
       if tab.is_visible("Just show me") { tab.click("Just show me") }
     }
     :sketch(sketch) => {
-      tab.click(sketch.tool)
-      drag_by_keys(tab, ".sketch .sketchpad", sketch.from, sketch.to)
+      resketch(tab, sketch.tool, sketch.from, sketch.to)
 
       // A click that took the focus from the paper would need Chromium, which is slow.
       tab.focus(sketch.tool)
@@ -163,12 +167,14 @@ fn Visit.check(edit self) {
   tab = copy @tabs[0]
   (project, book) = (saved_project(tab), saved_book(tab))
   rows = tab.texts(css("tbody .link, tbody b"))
-  shown_before = replace(edit @last_shown, Map())
+  @last_shown.retain((id, _) => project.places.any(place => place.id == id))
   room = project.bedroom.room() catch _ {
     expect rows.size == project.places.size
+    @last_shown.clear()
     return
   }
 
+  @follow_sketch(project.bedroom.squares.sorted_by(it => (it.y, it.x)))
   for place in project.places {
     floor = place.plan.floor()
     copies = book.look_up(puzzle_name(room, place.plan)).copies.map(at => footprint(room, at))
@@ -179,12 +185,20 @@ fn Visit.check(edit self) {
     expect copies.size >= (@records.get(outlines) else 0)
     @records[outlines] = copies.size
 
-    owed = shown_before.get((place.id, room.squares)) else []
+    owed = @last_shown.get(place.id) else []
     expect copies.size >= owed.count(squares => fits(squares, floor))
     count = shown_count(rows, place)
     expect count is none or count == copies.size
-    @last_shown[(place.id, room.squares)] = if count is none { owed } else { copies }
+    @last_shown[place.id] = if count is none { owed } else { copies }
   }
+}
+
+// If the bedroom has only lost squares, then so has each copy, and it's still owed where it stood.
+fn Visit.follow_sketch(edit self, sketched: [Square]) {
+  kept = sketched.filter_map(square => @last_whole.find(square))
+  if kept.size < sketched.size { @last_shown.clear() }
+  for _, edit copies in @last_shown { copies = copies.map(landed => kept.map(at => landed[at])) }
+  @last_whole = sketched
 }
 
 // The page may now forget the outlines that have been left. It's still held to those that are
@@ -270,5 +284,26 @@ type Steps = List<(Step, Afterward)> where 4 <= it.size <= 10
 
 test "no visit loses a bedroom that the page should have kept" (steps: Steps) {
   set_time_limit(120s)
+  _ = counts_after(steps)
+}
+
+// These are the steps that matter most to a bedroom that's being corrected.
+type Correction = sketch(Sketch) | reshape(Work, Drag) | undo | redo
+type Corrections = List<(Correction, Afterward)> where 2 <= it.size <= 5
+
+test "no run of corrections loses a bedroom that still fits" (corrections: Corrections) {
+  set_time_limit(120s)
+  var steps: List<(Step, Afterward)> = [(:sketch(:widen), :wait_it_out)]
+  for (correction, afterward) in corrections {
+    step: Step = match correction {
+      :sketch(sketch) => :sketch(sketch)
+      :reshape(work, drag) => :reshape(0, work, drag)
+      :undo => :undo
+      :redo => :redo
+    }
+
+    steps.push((step, afterward))
+  }
+
   _ = counts_after(steps)
 }
