@@ -25,8 +25,8 @@ window.Worker = class extends Worker {
 }
 """
 
-MIDDLE_OF_SQUARE = """(x, y) => {
-  const toScreen = document.querySelector("#stage .surface").getScreenCTM()
+MIDDLE_OF_SQUARE = """(x, y, grid = "#stage .surface") => {
+  const toScreen = document.querySelector(grid).getScreenCTM()
   const point = new DOMPoint(x + 0.5, y + 0.5).matrixTransform(toScreen)
   return [point.x, point.y]
 }"""
@@ -44,6 +44,12 @@ def extend(tab, start, end):
     tab.click("Extend")
     tab.drag(*(tab.evaluate(f"({MIDDLE_OF_SQUARE}){square}") for square in [start, end]))
     tab.click("Pack")
+
+
+def cut_away(tab, square):
+    tab.click("Cut away")
+    point = tab.evaluate(f"({MIDDLE_OF_SQUARE})(...{list(square)}, '.sketch .carpet')")
+    tab.drag(point, point)
 
 
 def layers_at(tab, squares):
@@ -116,6 +122,34 @@ def the_largest_floor_is_packed_drawn_and_saved(tab, site):
         assert (tab.evaluate("heardFromWorkers.message") > 0) == is_first_visit
 
 
+def twelve_of_the_largest_floors_keep_their_copies_of_a_smaller_bedroom(tab, site):
+    """They have four times the copies that the logbook keeps for outlines that aren't in use."""
+    blocks = [{"x": -10, "y": -10, "width": 260, "height": 249 + n} for n in range(12)]
+    plans = [{"patches": [{"block": block, "space": 0}]} for block in blocks]
+    project = {
+        "bedroom": {"squares": [{"x": x, "y": y} for y in range(2) for x in range(5)]},
+        "places": [
+            {"id": n, "name": f"Field {n}", "kind": "custom", "plan": plan}
+            for n, plan in enumerate(plans)
+        ],
+    }
+    tab.run_before_each_page(f"localStorage.project ??= {json.dumps(json.dumps(project))}")
+    tab.visit(site)
+    before = settle(tab)
+
+    # A search would soon do better than this, so the logbook is read before one can finish.
+    tab.evaluate("void (Worker.prototype.postMessage = () => {})")
+    cut_away(tab, (4, 0))
+    tab.wait_until("document.querySelector('.answer h2').textContent == 'Packing…'")
+    logbook = json.loads(tab.evaluate("localStorage['stet-account/:unsent/packings']"))
+    carried = [len(entry["copies"]) for entry in logbook["entries"] if entry["rounds"] == 0]
+    assert carried == before, (carried, before)
+
+    tab.visit(site)
+    after = settle(tab)
+    assert all(new >= old for new, old in zip(after, before, strict=True)), (after, before)
+
+
 def work_outlasts_a_killed_browser(site):
     with new_profile() as profile:
         with open_tab(profile) as tab:
@@ -155,6 +189,7 @@ with serve(os.environ["SITE"]) as address:
     run(each_square_of_the_gym_has_one_copy_or_is_hatched, address)
     run(gains_outlast_a_reshape_and_a_reload_that_interrupt_the_worker, address)
     run(the_largest_floor_is_packed_drawn_and_saved, address)
+    run(twelve_of_the_largest_floors_keep_their_copies_of_a_smaller_bedroom, address)
     work_outlasts_a_killed_browser(address)
 
 with tempfile.TemporaryDirectory() as folder, serve(folder) as address:

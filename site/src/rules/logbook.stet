@@ -12,7 +12,8 @@ pub data Entry {
   copies: List<Placement> = [],
   rounds: u32 = 0,
   tries: u32 = 0,
-  // While reshaped places wait for this count, these are the copies that each of them last showed.
+  // While places wait for this count, these are the copies that each of them last showed. To save
+  // space, `copies` isn't repeated here, though it may be one of them.
   earlier_packings: List<List<Placement>> = [],
 }
 

@@ -34,8 +34,18 @@ spec fn those_within_walls(room: Room, copies: [Placement], floor: Floor) -> [Pl
   copies.filter(placement => is_within_walls(room, placement, floor))
 }
 
-spec fn all_fit(room: Room, copies: [Placement], floor: Floor) -> Bool {
+pub spec fn all_fit(room: Room, copies: [Placement], floor: Floor) -> Bool {
   copies.all(placement => is_within_walls(room, placement, floor)) and are_apart(room, copies)
+}
+
+// Whether each copy of `part` lies inside the copy of `room` that has the same position in its
+// list.
+spec fn are_inside(part: Room, parts: [Placement], room: Room, copies: [Placement]) -> Bool {
+  parts.size == copies.size and every at in 0..copies.size {
+    every square in part.squares {
+      any other in room.squares { parts[at].carry(square) == copies[at].carry(other) }
+    }
+  }
 }
 
 pub type Packing {
@@ -167,6 +177,14 @@ pub proof fn no_wall_runs_through(
     not (a.is_above(b) and has_wall_above(b, walls))
       and not (a.is_left_of(b) and has_wall_left_of(b, walls))
   }
+}
+
+// Whatever lies inside a packing's copies, one to each, fits its floor too.
+pub proof fn fits_inside(packing: Packing, part: Room, parts: [Placement]) {
+  require are_inside(part, parts, packing.room, packing.copies)
+  claim all_fit(part, parts, packing.floor)
+
+  stays_apart(part, parts, packing.room, packing.copies)
 }
 
 pub proof fn nothing_beats_the_ceiling(packing: Packing, rival: Packing) {

@@ -43,6 +43,27 @@ pub fn Placement.carry(self, square: Square) -> Square {
   }
 }
 
+// Lays a part of the thing just where it lies now, given where the part's own origin is in the
+// thing. Returns none if that's out of reach.
+pub fn Placement.of_part_at(self, origin: Square) -> Placement? {
+  claim if result is some(part) {
+    every square: Square {
+      if is_in_reach(square) and is_in_reach(origin) {
+        part.carry(square) == @carry(square.moved(origin.x, origin.y))
+      }
+    }
+  }
+
+  (x, y) = match @turn {
+    :upright => (@x + origin.x, @y + origin.y)
+    :right => (@x - origin.y, @y + origin.x)
+    :about => (@x - origin.x, @y - origin.y)
+    :left => (@x + origin.y, @y - origin.x)
+  }
+
+  Placement(try Offset.of(x), try Offset.of(y), @turn)
+}
+
 spec fn distance_squared(a: Square, b: Square) -> Int {
   (a.x - b.x) * (a.x - b.x) + (a.y - b.y) * (a.y - b.y)
 }

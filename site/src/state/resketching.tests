@@ -1,7 +1,9 @@
 // Correcting the bedroom costs no copies, if it ends up the same or smaller.
 import test_tabs { BrowserTab, css, open_tab, role, wait }
 import ../visitor { headline, numbers_in, resketch, shown }
-import ./reshaping { count, open_gym_of_46, try_harder }
+import ./reshaping {
+  check_packing, count, drawn_copies, open_gym_of_46, open_hall_of_51, saved_copies, try_harder,
+}
 
 with test_tabs
 
@@ -50,4 +52,60 @@ test "a smaller bedroom is judged by its own area, and Undo brings the maximum b
   tab.click("Undo")
   expect headline(tab) == "Exactly 453 bedrooms fit"
   expect ledger(tab) == [28_539, 21, 28_560]
+}
+
+// These take the bedroom's left column and its top row, so its corner moves each time.
+test "two quick cuts leave each copy where it stood, and a reload loses none of them" {
+  set_time_limit(120s)
+  tab = open_gym_of_46()
+
+  // The example isn't saved until something in it changes.
+  tab.click("Cat")
+  before = saved_copies(tab)
+  resketch(tab, "Cut away", (4, 2), (4, 8))
+  resketch(tab, "Cut away", (5, 2), (7, 2))
+  expect tab.is_visible("Packing…")
+  tab.reload()
+
+  after = saved_copies(tab)
+  expect after.size == 46
+  for at, squares in after {
+    expect squares.size == 33 and squares.all(square => before[at].has(square))
+  }
+
+  // The search goes on from there, and a bedroom that's this much smaller fits many more times.
+  expect count(tab) > 50
+}
+
+test "the copies that are kept are drawn with the new outline" {
+  tab = open_hall_of_51()
+  resketch(tab, "Cut away", (1, 3), (1, 3))
+  wait(1s)
+  drawn = drawn_copies(tab)
+  check_packing(tab, drawn)
+  expect drawn.size >= 51 and drawn.all(squares => squares.size == 9)
+}
+
+test "Redo brings along what the larger bedroom has gained since, in another tab too" {
+  set_time_limit(120s)
+  tab = open_tab("/")
+  tab.click(role(:tab, "Soccer field"))
+  cut_corner(tab)
+  expect count(tab) < 626
+  other = open_tab("/")
+  expect numbers_in(shown(other, "tbody b"))[2] < 626
+
+  tab.click("Undo")
+  expect try_harder(tab) == 626
+  tab.click("Redo")
+  expect tab.texts(css(".answer h2")) == ["At least 626 bedrooms fit"]
+  expect other.texts(css("tbody b"))[2] == "626"
+}
+
+test "a smaller bedroom keeps its copies when nothing can be saved" {
+  set_time_limit(120s)
+  tab = open_gym_of_46()
+  tab.set_storage_full(true)
+  cut_corner(tab)
+  expect count(tab) >= 46
 }

@@ -12,6 +12,7 @@ import ../rules/plan { Plan }
 import ../rules/project { Place, Project }
 import ../rules/room { Room }
 import ../rules/search
+import ../rules/trim { Trim }
 import ./desk
 
 const first_rounds = 2
@@ -36,7 +37,7 @@ pub data Outcome {
   rounds_wanted: Int = first_rounds,
   // How many copies it had when the person last asked for a harder try.
   count_before: Int? = none,
-  // What each place showed before it was reshaped into this outline, whether or not it fits here.
+  // What each place showed before it came to this puzzle, whether or not it fits here.
   earlier_packings: List<List<Placement>>,
 }
 
@@ -71,10 +72,12 @@ live logbook = storage.slot(
 var outcomes = Map<Text, Outcome>()
 
 // Each place's puzzle, by the place's id.
-live puzzles: Map<Int, Puzzle> = match desk.room {
-  some(room) => Map.of(desk.places, place => (place.id, Puzzle(room, place.plan)))
-  none => Map()
+fn puzzles_for(bedroom: Room?, places: [Place]) -> Map<Int, Puzzle> {
+  room = bedroom else return Map()
+  Map.of(places, place => (place.id, Puzzle(room, place.plan)))
 }
+
+live puzzles = puzzles_for(desk.room, desk.places)
 
 live names_in_use = @puzzles.map((_, puzzle) => puzzle.name)
 
@@ -101,31 +104,35 @@ pub fn try_harder(place_id: Int) {
 
 // Has to be called while the page still has the project that this one replaces.
 pub fn carry_copies_to(project: Project) {
-  claim every place in project.places { carry_copies_of(place) called }
+  claim every place in project.places { carry_copies_of(place: place) called }
 
-  for place in project.places { carry_copies_of(place) }
-  set_aside_all_but(project)
-}
-
-// Undo may be about to ask for the outlines that this project leaves behind. So they have to be the
-// last that a full logbook drops, however long ago they were packed.
-fn set_aside_all_but(project: Project) {
   room: Room? = some(project.bedroom.room()) catch _ { none }
-  leaving = @puzzles.values().filter(puzzle => {
-    puzzle.room != room or not project.places.any(place => place.plan == puzzle.plan)
-  })
+  names_to_come = puzzles_for(room, project.places).map((_, puzzle) => puzzle.name)
+  trim = Trim.between(desk.bedroom, project.bedroom)
 
-  names: List<Text> = leaving.map(puzzle => puzzle.name)
-  if not names.is_empty() { @logbook.change(it => it.set_aside(names)) }
+  // Until the project is saved, the outlines on both sides of the change are in use. Otherwise one
+  // place's copies could push another's out of the logbook.
+  in_use = @names_in_use + copy names_to_come
+  @outcomes.retain((name, _) => in_use.has(name))
+  for place in project.places { carry_copies_of(place, trim, in_use) }
+  set_aside_all_but(names_to_come)
 }
 
-// If a place is about to get a different outline, this starts that off with the copies that still
-// fit, unless it has a better packing already.
-fn carry_copies_of(place: Place) {
-  before = @puzzles.get(place.id) else return
-  if place.plan == before.plan { return }
+// Undo may be about to ask for the outlines that are being left behind. So they have to be the last
+// that a full logbook drops, however long ago they were packed.
+fn set_aside_all_but(names_to_come: [Text]) {
+  leaving = @names_in_use.filter(name => not names_to_come.has(name))
+  if not leaving.is_empty() { @logbook.change(it => it.set_aside(leaving)) }
+}
 
-  puzzle = Puzzle(before.room, place.plan)
+// If a place is about to get a different outline or a smaller bedroom, this starts that puzzle off
+// with the copies that still fit, unless it has a better packing already.
+fn carry_copies_of(place: Place, bedroom_change: Trim?, in_use: [Text]) {
+  trim = bedroom_change else return
+  before = @puzzles.get(place.id) else return
+  puzzle = Puzzle(trim.after, place.plan)
+  if puzzle.name == before.name { return }
+
   var outcome = take_up(puzzle)
   current = take_up(before)
 
@@ -137,21 +144,23 @@ fn carry_copies_of(place: Place) {
   }
 
   // Another place may be waiting on this outline already.
-  outcome.earlier_packings = Set.of(outcome.earlier_packings + last_shown).keys()
+  outcome.earlier_packings =
+    Set.of(outcome.earlier_packings + last_shown.map(copies => trim.carry(copies))).keys()
 
   // Another tab may have logged a different packing of the same count.
   logged = @logbook.value.look_up(before.name)
   for copies in Set.of([current.packing.copies] + last_shown + [logged.copies]) {
-    outcome.inherit(copies)
+    outcome.inherit(trim.carry(copies))
   }
 
-  record(puzzle.name, outcome)
+  record(puzzle.name, outcome, in_use)
 }
 
 task keep_searching {
   restart on @next_puzzle
 
   puzzle = copy @next_puzzle else return
+  @outcomes.retain((name, _) => @names_in_use.has(name))
   if not @outcomes.has(puzzle.name) { @outcomes[puzzle.name] = take_up(puzzle) }
   while needs_search(puzzle.name) {
     (best, round) = (copy @outcomes[puzzle.name].packing.copies, @outcomes[puzzle.name].rounds)
@@ -168,7 +177,6 @@ fn run_round(puzzle: Puzzle, best: [Placement], round: Int) -> search.Proposal {
 
 // Takes up a puzzle from wherever this tab left it, or else the logbook.
 fn take_up(puzzle: Puzzle) -> Outcome {
-  @outcomes.retain((name, _) => @names_in_use.has(name))
   @logbook.read_again()
   if @outcomes.get(puzzle.name) is some(outcome) { return outcome }
 
@@ -178,7 +186,7 @@ fn take_up(puzzle: Puzzle) -> Outcome {
     packing,
     rounds: entry.rounds,
     tries: entry.tries,
-    earlier_packings: entry.earlier_packings,
+    earlier_packings: entry.earlier_packings + [entry.copies],
   }
 }
 
@@ -192,7 +200,7 @@ fn follow_logbook() {
     // The browser has no lock, so a tab that saved at the same moment may have written over a gain.
     outcome = copy @outcomes[name]
     if @names_in_use.has(name) and logged.size < outcome.packing.copies.size {
-      record(name, outcome)
+      record(name, outcome, copy @names_in_use)
     }
   }
 }
@@ -206,20 +214,20 @@ fn finish_round(name: Str, proposal: search.Proposal) {
   for copies in [logged.copies, proposal.copies] { outcome.keep_better(copies) }
   outcome.rounds += 1
   outcome.tries += proposal.tries
-  record(name, outcome)
+  record(name, outcome, copy @names_in_use)
 }
 
-fn record(name: Str, take outcome: Outcome) {
+fn record(name: Str, take outcome: Outcome, in_use: [Text]) {
   if outcome.is_ready() { outcome.earlier_packings.clear() }
   entry = Entry {
     puzzle: name,
     copies: outcome.packing.copies,
     rounds: u32(outcome.rounds),
     tries: u32(outcome.tries),
-    earlier_packings: outcome.earlier_packings,
+    earlier_packings: outcome.earlier_packings.filter(copies => copies != outcome.packing.copies),
   }
 
-  (packing, in_use) = (copy outcome.packing, copy @names_in_use)
+  packing = copy outcome.packing
   @outcomes[name] = outcome
   @logbook.change(it => it.write(entry, packing.value, in_use))
 }

@@ -223,8 +223,11 @@ fn counts_after(steps: [(Step, Afterward)]) -> List<Int> {
 
 test "what trying harder gained comes back with a removed place, or an earlier bedroom" {
   detour = each(Step.remove(0), :sketch(:widen), :sketch(:split))
+
+  // The barn held four of the wider bedroom, and keeps those when Undo narrows it.
+  in_barn = if detour == :sketch(:widen) { 4 } else { 2 }
   expect counts_after([(:try_harder(0), :wait_it_out), (detour, :wait_it_out), (:undo, :reload)])
-    == [2, 6]
+    == [in_barn, 6]
 }
 
 test "a place that's reshaped while it's trying harder keeps what it has gained" {

@@ -1,0 +1,24 @@
+import ./grid { Block }
+import ./packing { footprint }
+import ./placement { Turn }
+
+fn sketch_of(block: Block) -> Bedroom { Bedroom { squares: block.squares() } }
+
+const plain = sketch_of(Block(3, 2, 5, 4))
+
+test "each square that's left of a copy stays just where it stood" {
+  smaller = sketch_of(Block(each(3, 5), each(2, 3), 3, 3))
+  trim = Trim.between(plain, smaller) else panic("it has only lost squares")
+  stood = Placement(20, 30, each(Turn.upright, :right, :about, :left))
+  expect trim.carry([stood]).map(placement => footprint(trim.after, placement))
+    == [smaller.squares.map(square => stood.carry(square.moved(-3, -2)))]
+}
+
+// This one is smaller, but one of its columns is new.
+expect Trim.between(plain, sketch_of(Block(2, 2, 3, 3))) is none
+
+test "a saved copy that can't be carried is left out" {
+  trim = Trim.between(plain, sketch_of(Block(4, 2, 4, 4))) else panic("it has only lost squares")
+  expect trim.carry([Placement(10_000, 0, :upright), Placement(0, 0, :upright)])
+    == [Placement(1, 0, :upright)]
+}
