@@ -1,6 +1,6 @@
 // Correcting the bedroom costs no copies, if it ends up the same or smaller.
 import test_tabs { BrowserTab, css, open_tab, role, wait }
-import ../visitor { headline, numbers_in, resketch, shown }
+import ../visitor { headline, numbers_in, reshape, resketch, shown }
 import ./reshaping {
   check_packing, count, drawn_copies, open_gym_of_46, open_hall_of_51, saved_copies, try_harder,
 }
@@ -9,6 +9,13 @@ with test_tabs
 
 // The top square along the example's far right wall.
 fn cut_corner(tab: BrowserTab) { resketch(tab, "Cut away", (10, 4), (10, 4)) }
+
+fn add_stray(tab: BrowserTab) {
+  resketch(tab, "Add floor", (0, 0), (0, 0))
+  expect headline(tab) == "Your bedroom is in pieces"
+}
+
+fn cut_stray(tab: BrowserTab) { resketch(tab, "Cut away", (0, 0), (0, 0)) }
 
 // The squares that are covered, left over and in all.
 fn ledger(tab: BrowserTab) -> List<Int> { numbers_in(shown(tab, ".ledger b").replace(",", "")) }
@@ -107,5 +114,25 @@ test "a smaller bedroom keeps its copies when nothing can be saved" {
   tab = open_gym_of_46()
   tab.set_storage_full(true)
   cut_corner(tab)
+  expect count(tab) >= 46
+}
+
+test "a gym that's extended while the bedroom is in pieces keeps its bedrooms, through a reload" {
+  set_time_limit(120s)
+  tab = open_gym_of_46()
+  add_stray(tab)
+  reshape(tab, :add, (62, 0), (62, 0))
+  tab.reload()
+  expect headline(tab) == "Your bedroom is in pieces" and shown(tab, "tbody b") == ""
+  cut_stray(tab)
+  expect count(tab) >= 46 and ledger(tab)[2] == 2197
+}
+
+test "a bedroom that gets smaller while it's in pieces fits as many times" {
+  set_time_limit(120s)
+  tab = open_gym_of_46()
+  add_stray(tab)
+  cut_corner(tab)
+  cut_stray(tab)
   expect count(tab) >= 46
 }
