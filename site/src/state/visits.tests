@@ -13,6 +13,7 @@ import ../rules/pictures { fits, open_floor }
 import ../rules/placement { Placement }
 import ../rules/plan { Plan }
 import ../rules/project { Place }
+import ../rules/room { Room }
 import ../visitor { numbers_in, project_of, reshape, resketch, saved_project, saved_text }
 import ./results { fill_logbook, filler, puzzle_name, saved_book }
 
@@ -26,7 +27,7 @@ table Drag   | from: (Int, Int) | to: (Int, Int) {
   pillar     | (4, 3)           | (4, 3)
 }
 
-// A cut from the left or the top moves the bedroom's corner. The last of these leaves it in pieces.
+// A cut from the left or the top moves the bedroom's corner. The last two leave it in pieces.
 table Sketch | tool: Str   | from: (Int, Int) | to: (Int, Int) {
   widen      | "Add floor" | (1, 1)           | (4, 3)
   narrow     | "Cut away"  | (4, 1)           | (4, 3)
@@ -34,6 +35,8 @@ table Sketch | tool: Str   | from: (Int, Int) | to: (Int, Int) {
   trim_top   | "Cut away"  | (1, 1)           | (4, 1)
   nick       | "Cut away"  | (3, 3)           | (3, 3)
   add_nook   | "Add floor" | (2, 1)           | (2, 4)
+  cut_stray  | "Cut away"  | (0, 0)           | (0, 0)
+  add_stray  | "Add floor" | (0, 0)           | (0, 0)
   split      | "Cut away"  | (2, 1)           | (2, 4)
 }
 
@@ -63,7 +66,7 @@ type Visit {
   // The most copies that have been logged, for all that the page has to remember.
   records: Map<Outlines, Int> = Map(),
   // The squares of paper that the bedroom had when it was last whole, in reading order.
-  last_whole: List<Square> = [],
+  last_whole: List<Square>,
   // The copies that each place last showed, by its id. Each lists where those squares landed.
   last_shown: Map<Int, List<List<Square>>> = Map(),
   logbook_before_step: Text = "",
@@ -84,7 +87,7 @@ fn Visit.new() -> Visit {
   tab.store(:local, "project", json.encode(project))
   tab.store(:local, "packings", json.encode(Logbook { entries }))
   tab.visit("/")
-  var visit = Visit { tabs: [tab] }
+  var visit = Visit { tabs: [tab], last_whole: project.bedroom.squares }
   visit.pause(:wait_it_out)
   visit
 }
@@ -170,7 +173,6 @@ fn Visit.check(edit self) {
   @last_shown.retain((id, _) => project.places.any(place => place.id == id))
   room = project.bedroom.room() catch _ {
     expect rows.size == project.places.size
-    @last_shown.clear()
     return
   }
 
@@ -193,8 +195,11 @@ fn Visit.check(edit self) {
   }
 }
 
-// If the bedroom has only lost squares, then so has each copy, and it's still owed where it stood.
+// If the bedroom has only lost squares since it was last whole, then so has each copy, and it's
+// still owed where it stood.
 fn Visit.follow_sketch(edit self, sketched: [Square]) {
+  is_only_moved = Room(sketched) == Room(@last_whole)
+  if is_only_moved { @last_whole = sketched }
   kept = sketched.filter_map(square => @last_whole.find(square))
   if kept.size < sketched.size { @last_shown.clear() }
   for _, edit copies in @last_shown { copies = copies.map(landed => kept.map(at => landed[at])) }
@@ -205,7 +210,7 @@ fn Visit.follow_sketch(edit self, sketched: [Square]) {
 // drawn, even after they've been left in their turn.
 fn Visit.forget_earlier_outlines(edit self) {
   project = saved_project(@tabs[0])
-  room = project.bedroom.room().squares catch _ { List<Square>() }
+  room = Room(@last_whole).squares
   @records.retain((it, _) => it.room == room and project.places.any(place => place.plan == it.plan))
 }
 
@@ -294,9 +299,13 @@ test "no visit loses a bedroom that the page should have kept" (steps: Steps) {
 type Correction = sketch(Sketch) | reshape(Work, Drag) | undo | redo
 type Corrections = List<(Correction, Afterward)> where 2 <= it.size <= 5
 
-test "no run of corrections loses a bedroom that still fits" (corrections: Corrections) {
+test "no run of corrections loses a bedroom that still fits" (
+  corrections: Corrections,
+  has_stray: Bool,
+) {
   set_time_limit(120s)
   var steps: List<(Step, Afterward)> = [(:sketch(:widen), :wait_it_out)]
+  if has_stray { steps.push((:sketch(:add_stray), :hurry)) }
   for (correction, afterward) in corrections {
     step: Step = match correction {
       :sketch(sketch) => :sketch(sketch)
@@ -308,5 +317,6 @@ test "no run of corrections loses a bedroom that still fits" (corrections: Corre
     steps.push((step, afterward))
   }
 
+  if has_stray { steps.push((:sketch(:cut_stray), :hurry)) }
   _ = counts_after(steps)
 }
