@@ -35,6 +35,10 @@ pub fn Bedroom.example() -> Bedroom {
 
 pub fn Bedroom.room(self) -> Room { Room(@squares) }
 
+pub fn Bedroom.whole_room(self) -> Room? {
+  some(@room()) catch _ { none }
+}
+
 pub fn Bedroom.bounds(self) -> Block { Block.around(@squares) }
 
 pub fn Bedroom.add_floor(edit self, block: Block) {

@@ -10,7 +10,14 @@ pub const most_places = 12
 
 pub data Place { key id: Int, name: Text, kind: Kind, plan: Plan, guess: Guess = :skipped }
 
-pub data Project { bedroom: Bedroom, places: List<Place> = [], next_id: Int = 1 }
+pub data Project {
+  bedroom: Bedroom,
+  places: List<Place> = [],
+  next_id: Int = 1,
+  // While the bedroom isn't a whole room, this is how it was when it last was one.
+  when_whole: Bedroom? = none,
+}
+
 pub Project is Json
 
 pub fn Project.example() -> Project {
@@ -36,6 +43,24 @@ pub fn Project.add(
   @places.push(Place { id: @next_id, name, kind, plan, guess })
   @next_id += 1
   @next_id - 1
+}
+
+// The bedroom whose copies the places keep.
+pub fn Project.last_whole(self) -> Bedroom? {
+  if @bedroom.whole_room() is none { @when_whole } else { @bedroom }
+}
+
+// This project, as it takes over from another. Even one that Undo brings back goes by the whole
+// bedroom that was seen last, and not by the one that it once came after.
+pub fn Project.following(self, previous: Project) -> Project {
+  claim result == Project { ..self, when_whole: result.when_whole }
+  claim result.last_whole()
+    == if @bedroom.whole_room() is none { previous.last_whole() } else { some(@bedroom) }
+
+  Project {
+    ..self,
+    when_whole: if @bedroom.whole_room() is none { previous.last_whole() } else { none },
+  }
 }
 
 // A guess was about one outline, so it's dropped when that changes.

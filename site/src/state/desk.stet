@@ -30,16 +30,19 @@ pub live places = @saved.value.places
 pub live chosen = @places.first_where(place => place.id == @chosen_id.value) else @places.first()
 
 // This is none while the sketch isn't a whole room.
-pub live room: Room? = some(@bedroom.room()) catch _ { none }
+pub live room: Room? = @bedroom.whole_room()
+
+pub live last_whole = @saved.value.last_whole()
 
 pub live is_full = @places.size >= most_places
 pub live can_undo = @history.can_undo()
 pub live can_redo = @history.can_redo()
 
 // The copies are saved first, so neither a reload nor another tab finds an outline without them.
-fn change_to(project: Project) {
-  claim store(project) called
+fn change_to(wanted: Project) {
+  claim store(wanted.following(old @saved.value)) called
 
+  project = wanted.following(@saved.value)
   results.carry_copies_to(project)
   store(project)
 }

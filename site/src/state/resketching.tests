@@ -1,6 +1,7 @@
 // Correcting the bedroom costs no copies, if it ends up the same or smaller.
 import test_tabs { BrowserTab, css, open_tab, role, wait }
-import ../visitor { headline, numbers_in, reshape, resketch, shown }
+import ../rules/pictures { open_floor }
+import ../visitor { headline, numbers_in, open_with, reshape, resketch, shown }
 import ./reshaping {
   check_packing, count, drawn_copies, open_gym_of_46, open_hall_of_51, saved_copies, try_harder,
 }
@@ -135,4 +136,22 @@ test "a bedroom that gets smaller while it's in pieces fits as many times" {
   cut_corner(tab)
   cut_stray(tab)
   expect count(tab) >= 46
+}
+
+test "a bedroom that's cleared and sketched again elsewhere keeps a reshaped hall's copies" {
+  tab = open_with("### ### ###", open_floor(5, 5))
+  expect count(tab) == 1
+  before = saved_copies(tab)
+  tab.click("Clear")
+  reshape(tab, :add, (-1, 0), (-1, 4))
+  resketch(tab, "Add floor", (7, 6), (9, 8))
+  expect tab.is_visible("Packing…") and saved_copies(tab) == before
+}
+
+test "a bedroom that an earlier build left in pieces is packed once it's whole" {
+  tab = open_with("#### #### .... #...", open_floor(8, 2))
+  expect headline(tab) == "Your bedroom is in pieces"
+  reshape(tab, :add, (7, 0), (11, 1))
+  resketch(tab, "Cut away", (1, 4), (1, 4))
+  expect headline(tab) == "Exactly 3 bedrooms fit"
 }

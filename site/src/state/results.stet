@@ -77,7 +77,9 @@ fn puzzles_for(bedroom: Room?, places: [Place]) -> Map<Int, Puzzle> {
   Map.of(places, place => (place.id, Puzzle(room, place.plan)))
 }
 
-live puzzles = puzzles_for(desk.room, desk.places)
+// A sketch that isn't whole leaves each place its puzzle, which is then neither searched nor shown.
+live last_room = desk.last_whole?.whole_room()
+live puzzles = puzzles_for(@last_room, desk.places)
 
 live names_in_use = @puzzles.map((_, puzzle) => puzzle.name)
 
@@ -85,13 +87,15 @@ live names_in_use = @puzzles.map((_, puzzle) => puzzle.name)
 live next_id =
   @puzzles.keys().filter(id => needs_search(@puzzles[id].name)).min_by(id => id != desk.chosen?.id)
 
-live next_puzzle = @next_id.map(id => @puzzles[id])
+live next_puzzle = if desk.room is none { none } else { @next_id.map(id => @puzzles[id]) }
 
 fn needs_search(name: Str) -> Bool { @outcomes.get(name)?.is_searching() else true }
 
+fn can_show(outcome: Outcome) -> Bool { desk.room is not none and outcome.is_ready() }
+
 pub fn outcome_for(place_id: Int) -> Outcome? {
   outcome = try @outcomes.get((try @puzzles.get(place_id)).name)
-  if outcome.is_ready() { outcome } else { none }
+  if can_show(outcome) { outcome } else { none }
 }
 
 pub fn try_harder(place_id: Int) {
@@ -106,9 +110,12 @@ pub fn try_harder(place_id: Int) {
 pub fn carry_copies_to(project: Project) {
   claim every place in project.places { carry_copies_of(place: place) called }
 
-  room: Room? = some(project.bedroom.room()) catch _ { none }
-  names_to_come = puzzles_for(room, project.places).map((_, puzzle) => puzzle.name)
-  trim = Trim.between(desk.bedroom, project.bedroom)
+  bedroom = project.last_whole()
+  names_to_come = puzzles_for(bedroom?.whole_room(), project.places).map((_, puzzle) => puzzle.name)
+  trim = match (desk.last_whole, bedroom) {
+    (some(earlier), some(later)) => Trim.between(earlier, later)
+    else => none
+  }
 
   // Until the project is saved, the outlines on both sides of the change are in use. Otherwise one
   // place's copies could push another's out of the logbook.
@@ -135,12 +142,13 @@ fn carry_copies_of(place: Place, bedroom_change: Trim?, in_use: [Text]) {
 
   var outcome = take_up(puzzle)
   current = take_up(before)
+  logged = copy @logbook.value.look_up(before.name)
 
-  // Of several quick changes, one may give back the floor that another took.
-  last_shown: List<List<Placement>> = if current.is_ready() {
-    [current.packing.copies]
-  } else {
-    current.earlier_packings
+  // Of several changes with no count between them, one may give back the floor that another took.
+  var last_shown = List<List<Placement>>()
+  if current.is_ready() { last_shown.push(current.packing.copies) }
+  if not can_show(current) {
+    last_shown.append(current.earlier_packings + logged.earlier_packings)
   }
 
   // Another place may be waiting on this outline already.
@@ -148,7 +156,6 @@ fn carry_copies_of(place: Place, bedroom_change: Trim?, in_use: [Text]) {
     Set.of(outcome.earlier_packings + last_shown.map(copies => trim.carry(copies))).keys()
 
   // Another tab may have logged a different packing of the same count.
-  logged = @logbook.value.look_up(before.name)
   for copies in Set.of([current.packing.copies] + last_shown + [logged.copies]) {
     outcome.inherit(trim.carry(copies))
   }
@@ -218,7 +225,7 @@ fn finish_round(name: Str, proposal: search.Proposal) {
 }
 
 fn record(name: Str, take outcome: Outcome, in_use: [Text]) {
-  if outcome.is_ready() { outcome.earlier_packings.clear() }
+  if can_show(outcome) { outcome.earlier_packings.clear() }
   entry = Entry {
     puzzle: name,
     copies: outcome.packing.copies,

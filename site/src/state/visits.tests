@@ -288,6 +288,30 @@ test "two places that pass through one outline are each offered the copies that 
   ]) == [2, 4, 6]
 }
 
+// Without its east end, the hall has the barn's outline, whose count is ready but can't be shown.
+test "a place is offered what it last showed, whatever it has been while the bedroom was in pieces" {
+  expect counts_after([
+    (:reshape(0, :cut, :pillar), :wait_it_out),
+    (:sketch(:add_stray), :hurry),
+    (:reshape(0, :cut, :east_end), each(Afterward.hurry, :reload)),
+    (each(Step.fill_logbook, :switch_tabs), :hurry),
+    (:reshape(1, :cut, :pillar), :hurry),
+    (:reshape(0, :add, :everything), :hurry),
+    (:sketch(:cut_stray), :hurry),
+  ]) == [4, 6]
+}
+
+test "Undo through a spell in pieces carries the copies of the whole bedroom that was seen last" {
+  expect counts_after([
+    (:sketch(:add_stray), :hurry),
+    (:sketch(:widen), :hurry),
+    (:sketch(:cut_stray), :wait_it_out),
+    (:undo, :hurry),
+    (:undo, :hurry),
+    (:undo, :reload),
+  ]) == [4, 5]
+}
+
 type Steps = List<(Step, Afterward)> where 4 <= it.size <= 10
 
 test "no visit loses a bedroom that the page should have kept" (steps: Steps) {
