@@ -1,6 +1,6 @@
-import test_tabs { BrowserTab, css }
+import test_tabs { BrowserTab, css, open_tab }
 import ../rules/pictures { open_floor }
-import ../visitor { headline, open_with, shown, sketch }
+import ../visitor { headline, open_with, reshape, shown, sketch }
 
 with test_tabs
 
@@ -45,4 +45,40 @@ test "a waiting guess doesn't take the focus from someone who's sketching" {
   tab.click("Clear")
   sketch(tab, (1, 1), (4, 3))
   expect tab.is_focused("Bedroom sketch")
+}
+
+// It's 20 m by 10 m, which is 40 squares by 20.
+fn add_hall() -> BrowserTab {
+  tab = open_tab("/")
+  tab.click("Add a place")
+  tab.type("Length (m)", "20")
+  tab.type("Width (m)", "10")
+  tab.click("Add")
+  tab
+}
+
+test "demolishing half of a place drops its guess, and Undo brings it back" {
+  set_time_limit(120s)
+  tab = add_hall()
+  tab.type("Your guess", "15")
+  tab.click("Pack them in")
+  expect shown(tab, ".remark") == "You guessed 15. Spot on!"
+  reshape(tab, :cut, (41, 0), (41, 0))
+  expect shown(tab, ".remark") == "You guessed 15. Spot on!"
+
+  reshape(tab, :cut, (20, 0), (39, 19))
+  expect headline(tab).contains("bedrooms fit") and shown(tab, ".remark") == ""
+  expect shown(tab, ".ledger b").ends_with("| 400 squares")
+  tab.click("Undo")
+  expect shown(tab, ".remark") == "You guessed 15. Spot on!"
+  tab.click("Redo")
+  expect headline(tab).contains("bedrooms fit") and shown(tab, ".remark") == ""
+}
+
+test "a place that's reshaped before its guess goes on waiting for it" {
+  set_time_limit(120s)
+  tab = add_hall()
+  reshape(tab, :cut, (20, 0), (39, 19))
+  expect headline(tab) == "How many do you think will fit?"
+  expect tab.texts(css("tbody tr:first-child :is(th, td)"))[..3] == ["My place", "100 m²", "?"]
 }
