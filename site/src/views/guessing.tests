@@ -1,6 +1,11 @@
-import test_tabs { BrowserTab, css, open_tab }
-import ../rules/pictures { open_floor }
-import ../visitor { headline, open_with, reshape, shown, sketch }
+import test_tabs { BrowserTab, css, open_tab, role }
+import ../rules/building { Work }
+import ../rules/grid { Square }
+import ../rules/pictures { floor_of, open_floor }
+import ../visitor {
+  Side, drawn_squares, drawn_walls, headline, open_project, open_with, project_of, reshape,
+  saved_project, shown, sketch,
+}
 
 with test_tabs
 
@@ -81,4 +86,61 @@ test "a place that's reshaped before its guess goes on waiting for it" {
   reshape(tab, :cut, (20, 0), (39, 19))
   expect headline(tab) == "How many do you think will fit?"
   expect tab.texts(css("tbody tr:first-child :is(th, td)"))[..3] == ["My place", "100 m²", "?"]
+}
+
+// The hall has two wings, which count as one space. So walling one off changes the plan that's
+// saved, but nothing that anyone can see.
+table Drag   | from: (Int, Int) | to: (Int, Int) {
+  west_wing  | (0, 0)           | (3, 1)
+  gap        | (4, 0)           | (4, 1)
+  pillar     | (1, 1)           | (1, 1)
+  everything | (0, 0)           | (8, 1)
+}
+
+type Step = reshape(Work, Drag) | undo | redo
+type Steps = List<Step> where 1 <= it.size <= 6
+
+fn floor_and_walls(tab: BrowserTab) -> (List<Square>, Set<Side>) {
+  (drawn_squares(tab, ".picture .surface"), drawn_walls(tab, ".picture .walls"))
+}
+
+test "a guess lasts just until its own place's floor or walls change" (
+  steps: Steps,
+  is_made: Bool,
+) {
+  set_time_limit(120s)
+  var project = project_of("#### ####", floor_of("####.#### ####.####"))
+  project.places[0].guess = if is_made { :made(7) } else { :awaited }
+  project.add("Twin", :custom, project.places[0].plan, guess: :made(2))
+  tab = open_project(project)
+
+  // Whether the hall has its guess, at each step that Undo and Redo can reach.
+  var has_guess: List<Bool> = [is_made], now = 0
+  for step in steps {
+    (saved, drawn) = (saved_project(tab), floor_and_walls(tab))
+    match step {
+      :reshape(work, drag) => {
+        reshape(tab, work, drag.from, drag.to)
+        if saved_project(tab) != saved {
+          has_guess.truncate(now + 1)
+          has_guess.push(has_guess[now] and floor_and_walls(tab) == drawn)
+          now += 1
+        }
+      }
+      :undo => if now > 0 {
+        tab.click("Undo")
+        now -= 1
+      }
+      :redo => if now + 1 < has_guess.size {
+        tab.click("Redo")
+        now += 1
+      }
+    }
+
+    expect shown(tab, ".remark").starts_with("You guessed 7") == has_guess[now]
+    expect tab.is_visible("How many do you think will fit?") == not is_made
+  }
+
+  tab.click(role(:tab, "Twin"))
+  expect shown(tab, ".remark") == "You guessed 2. Spot on!"
 }
