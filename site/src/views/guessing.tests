@@ -100,6 +100,16 @@ table Drag   | from: (Int, Int) | to: (Int, Int) {
 type Step = reshape(Work, Drag) | undo | redo
 type Steps = List<Step> where 1 <= it.size <= 6
 
+test "walling off a wing that already has walls all round keeps the guess" {
+  var project = project_of("#### ####", floor_of("####.#### ####.####"))
+  project.places[0].guess = :made(2)
+  tab = open_project(project)
+  reshape(tab, :wall_off, (0, 0), (3, 1))
+  expect shown(tab, ".remark") == "You guessed 2. Spot on!"
+  reshape(tab, :wall_off, (0, 0), (3, 0))
+  expect shown(tab, ".remark") == ""
+}
+
 fn floor_and_walls(tab: BrowserTab) -> (List<Square>, Set<Side>) {
   (drawn_squares(tab, ".picture .surface"), drawn_walls(tab, ".picture .walls"))
 }

@@ -20,7 +20,7 @@ pub view Reshape(place: Place) {
       frame={Frame(@sheet, margin: 10.0)}
       measured={place.plan.bounds()}
       stroke={edit @stroke}
-      on.finish={desk.set_place(Place { ..place, plan: @work.done_on(place.plan, value) })}
+      on.finish={desk.set_place(place.reshaped(@work.done_on(place.plan, value)))}
     >
       <Ground plan={place.plan} kind={place.kind}/>
     </Sketchpad>
