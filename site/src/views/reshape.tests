@@ -1,6 +1,6 @@
-import test_tabs { BrowserTab, css }
+import test_tabs { BrowserTab, css, open_tab, role }
 import ../rules/pictures { open_floor }
-import ../visitor { headline, open_with, shown }
+import ../visitor { drag_by_keys, headline, open_with, shown }
 
 with test_tabs
 
@@ -55,4 +55,20 @@ test "a tool can be clicked straight after the keys were used on the paper" {
   tab.pointer_down()
   tab.pointer_up()
   expect tab.texts(css(".reshape [aria-pressed=true]")) == ["Wall off"]
+}
+
+fn top_of_paper(tab: BrowserTab) -> F64 { tab.bounding_box(css(".reshape .sketchpad")).y }
+
+test "the soccer field's paper stays put while it's packed again" {
+  set_time_limit(120s)
+  tab = open_tab("/")
+  tab.resize(each(1100, 1024, 768), 2400)
+  tab.click(role(:tab, "Soccer field"))
+  tab.click("Reshape")
+  expect headline(tab) == "At least 622 bedrooms fit"
+  top = top_of_paper(tab)
+
+  drag_by_keys(tab, ".reshape .sketchpad", (210, 68), (210, 68))
+  expect tab.is_visible("Packing…") and top_of_paper(tab) == top
+  expect headline(tab).starts_with("At least") and top_of_paper(tab) == top
 }
