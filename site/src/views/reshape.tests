@@ -1,6 +1,7 @@
+import json
 import test_tabs { BrowserTab, css, open_tab, role }
 import ../rules/pictures { open_floor }
-import ../visitor { drag_by_keys, headline, open_with, shown }
+import ../visitor { drag_by_keys, headline, open_project, open_with, project_of, shown }
 
 with test_tabs
 
@@ -71,4 +72,46 @@ test "the soccer field's paper stays put while it's packed again" {
   drag_by_keys(tab, ".reshape .sketchpad", (210, 68), (210, 68))
   expect tab.is_visible("Packing…") and top_of_paper(tab) == top
   expect headline(tab).starts_with("At least") and top_of_paper(tab) == top
+}
+
+const widths = [320, 360, 420, 520, 639, 640, 700, 768, 991, 992, 1024, 1100, 1200, 1400, 1920]
+
+// How much of the page is above the paper's top edge and below it, at each width. What's below
+// counts too, since a page that's scrolled to its end moves when it gets shorter.
+fn page_round_paper(tab: BrowserTab) -> List<(Int, F64, F64)> {
+  widths.map(width => {
+    tab.resize(width, 3000)
+    (top, page) = (top_of_paper(tab), tab.bounding_box(css("main")))
+    for words in tab.bounding_boxes(css(".answer :is(h2, p, form)")) {
+      expect words.y + words.height <= top
+      expect not words.overlaps(tab.bounding_box(css(".top .segmented")))
+    }
+
+    (width, top, page.height - top)
+  })
+}
+
+test "at any width, the paper stays put whatever the answer is" {
+  set_time_limit(120s)
+
+  // A wild guess at a count in the thousands makes for the longest answer.
+  var project = project_of("#### ####", open_floor(99, 99))
+  project.places[0].guess = :made(1_000_000)
+  tab = open_project(project)
+  tab.click("Reshape")
+  tab.click("Demolish")
+  expect shown(tab, ".remark").starts_with("You guessed 1,000,000")
+  at_first = page_round_paper(tab)
+
+  for (corner, opening) in [((0, 3), "At least"), ((0, 1), "No bedroom"), ((0, 0), "Not even")] {
+    drag_by_keys(tab, ".reshape .sketchpad", (98, 98), corner)
+    expect page_round_paper(tab) == at_first
+    expect headline(tab).starts_with(opening)
+    expect page_round_paper(tab) == at_first
+  }
+
+  project.places[0].guess = :awaited
+  tab.store(:unsent, "project", json.encode(project))
+  expect headline(tab) == "How many do you think will fit?"
+  expect page_round_paper(tab) == at_first
 }
