@@ -31,11 +31,14 @@ pub spec fn Floor.matches(self, other: Floor) -> Bool {
   }
 }
 
-// Whether the two have the same squares and walls. That asks less than `matches`, since nothing shows whether two parts that don't touch are one space.
+// Whether the two have the same squares and walls. That asks less than `matches`, since nothing
+// shows whether two parts that don't touch are one space.
 pub fn Floor.looks_like(self, other: Floor) -> Bool {
   claim result == every a: Square {
     @spaces.has(a) == other.spaces.has(a) and every b: Square {
-      if a.is_above(b) or a.is_left_of(b) { @has_wall_between(a, b) == other.has_wall_between(a, b) }
+      if a.is_above(b) or a.is_left_of(b) {
+        @has_wall_between(a, b) == other.has_wall_between(a, b)
+      }
     }
   }
 

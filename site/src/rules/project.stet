@@ -72,7 +72,8 @@ pub fn Project.set_bedroom(edit self, take bedroom: Bedroom) {
   @bedroom = bedroom
 }
 
-// A guess was about one floor, so it's dropped if that or its walls change. One that's still awaited goes on waiting.
+// A guess was about one floor, so it's dropped if that or its walls change. One that's still
+// awaited goes on waiting.
 pub fn Place.reshaped(self, plan: Plan) -> Place {
   is_stale = @guess is :made(_) and not plan.floor().looks_like(@plan.floor())
   Place { ..self, plan, guess: if is_stale { :skipped } else { @guess } }
