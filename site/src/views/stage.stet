@@ -28,16 +28,18 @@ pub view Stage(place: Place, edit mode: Mode) {
   }
 
   <div class="top">
-    <div class="answer" aria-live="polite">
-      match (@outcome, @mode) {
-        _ if place.guess == :awaited and desk.room is not none => {
-          <h2>"How many do you think will fit?"</h2>
-          <GuessForm on.guess={take_guess(value)}/>
+    <div class="answer" class.steady={@mode == :reshaping} aria-live="polite">
+      <div class="words">
+        match (@outcome, @mode) {
+          _ if place.guess == :awaited and desk.room is not none => {
+            <h2>"How many do you think will fit?"</h2>
+            <GuessForm on.guess={take_guess(value)}/>
+          }
+          (none, _) => <NoAnswer/>
+          (some(outcome), :packed | :reshaping) => <Answer outcome={outcome} guess={place.guess}/>
+          (some(outcome), :melted) => <MeltedAnswer outcome={outcome}/>
         }
-        (none, _) => <NoAnswer/>
-        (some(outcome), :packed | :reshaping) => <Answer outcome={outcome} guess={place.guess}/>
-        (some(outcome), :melted) => <MeltedAnswer outcome={outcome}/>
-      }
+      </div>
     </div>
     <div class="segmented" role="group" aria-label="View">
       for choice in Mode.all {
