@@ -1,5 +1,6 @@
 import json
 import test_tabs { BrowserTab, css, open_tab, role }
+import ../rules/catalog { rectangle }
 import ../rules/pictures { open_floor }
 import ../visitor { drag_by_keys, headline, open_project, open_with, project_of, shown }
 
@@ -74,7 +75,7 @@ test "the soccer field's paper stays put while it's packed again" {
   expect headline(tab).starts_with("At least") and top_of_paper(tab) == top
 }
 
-const widths = [320, 360, 420, 520, 639, 640, 700, 768, 991, 992, 1024, 1100, 1200, 1400, 1920]
+const widths = [320, 360, 420, 520, 639, 640, 768, 800, 900, 991, 992, 1024, 1100, 1200, 1400, 1920]
 
 // How much of the page is above the paper's top edge and below it, at each width. What's below
 // counts too, since a page that's scrolled to its end moves when it gets shorter.
@@ -97,6 +98,12 @@ test "at any width, the paper stays put whatever the answer is" {
   // A wild guess at a count in the thousands makes for the longest answer.
   var project = project_of("#### ####", open_floor(99, 99))
   project.places[0].guess = :made(1_000_000)
+
+  // Where these wrap in the table mustn't depend on how wide the hall's figures are.
+  for name in ["Family apartment", "The long field behind Grandma's old barn"] {
+    project.add(name, :custom, rectangle(9, 1))
+  }
+
   tab = open_project(project)
   tab.click("Reshape")
   tab.click("Demolish")
