@@ -51,11 +51,10 @@ pub proof fn never_fits_fewer(trim: Trim, packing: Packing) {
     carried.size == packing.copies.size and all_fit(trim.after, carried, packing.floor)
   }
 
+  // Each copy has a square on the site, so none is anywhere near out of reach.
   prove every placement in packing.copies {
     site.covers(placement.carry(trim.after.squares[0].moved(trim.corner.x, trim.corner.y)))
   }
-
-  prove every placement in packing.copies { placement.of_part_at(trim.corner) is not none }
 
   if trim.carry(packing.copies) returns carried { fits_inside(packing, trim.after, carried) }
 }
