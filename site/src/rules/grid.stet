@@ -2,6 +2,23 @@
 
 pub const squares_per_meter = 2
 
+// Real lengths are counted in ticks of a tenth of a millimeter. Every unit is a whole number of
+// those, and so is half of either square.
+pub const meter = 10_000
+pub const foot = 3048
+
+pub table Grid | label: Str           | side: Int {
+  half_meter   | "Half-meter squares" | meter / 2
+  one_foot     | "One-foot squares"   | foot
+}
+
+// The nearest whole number of squares. Exactly half goes up.
+pub fn Grid.squares_in(self, ticks: Int) -> Int {
+  claim -@side < 2 * (result * @side - ticks) <= @side
+
+  (ticks + @side / 2).floor_div(@side)
+}
+
 // A square is named by its top left corner.
 pub data Square { x: Int, y: Int }
 

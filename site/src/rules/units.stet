@@ -1,16 +1,16 @@
 // Lengths and areas in a person's own units. Everything is counted in whole squares, so metric
 // figures are exact, and those in feet are rounded.
 import json { Json }
-import ./grid { squares_per_meter }
+import ./grid { foot, meter, squares_per_meter }
 
-pub table Units | label: Str | symbol: Str | in_meters: F64 {
-  meters        | "Meters"   | "m"         | 1.0
-  feet          | "Feet"     | "ft"        | 0.3048
+pub table Units | label: Str | symbol: Str | ticks: Int {
+  meters        | "Meters"   | "m"         | meter
+  feet          | "Feet"     | "ft"        | foot
 }
 
 pub Units is Json
 
-fn Units.per_square(self) -> F64 { 1.0 / F64(squares_per_meter) / @in_meters }
+fn Units.per_square(self) -> F64 { F64(meter / squares_per_meter) / F64(@ticks) }
 
 pub fn Units.length(self, squares: Int) -> Text {
   "{rounded(F64(squares) * @per_square(), 1)} {@symbol}"
