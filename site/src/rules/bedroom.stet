@@ -1,20 +1,30 @@
 // The sketch of the remembered room. It may be unfinished, so `room` can fail.
 import ./furniture { Item, Piece }
-import ./grid { Block, Square }
+import ./grid { Block, Grid, Square }
 import ./placement { Turn }
-import ./room { Room }
+import ./room { Flaw, Room }
 import ./stroke { Stroke }
 
-// The paper is 7 m by 6 m.
-pub const paper = Block(0, 0, 14, 12)
+// The paper is 7 m by 6 m, to the nearest square.
+pub table paper_of(grid: Grid) -> Block {
+  :half_meter => Block(0, 0, 14, 12)
+  :one_foot   => Block(0, 0, 23, 20)
+}
+
+// A bedroom has at least 2 m², which is the floor of a single bed.
+pub table least_squares(grid: Grid) -> Int {
+  :half_meter => 8
+  :one_foot   => 22
+}
 
 // `waiting` has the items that belong in the room, but have nowhere to stand just now.
 pub data Bedroom {
   squares: List<Square> = [],
   furniture: List<Piece> = [],
   waiting: List<Item> = [],
+  grid: Grid = :half_meter,
 }
-  where squares.all(square => paper.has(square))
+  where squares.all(square => paper_of(grid).has(square))
     and Set.of(squares).size == squares.size
     and Set.of(furniture.map(piece => piece.item)).size == furniture.size
 
@@ -33,7 +43,12 @@ pub fn Bedroom.example() -> Bedroom {
   }
 }
 
-pub fn Bedroom.room(self) -> Room { Room(@squares) }
+pub fn Bedroom.paper(self) -> Block { paper_of(@grid) }
+
+pub fn Bedroom.room(self) -> Room {
+  if @squares.size < least_squares(@grid) { fail Flaw.too_small }
+  Room(@squares)
+}
 
 pub fn Bedroom.whole_room(self) -> Room? {
   some(@room()) catch _ { none }
@@ -44,10 +59,10 @@ pub fn Bedroom.bounds(self) -> Block { Block.around(@squares) }
 pub fn Bedroom.add_floor(edit self, block: Block) {
   claim every square: Square {
     @squares.has(square)
-      == ((old @squares).has(square) or (block.covers(square) and paper.covers(square)))
+      == ((old @squares).has(square) or (block.covers(square) and @paper().covers(square)))
   }
 
-  @squares = paper.squares().filter(square => @squares.has(square) or block.has(square))
+  @squares = @paper().squares().filter(square => @squares.has(square) or block.has(square))
   @refurnish()
 }
 
@@ -83,7 +98,7 @@ pub fn Bedroom.toggle(edit self, item: Item) {
 pub fn Bedroom.arrange(edit self, stroke: Stroke) {
   claim @squares == old @squares
 
-  under = @furniture.filter(piece => piece.block().has(stroke.from))
+  under = @furniture.filter(piece => piece.block(@grid).has(stroke.from))
   held = copy under.max_by(piece => Int(piece.item)) else return
   aim = Square(held.x + stroke.to.x - stroke.from.x, held.y + stroke.to.y - stroke.from.y)
   quarter_turns = Int(held.turn) + if stroke.is_tap { 1 } else { 0 }
@@ -102,7 +117,8 @@ pub fn Bedroom.arrange(edit self, stroke: Stroke) {
 fn Bedroom.refurnish(edit self) {
   claim @squares == old @squares
 
-  stranded = @furniture.filter(piece => not @can_stand(piece))
+  floor = Set.of(@squares)
+  stranded = @furniture.filter(piece => not @can_stand(piece, floor))
   @furniture.retain(piece => not stranded.has(piece))
   for item in replace(edit @waiting, []) + stranded.map(piece => piece.item) {
     if @furniture.any(piece => piece.item == item) { continue }
@@ -113,23 +129,28 @@ fn Bedroom.refurnish(edit self) {
   }
 }
 
-fn Bedroom.can_stand(self, piece: Piece) -> Bool {
-  piece.block().squares().all(square => @squares.has(square))
-    and not @furniture.any(other => other.item != piece.item and other.bumps(piece))
+// `floor` has the bedroom's squares, as a set that's quick to search.
+fn Bedroom.can_stand(self, piece: Piece, floor: Set<Square>) -> Bool {
+  piece.block(@grid).squares().all(square => floor.has(square))
+    and not @furniture.any(other => other.item != piece.item and other.bumps(piece, @grid))
 }
 
 fn Bedroom.spots_for(self, item: Item) -> List<Piece> {
   pieces = @squares.flat_map(at => Turn.all.map(turn => Piece { item, x: at.x, y: at.y, turn }))
-  pieces.filter(piece => @can_stand(piece))
+  floor = Set.of(@squares)
+  pieces.filter(piece => @can_stand(piece, floor))
 }
 
 // Solid things like to have their backs to a wall and to keep their distance, and the rest like the
 // middle of the room.
 fn Bedroom.awkwardness(self, piece: Piece) -> (Int, Int) {
-  if not piece.item.is_solid { return (0, piece.block().distance_to(@bounds())) }
-  behind = Block(0, -1, piece.item.width, 1).squares()
+  if not piece.item.is_solid { return (0, piece.block(@grid).distance_to(@bounds())) }
+  behind = Block(0, -1, piece.item.size_on(@grid).0, 1).squares()
   distances = @furniture
     .filter(other => other.item.is_solid)
-    .map(other => other.block().distance_to(piece.block()))
-  (behind.count(square => @squares.has(piece.placement().carry(square))), -(distances.min() else 0))
+    .map(other => other.block(@grid).distance_to(piece.block(@grid)))
+  (
+    behind.count(square => @squares.has(piece.placement(@grid).carry(square))),
+    -(distances.min() else 0),
+  )
 }

@@ -1,6 +1,6 @@
 test "furniture waits while there's no floor, and comes back with it" {
   var bedroom = Bedroom.example()
-  bedroom.cut_floor(paper)
+  bedroom.cut_floor(bedroom.paper())
   expect (bedroom.squares.size, bedroom.furniture.size, bedroom.waiting.size) == (0, 0, 7)
   bedroom.add_floor(Block(-5, -5, 12, 12))
   expect (bedroom.squares.size, bedroom.furniture.size, bedroom.waiting.size) == (49, 7, 0)
@@ -11,6 +11,17 @@ test "cutting a corner moves only what stood on it" {
   bedroom.cut_floor(Block(10, 8, 1, 1))
   moved = bedroom.furniture.filter(piece => not Bedroom.example().furniture.has(piece))
   expect moved.map(piece => piece.item) == [:plant]
+}
+
+test "on one-foot squares, the paper is 23 by 20, and a whole bedroom needs 22" {
+  var bedroom = Bedroom { grid: :one_foot }
+  bedroom.add_floor(Block(-5, -5, 50, 50))
+  expect bedroom.bounds() == Block(0, 0, 23, 20)
+  bedroom.cut_floor(Block(0, 1, 23, 19))
+  bedroom.cut_floor(Block(0, 0, 1, 1))
+  expect bedroom.room().area() == 22
+  bedroom.cut_floor(Block(1, 0, 1, 1))
+  expect bedroom.room() fails Flaw.too_small
 }
 
 fn tap(x: Int, y: Int) -> Stroke { Stroke.tap(Square(x, y)) }
@@ -34,8 +45,14 @@ type Change =
   | turn(Spot, Spot)
   | toggle(Item)
 
-test "furniture stays on the floor and apart, and is never lost" (changes: [Change; 6]) {
-  var bedroom = Bedroom.example(), count = 7
+test "furniture stays on the floor and apart, and is never lost" (
+  changes: [Change; 6],
+  grid: Grid,
+) {
+  var bedroom = Bedroom { ..Bedroom.example(), grid }, count = 7
+
+  // The example's pieces are too large for their spots on one-foot squares.
+  bedroom.refurnish()
   for change in changes {
     match change {
       :add(x, y, width, height) => bedroom.add_floor(Block(x, y, width / 2, height / 2))
@@ -50,10 +67,10 @@ test "furniture stays on the floor and apart, and is never lost" (changes: [Chan
     }
 
     solid = bedroom.furniture.filter(piece => piece.item != :rug and piece.item != :cat)
-    under_solid = solid.flat_map(piece => piece.block().squares())
+    under_solid = solid.flat_map(piece => piece.block(grid).squares())
     expect Set.of(under_solid).size == under_solid.size
     expect bedroom.furniture
-      .flat_map(piece => piece.block().squares())
+      .flat_map(piece => piece.block(grid).squares())
       .all(it => bedroom.squares.has(it))
     expect bedroom.furniture.size + bedroom.waiting.size == count
   }

@@ -1,8 +1,8 @@
 // The things in a bedroom. They make its copies recognizable, and have no effect on the packing.
-import ./grid { Block }
+import ./grid { Block, Grid }
 import ./placement { Offset, Placement, Turn }
 
-// The sizes are in squares. Things are drawn in this order, so the rug is under the rest.
+// The sizes are in half meters. Things are drawn in this order, so the rug is under the rest.
 pub table Item | label: Str | width: Int | height: Int | is_solid: Bool {
   rug          | "Rug"      | 3          | 3           | false
   bed          | "Bed"      | 2          | 4           | true
@@ -15,24 +15,30 @@ pub table Item | label: Str | width: Int | height: Int | is_solid: Bool {
   cat          | "Cat"      | 1          | 1           | false
 }
 
+// Its width and height, to the nearest square.
+pub fn Item.size_on(self, grid: Grid) -> (Int, Int) {
+  (grid.converted(@width, :half_meter), grid.converted(@height, :half_meter))
+}
+
 // x and y are the top left corner of the floor that it stands on, however it's turned.
 pub data Piece { key item: Item, x: Offset, y: Offset, turn: Turn = :upright }
 
-pub fn Piece.block(self) -> Block {
+pub fn Piece.block(self, grid: Grid) -> Block {
+  (width, height) = @item.size_on(grid)
   match @turn {
-    :upright | :about => Block(@x, @y, @item.width, @item.height)
-    :right | :left => Block(@x, @y, @item.height, @item.width)
+    :upright | :about => Block(@x, @y, width, height)
+    :right | :left => Block(@x, @y, height, width)
   }
 }
 
 // Anything can stand on the rug, and the cat can lie on anything.
-pub fn Piece.bumps(self, other: Piece) -> Bool {
-  @item.is_solid and other.item.is_solid and @block().overlaps(other.block())
+pub fn Piece.bumps(self, other: Piece, grid: Grid) -> Bool {
+  @item.is_solid and other.item.is_solid and @block(grid).overlaps(other.block(grid))
 }
 
 // This carries the upright item onto its block.
-pub fn Piece.placement(self) -> Placement {
-  block = @block()
+pub fn Piece.placement(self, grid: Grid) -> Placement {
+  block = @block(grid)
   x = if @turn is :right | :about { block.right() } else { block.x }
   y = if @turn is :about | :left { block.bottom() } else { block.y }
   Placement(x, y, @turn)
@@ -40,6 +46,7 @@ pub fn Piece.placement(self) -> Placement {
 
 test "a piece is drawn on the floor that it takes up" {
   piece = Piece { item: :bed, x: 3, y: 5, turn: Turn.all[each(0..4)] }
-  drawn = Block(0, 0, 2, 4).squares().map(square => piece.placement().carry(square))
-  expect Block.around(drawn) == piece.block()
+  (grid, width, height) = each((Grid.half_meter, 2, 4), (Grid.one_foot, 3, 7))
+  drawn = Block(0, 0, width, height).squares().map(square => piece.placement(grid).carry(square))
+  expect Block.around(drawn) == piece.block(grid)
 }

@@ -19,6 +19,9 @@ pub fn Grid.squares_in(self, ticks: Int) -> Int {
   (ticks + @side / 2).floor_div(@side)
 }
 
+// The nearest whole number of these squares to so many of the other's.
+pub fn Grid.converted(self, squares: Int, from: Grid) -> Int { @squares_in(squares * from.side) }
+
 // A square is named by its top left corner.
 pub data Square { x: Int, y: Int }
 

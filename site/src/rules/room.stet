@@ -2,8 +2,8 @@
 import ./grid { Block, Square }
 import ./placement { is_in_reach }
 
-// A bedroom has at least the floor of a single bed.
-pub const least_area = 8
+// No room has fewer squares than this, even of the larger size.
+const least_area = 8
 
 pub type Flaw = too_small | in_pieces
 

@@ -1,29 +1,34 @@
 // A change that takes squares from the bedroom and adds none, so that each copy can stay put.
-import ./bedroom { Bedroom, paper }
+import ./bedroom { Bedroom, paper_of }
 import ./grid { Square }
 import ./packing { Packing, all_fit, fits_inside }
 import ./placement { Placement }
 import ./plan { site }
 import ./room { Room }
 
+const widest_paper = paper_of(:one_foot)
+
 // A room's squares are counted from its own corner, which a cut from the left or the top moves.
 // `corner` is where the new one is, in the room as it was. A trim may take nothing at all.
 pub type Trim { pub readonly before: Room, pub readonly after: Room, corner: Square }
   claim every square in @after.squares { @before.squares.has(square.moved(@corner.x, @corner.y)) }
-  claim every square in @after.squares { paper.covers(square) }
-  claim paper.covers(@corner)
+  claim every square in @after.squares { widest_paper.covers(square) }
+  claim widest_paper.covers(@corner)
 
-// Returns none unless both are whole, and the second has no square that the first hasn't.
+// Returns none unless both are whole and on one grid, and the second has no square that the first
+// hasn't.
 pub fn Trim.between(earlier: Bedroom, later: Bedroom) -> Trim? {
   claim if earlier.room() returns before {
     if later.room() returns after {
       match result {
-        some(trim) => trim.before == before and trim.after == after
-        none => any square in later.squares { not earlier.squares.has(square) }
+        some(trim) => earlier.grid == later.grid and trim.before == before and trim.after == after
+        none => earlier.grid != later.grid
+          or any square in later.squares { not earlier.squares.has(square) }
       }
     }
   }
 
+  if earlier.grid != later.grid { return none }
   before = earlier.room() catch _ { return none }
   after = later.room() catch _ { return none }
   if not later.squares.all(square => earlier.squares.has(square)) { return none }

@@ -17,6 +17,10 @@ test "each square that's left of a copy stays just where it stood" {
 // This one is smaller, but one of its columns is new.
 expect Trim.between(plain, sketch_of(Block(2, 2, 3, 3))) is none
 
+// These squares have the same numbers, but they aren't the same floor.
+expect Trim.between(Bedroom { squares: Block(0, 0, 9, 9).squares(), grid: :one_foot }, plain)
+  is none
+
 test "a saved copy that can't be carried is left out" {
   trim = Trim.between(plain, sketch_of(Block(4, 2, 4, 4))) else panic("it has only lost squares")
   expect trim.carry([Placement(10_000, 0, :upright), Placement(0, 0, :upright)])

@@ -1,7 +1,7 @@
-// Lengths and areas in a person's own units. Everything is counted in whole squares, so metric
-// figures are exact, and those in feet are rounded.
+// Lengths and areas in a person's own units. Everything is counted in whole squares, so figures
+// in the squares' own units are exact, and the others are rounded.
 import json { Json }
-import ./grid { foot, meter, squares_per_meter }
+import ./grid { Grid, foot, meter }
 
 pub table Units | label: Str | symbol: Str | ticks: Int {
   meters        | "Meters"   | "m"         | meter
@@ -10,20 +10,20 @@ pub table Units | label: Str | symbol: Str | ticks: Int {
 
 pub Units is Json
 
-fn Units.per_square(self) -> F64 { F64(meter / squares_per_meter) / F64(@ticks) }
+fn Units.per_square(self, grid: Grid) -> F64 { F64(grid.side) / F64(@ticks) }
 
-pub fn Units.length(self, squares: Int) -> Text {
-  "{rounded(F64(squares) * @per_square(), 1)} {@symbol}"
+pub fn Units.length(self, squares: Int, grid: Grid) -> Text {
+  "{rounded(F64(squares) * @per_square(grid), 1)} {@symbol}"
 }
 
-pub fn Units.area(self, squares: Int) -> Text {
+pub fn Units.area(self, squares: Int, grid: Grid) -> Text {
   decimals = if self == :meters { 2 } else { 0 }
-  "{rounded(F64(squares) * @per_square() * @per_square(), decimals)} {@symbol}²"
+  "{rounded(F64(squares) * @per_square(grid) * @per_square(grid), decimals)} {@symbol}²"
 }
 
 // The nearest whole number of squares, if that's from 1 to `most`.
-pub fn Units.squares_in(self, length: F64, most: Int) -> Int? {
-  squares = try (length / @per_square()).round().to_int()
+pub fn Units.squares_in(self, length: F64, grid: Grid, most: Int) -> Int? {
+  squares = try (length / @per_square(grid)).round().to_int()
   if 1 <= squares <= most { squares } else { none }
 }
 
@@ -36,10 +36,14 @@ fn rounded(number: F64, decimals: Int) -> Text {
   "{(scaled / scale).with_commas()}.{(scaled % scale).zero_pad(decimals)}"
 }
 
-expect [6, 7].map(n => Units.meters.length(n)) == ["3 m", "3.5 m"]
+expect [6, 7].map(n => Units.meters.length(n, :half_meter)) == ["3 m", "3.5 m"]
 
-expect [0, 42, 43, 28_560].map(n => Units.meters.area(n))
+expect [0, 42, 43, 28_560].map(n => Units.meters.area(n, :half_meter))
   == ["0 m²", "10.5 m²", "10.75 m²", "7,140 m²"]
 
-expect Units.feet.length(7) == "11.5 ft"
-expect Units.feet.area(400) == "1,076 ft²"
+expect Units.feet.length(7, :half_meter) == "11.5 ft"
+expect Units.feet.area(400, :half_meter) == "1,076 ft²"
+expect Units.feet.length(394, :one_foot) == "394 ft"
+expect Units.feet.area(182_329, :one_foot) == "182,329 ft²"
+expect Units.meters.length(12, :one_foot) == "3.7 m"
+expect Units.meters.area(120, :one_foot) == "11.15 m²"

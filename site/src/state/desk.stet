@@ -26,6 +26,7 @@ live chosen_units = storage.slot("units", Units.meters)
 
 pub live units = @chosen_units.value
 pub live bedroom = @saved.value.bedroom
+pub live grid = @bedroom.grid
 pub live places = @saved.value.places
 pub live chosen = @places.first_where(place => place.id == @chosen_id.value) else @places.first()
 
@@ -37,6 +38,10 @@ pub live last_whole = @saved.value.last_whole()
 pub live is_full = @places.size >= most_places
 pub live can_undo = @history.can_undo()
 pub live can_redo = @history.can_redo()
+
+// So many squares, in the units on show.
+pub fn length(squares: Int) -> Text { @units.length(squares, @grid) }
+pub fn area(squares: Int) -> Text { @units.area(squares, @grid) }
 
 // The copies are saved first, so neither a reload nor another tab finds an outline without them.
 fn change_to(wanted: Project) {

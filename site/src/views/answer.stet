@@ -1,8 +1,8 @@
 // How many bedrooms fit, and how sure the page is of that.
 import icons { Icon }
+import ../rules/bedroom { least_squares }
 import ../rules/guess { Guess, remark }
 import ../rules/packing { Packing }
-import ../rules/room { least_area }
 import ../rules/verdict { headline, melted_headline, reason, verdict_on, waste }
 import ../state/desk
 import ../state/results { Outcome }
@@ -34,10 +34,10 @@ pub view MeltedAnswer(outcome: Outcome) {
 pub view NoAnswer() {
   if desk.room is not none {
     <h2>"Packing…"</h2>
-  } else if desk.bedroom.squares.size < least_area {
+  } else if desk.bedroom.squares.size < least_squares(desk.grid) {
     <h2>"Sketch your bedroom first"</h2>
     <p class="reason">
-      "It needs at least {least_area} squares of floor, which is just enough for a bed."
+      "It needs at least {least_squares(desk.grid)} squares of floor, which is just enough for a bed."
     </p>
   } else {
     <h2>"Your bedroom is in pieces"</h2>

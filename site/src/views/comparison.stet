@@ -52,7 +52,7 @@ pub view Comparison() {
           ("name", _) => <button class="link" aria-label="Show {row.name}" on.click={show(row.id)}>
             {row.name}
           </button>
-          ("floor", _) => "{desk.units.area(row.floor)}"
+          ("floor", _) => "{desk.area(row.floor)}"
           (_, none) => "?"
           ("packed", some(packing)) => <Count packing={packing}/>
           ("melted", some(packing)) => "{melted_count(packing.value)}"

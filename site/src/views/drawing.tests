@@ -2,9 +2,9 @@
 import json
 import random { Rng }
 import test_tabs { BrowserTab, css, open_blank_tab, wait }
-import ../rules/bedroom { Bedroom, paper }
+import ../rules/bedroom { Bedroom, least_squares, paper_of }
 import ../rules/floor { Floor }
-import ../rules/grid { Block, Square }
+import ../rules/grid { Block, Grid, Square }
 import ../rules/logbook { Entry, Logbook }
 import ../rules/packing { Packing, footprint }
 import ../rules/placement { Placement, Turn }
@@ -23,15 +23,16 @@ fn any_square(block: Block, edit rng: Rng) -> Square {
 }
 
 // It grows a square at a time, so it's in one piece.
-fn any_bedroom(edit rng: Rng) -> Bedroom {
+fn any_bedroom(grid: Grid, edit rng: Rng) -> Bedroom {
+  paper = paper_of(grid)
   var squares: List<Square> = [any_square(paper, edit rng)]
-  for _ in 0..7 + rng.below(4) {
+  for _ in 1..least_squares(grid) + rng.below(4) {
     edge =
       squares.flat_map(it => it.neighbors()).filter(it => paper.has(it) and not squares.has(it))
     squares.push(edge[rng.below(edge.size)])
   }
 
-  Bedroom { squares }
+  Bedroom { squares, grid }
 }
 
 fn any_floor(edit rng: Rng) -> Floor {
@@ -71,7 +72,7 @@ fn in_order(squares: [Square]) -> List<Square> { squares.sorted_by(it => (it.y, 
 
 fn sides_between_spaces(floor: Floor) -> Set<Side> {
   var sides = Set<Side>()
-  for before in Block(-5, -5, 20, 20).squares() {
+  for before in Block(-5, -5, 30, 30).squares() {
     for after in [before.moved(1, 0), before.moved(0, 1)] {
       if floor.spaces.get(before) != floor.spaces.get(after) { sides.add(Side { before, after }) }
     }
@@ -80,9 +81,13 @@ fn sides_between_spaces(floor: Floor) -> Set<Side> {
   sides
 }
 
-test "the picture has just the floor, the walls and the copies that were counted" (seed: u32) {
+test "the picture has just the floor, the walls and the copies that were counted" (
+  seed: u32,
+  grid: Grid,
+) {
   var rng = random.new(seed)
-  (bedroom, floor, proposed) = (any_bedroom(edit rng), any_floor(edit rng), any_copies(edit rng))
+  (bedroom, floor, proposed) =
+    (any_bedroom(grid, edit rng), any_floor(edit rng), any_copies(edit rng))
   (room, all_squares) = (bedroom.room(), in_order(floor.spaces.keys()))
   tab = open_packed(bedroom, floor, proposed)
 

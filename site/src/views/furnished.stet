@@ -1,20 +1,34 @@
-// The bedroom as it's seen from above. Everything here is measured in squares.
+// The bedroom as it's seen from above. It's laid out in squares, and each item is drawn in half
+// meters and stretched to the squares that it stands on.
 import ../rules/bedroom { Bedroom }
 import ../rules/floor { Floor }
 import ../rules/furniture { Item, Piece }
+import ../rules/grid { Grid, meter }
 import ./paths
+
+const wall_thickness = F64(meter / 10)
 
 // Far away, the small details can't be seen, and hundreds of copies of them would be slow to draw.
 pub view FurnishedRoom(bedroom: Bedroom, is_near: Bool = true) {
   <path class="carpet" d={paths.of_squares(bedroom.squares)}/>
-  <Furniture pieces={bedroom.furniture} is_near={is_near}/>
-  <path class="room-walls" d={paths.of_walls(Floor.open(bedroom.squares))}/>
+  <Furniture pieces={bedroom.furniture} grid={bedroom.grid} is_near={is_near}/>
+  <path
+    class="room-walls"
+    stroke-width={wall_thickness / F64(bedroom.grid.side)}
+    d={paths.of_walls(Floor.open(bedroom.squares))}
+  />
 }
 
-pub view Furniture(pieces: [Piece], is_near: Bool = true) {
+pub view Furniture(pieces: [Piece], grid: Grid, is_near: Bool = true) {
   for piece in pieces.sorted_by(it => Int(it.item)) {
-    at = piece.placement()
-    <g data-item={piece.item.name} transform="translate({at.x} {at.y}) rotate({at.turn.degrees})">
+    at = piece.placement(grid)
+    (width, height) = piece.item.size_on(grid)
+    (across, down) = (F64(width) / F64(piece.item.width), F64(height) / F64(piece.item.height))
+    stretch = if grid == :half_meter { "" } else { " scale({across} {down})" }
+    <g
+      data-item={piece.item.name}
+      transform="translate({at.x} {at.y}) rotate({at.turn.degrees}){stretch}"
+    >
       <Body item={piece.item}/>
       if is_near { <Details item={piece.item}/> }
     </g>

@@ -49,5 +49,5 @@ view Dimension(squares: Int, scale: F64) {
   length = F64(squares) * scale
 
   <path d="M0 -15v8m0 -4H{length}m0 -4v8"/>
-  <text x={length / 2.0} y="-17">{desk.units.length(squares)}</text>
+  <text x={length / 2.0} y="-17">{desk.length(squares)}</text>
 }

@@ -15,6 +15,6 @@ pub view Ledger(packing: Frozen<Packing>) {
 view Term(squares: Int, label: Str, ...span) {
   <span class="term" ...>
     <b>"{squares.with_commas()} {if squares == 1 { "square" } else { "squares" }}"</b>
-    <small>"{desk.units.area(squares)} {label}"</small>
+    <small>"{desk.area(squares)} {label}"</small>
   </span>
 }

@@ -1,6 +1,6 @@
 // The panel in which the bedroom is sketched.
 import icons { Icon }
-import ../rules/bedroom { Bedroom, paper }
+import ../rules/bedroom { Bedroom }
 import ../rules/furniture { Item, Piece }
 import ../rules/stroke { Stroke }
 import ../state/desk
@@ -24,12 +24,13 @@ fn Tool.used_on(self, take bedroom: Bedroom, stroke: Stroke) -> Bedroom {
   bedroom
 }
 
-// A square is 30 units wide, and so is the margin.
-const paper_frame = Frame(paper, width: 480.0, height: 420.0, margin: 30.0)
-
 pub view Sketch() {
   var tool = Tool.add
   var stroke: Stroke? = none
+  live paper = desk.bedroom.paper()
+
+  // A half-meter square is 30 units wide, and so is the margin.
+  live paper_frame = Frame(@paper, width: 480.0, height: 420.0, margin: 30.0)
 
   // A piece that has just been grabbed doesn't turn yet, since the tap may become a drag.
   live shown = match @stroke {
@@ -39,7 +40,7 @@ pub view Sketch() {
 
   fn clear() {
     var bedroom = copy desk.bedroom
-    bedroom.cut_floor(paper)
+    bedroom.cut_floor(@paper)
     desk.set_bedroom(bedroom)
     @tool = :add
   }
@@ -60,8 +61,8 @@ pub view Sketch() {
     <Sketchpad
       aria-label="Bedroom sketch"
       data-tool={@tool}
-      sheet={paper}
-      frame={paper_frame}
+      sheet={@paper}
+      frame={@paper_frame}
       measured={@shown.bounds()}
       stroke={edit @stroke}
       shows_size={@tool != :arrange}
@@ -70,9 +71,9 @@ pub view Sketch() {
       <FurnishedRoom bedroom={@shown}/>
     </Sketchpad>
     <p class="size">
-      <b>"{desk.units.area(@shown.squares.size)} "</b>
+      <b>"{desk.area(@shown.squares.size)} "</b>
       <span class="muted">
-        "{@shown.squares.size.with_noun("square", "squares")}, {desk.units.length(1)} a side"
+        "{@shown.squares.size.with_noun("square", "squares")}, {desk.length(1)} a side"
       </span>
     </p>
     <FurniturePicker on.pick={if not desk.bedroom.furniture.is_empty() { @tool = :arrange }}/>
@@ -91,7 +92,7 @@ view FurniturePicker(on.pick) {
     for item in Item.all {
       <button class="plain" aria-pressed={desk.bedroom.has(item)} on.click={toggle(item)}>
         <svg viewBox="0 0 {item.width} {item.height}" aria-hidden="true">
-          <Furniture pieces={[Piece { item, x: 0, y: 0 }]}/>
+          <Furniture pieces={[Piece { item, x: 0, y: 0 }]} grid={:half_meter}/>
         </svg>
         {item.label}
       </button>

@@ -1,5 +1,5 @@
 // Graph paper that takes strokes from a pointer or from the keys.
-import ../rules/grid { Block, Square, squares_per_meter }
+import ../rules/grid { Block, Square }
 import ../rules/stroke { Stroke }
 import ../state/desk
 import ./frame { Frame, OnGrid }
@@ -89,13 +89,11 @@ pub view Sketchpad(
   <small class="keys">"Arrows move, Space starts and ends a drag, and Escape cancels it."</small>
 }
 
-// Where the squares are too small to see, it has a line for each meter, and a bold one for ten.
+// It has a bold line for each meter, or for five feet. Where the squares are too small to see,
+// those are its fine lines, and every tenth is bold.
 view GraphPaper(sheet: Block, scale: F64) {
-  (fine, bold) = if scale > 6.0 {
-    (1, squares_per_meter)
-  } else {
-    (squares_per_meter, 10 * squares_per_meter)
-  }
+  step = if desk.grid == :half_meter { 2 } else { 5 }
+  (fine, bold) = if scale > 6.0 { (1, step) } else { (step, 10 * step) }
 
   <path class="fine" d={paths.of_grid(sheet, fine)}/>
   <path class="bold" d={paths.of_grid(sheet, bold)}/>
@@ -109,6 +107,6 @@ view SizeTag(frame: Frame, block: Block) {
     x={middle.clamp(80.0, frame.width - 80.0)}
     y={(frame.y(block.y) + frame.y(block.bottom())) / 2.0}
   >
-    "{desk.units.length(block.width)} × {desk.units.length(block.height)}"
+    "{desk.length(block.width)} × {desk.length(block.height)}"
   </text>
 }
