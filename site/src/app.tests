@@ -65,7 +65,10 @@ test "a saved project that makes no sense gives way to the example" {
   tab = open_with("### ### ###", open_floor(7, 4))
   saved = saved_text(tab, "project")
   tab.store(:local, "project", none)
-  tab.store(each(:local, :unsent), "project", saved.replace(`"width":7`, `"width":7000000000`))
+
+  // The second width is only on the site of one-foot squares.
+  damaged = saved.replace(`"width":7`, each(`"width":7000000000`, `"width":300`))
+  tab.store(each(:local, :unsent), "project", damaged)
   tab.reload()
   expect tab.texts(role(:tab)) == ["School gym", "Family apartment", "Soccer field"]
 }

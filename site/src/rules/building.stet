@@ -1,7 +1,7 @@
 // The ways to reshape a place.
 import ./floor { Floor }
-import ./grid { Block, Square }
-import ./plan { Plan, site }
+import ./grid { Block, Grid, Square, meter }
+import ./plan { Plan, site_of }
 import ./stroke { Stroke }
 
 pub table Work | label: Str | hint: Str {
@@ -10,20 +10,20 @@ pub table Work | label: Str | hint: Str {
   cut          | "Demolish" | "Drag over a corner, a pillar or a stairwell to take it out."
 }
 
-pub fn Work.done_on(self, plan: Plan, stroke: Stroke) -> Plan {
-  claim result.describes(@rebuilt(plan.floor(), stroke))
+pub fn Work.done_on(self, plan: Plan, stroke: Stroke, grid: Grid) -> Plan {
+  claim result.describes(@rebuilt(plan.floor(), stroke, grid))
 
-  Plan(@rebuilt(plan.floor(), stroke))
+  Plan(@rebuilt(plan.floor(), stroke, grid))
 }
 
-spec fn is_worked_on(square: Square, stroke: Stroke) -> Bool {
-  stroke.spans(square) and site.covers(square)
+spec fn is_worked_on(square: Square, stroke: Stroke, grid: Grid) -> Bool {
+  stroke.spans(square) and site_of(grid).covers(square)
 }
 
-fn Work.rebuilt(self, take floor: Floor, stroke: Stroke) -> Floor {
+fn Work.rebuilt(self, take floor: Floor, stroke: Stroke, grid: Grid) -> Floor {
   // Nothing changes outside the stroke. Inside it, all is demolished, or all is floor with no wall.
   claim every square: Square {
-    if is_worked_on(square, stroke) {
+    if is_worked_on(square, stroke, grid) {
       result.spaces.has(square) == (self != :cut)
     } else {
       result.spaces.get(square) == (old floor).spaces.get(square)
@@ -32,7 +32,7 @@ fn Work.rebuilt(self, take floor: Floor, stroke: Stroke) -> Floor {
 
   claim every a: Square {
     every b: Square {
-      if is_worked_on(a, stroke) and is_worked_on(b, stroke) {
+      if is_worked_on(a, stroke, grid) and is_worked_on(b, stroke, grid) {
         result.spaces.get(a) == result.spaces.get(b)
       }
     }
@@ -41,19 +41,21 @@ fn Work.rebuilt(self, take floor: Floor, stroke: Stroke) -> Floor {
   // What's walled off has walls all round, and an extension opens into the space where it began.
   claim every inside: Square {
     every outside: Square {
-      if self == :wall_off and is_worked_on(inside, stroke) and not is_worked_on(outside, stroke) {
+      if self == :wall_off
+          and is_worked_on(inside, stroke, grid)
+          and not is_worked_on(outside, stroke, grid) {
         result.spaces.get(inside) != result.spaces.get(outside)
       }
     }
   }
 
   claim every square: Square {
-    if self == :add and is_worked_on(square, stroke) and (old floor).spaces.has(stroke.from) {
+    if self == :add and is_worked_on(square, stroke, grid) and (old floor).spaces.has(stroke.from) {
       result.spaces.get(square) == (old floor).spaces.get(stroke.from)
     }
   }
 
-  block = stroke.block().within(site)
+  block = stroke.block().within(site_of(grid))
   new_space = (floor.spaces.values().max() else 0) + 1
   match self {
     :add => floor.lay(block, space_to_extend(floor, stroke) else new_space)
@@ -77,7 +79,8 @@ fn space_to_extend(floor: Floor, stroke: Stroke) -> Int? {
 }
 
 // The paper on which a place is reshaped, which has a margin to build on.
-pub fn sheet_for(plan: Plan) -> Block {
+pub fn sheet_for(plan: Plan, grid: Grid) -> Block {
   bounds = plan.bounds()
-  bounds.grown(max(4, max(bounds.width, bounds.height) / 10)).within(site)
+  margin = max(grid.squares_in(2 * meter), max(bounds.width, bounds.height) / 10)
+  bounds.grown(margin).within(site_of(grid))
 }

@@ -1,7 +1,5 @@
 // The measured grid that every room and floor is drawn on. x runs right and y runs down, as in SVG.
 
-pub const squares_per_meter = 2
-
 // Real lengths are counted in ticks of a tenth of a millimeter. Every unit is a whole number of
 // those, and so is half of either square.
 pub const meter = 10_000

@@ -1,15 +1,21 @@
 // A floor in the short form in which it's saved and compared.
 import ./floor { Floor }
-import ./grid { Block, Square, squares_per_meter }
+import ./grid { Block, Grid, Square, meter }
 import ./outline { blocks_of, is_in_any }
 
 // The longest side that a new place may have, in squares.
-pub const longest_side = 120 * squares_per_meter
+pub fn longest_side(grid: Grid) -> Int { grid.squares_in(120 * meter) }
 
-// Every place is inside this, which leaves some room to build on round the largest.
-pub const site = Block(0, 0, longest_side, longest_side).grown(10)
+// Every place is inside this, which leaves some room to build on round the largest. Each site has
+// room for all of the other, when that's redrawn.
+pub table site_of(grid: Grid) -> Block {
+  :half_meter => Block(-10, -10, 260, 260)
+  :one_foot   => Block(-16, -16, 427, 427)
+}
 
-pub data Patch { block: Block, space: Int } where site.holds(block)
+pub const widest_site = site_of(:one_foot)
+
+pub data Patch { block: Block, space: Int } where widest_site.holds(block)
 
 pub data Plan { patches: List<Patch> }
 
@@ -121,6 +127,8 @@ pub proof fn reads_back(floor: Floor) {
 }
 
 pub fn Plan.blocks(self) -> List<Block> { @patches.map(patch => patch.block) }
+
+pub fn Plan.is_on(self, site: Block) -> Bool { @patches.all(patch => site.holds(patch.block)) }
 
 pub fn Plan.area(self) -> Int {
   @patches.sum(patch => patch.block.width * patch.block.height)

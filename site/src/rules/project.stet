@@ -3,7 +3,7 @@ import json { Json }
 import ./bedroom { Bedroom }
 import ./catalog { Kind }
 import ./guess { Guess }
-import ./plan { Plan }
+import ./plan { Plan, site_of }
 
 // Each place is packed again whenever the bedroom changes, so there can only be so many.
 pub const most_places = 12
@@ -17,6 +17,8 @@ pub data Project {
   // While the bedroom isn't a whole room, this is how it was when it last was one.
   when_whole: Bedroom? = none,
 }
+  // The places are on the bedroom's grid.
+  where places.all(place => place.plan.is_on(site_of(bedroom.grid)))
 
 pub Project is Json
 

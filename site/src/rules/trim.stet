@@ -3,7 +3,7 @@ import ./bedroom { Bedroom, paper_of }
 import ./grid { Square }
 import ./packing { Packing, all_fit, fits_inside }
 import ./placement { Placement }
-import ./plan { site }
+import ./plan { widest_site }
 import ./room { Room }
 
 const widest_paper = paper_of(:one_foot)
@@ -50,7 +50,7 @@ pub fn Trim.carry(self, copies: [Placement]) -> List<Placement> {
 // fit, so `Packing.keep_better` ends up with at least as many.
 pub proof fn never_fits_fewer(trim: Trim, packing: Packing) {
   require packing.room == trim.before
-  require every square, _ in packing.floor.spaces { site.covers(square) }
+  require every square, _ in packing.floor.spaces { widest_site.covers(square) }
 
   claim if trim.carry(packing.copies) returns carried {
     carried.size == packing.copies.size and all_fit(trim.after, carried, packing.floor)
@@ -58,7 +58,7 @@ pub proof fn never_fits_fewer(trim: Trim, packing: Packing) {
 
   // Each copy has a square on the site, so none is anywhere near out of reach.
   prove every placement in packing.copies {
-    site.covers(placement.carry(trim.after.squares[0].moved(trim.corner.x, trim.corner.y)))
+    widest_site.covers(placement.carry(trim.after.squares[0].moved(trim.corner.x, trim.corner.y)))
   }
 
   if trim.carry(packing.copies) returns carried { fits_inside(packing, trim.after, carried) }

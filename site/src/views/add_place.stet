@@ -60,7 +60,7 @@ view SizeForm(on.make: (Text, Plan)) {
   var width: F64? = none
   var is_refused = false
 
-  fn side(entered: F64?) -> Int? { desk.units.squares_in(try entered, desk.grid, longest_side) }
+  fn side(entered: F64?) -> Int? { desk.units.squares_in(try entered, desk.grid, longest_side(desk.grid)) }
 
   fn submit() {
     (some(across), some(down)) = (side(@length), side(@width)) else {
@@ -85,7 +85,7 @@ view SizeForm(on.make: (Text, Plan)) {
     <button class="primary">"Add"</button>
     if @is_refused {
       <p class="danger" role="alert">
-        "Give a length and a width, each from {desk.length(1)} to {desk.length(longest_side)}."
+        "Give a length and a width, each from {desk.length(1)} to {desk.length(longest_side(desk.grid))}."
       </p>
     }
   </form>

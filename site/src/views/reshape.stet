@@ -10,7 +10,7 @@ import ./sketchpad { Sketchpad }
 pub view Reshape(place: Place) {
   var work = Work.add
   var stroke: Stroke? = none
-  live sheet = sheet_for(place.plan)
+  live sheet = sheet_for(place.plan, desk.grid)
 
   <div class="reshape">
     <Sketchpad
@@ -20,7 +20,7 @@ pub view Reshape(place: Place) {
       frame={Frame(@sheet, margin: 10.0)}
       measured={place.plan.bounds()}
       stroke={edit @stroke}
-      on.finish={desk.set_place(place.reshaped(@work.done_on(place.plan, value)))}
+      on.finish={desk.set_place(place.reshaped(@work.done_on(place.plan, value, desk.grid)))}
     >
       <Ground plan={place.plan} kind={place.kind}/>
     </Sketchpad>
