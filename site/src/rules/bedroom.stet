@@ -1,6 +1,8 @@
 // The sketch of the remembered room. It may be unfinished, so `room` can fail.
+import ./floor { Floor }
 import ./furniture { Item, Piece }
-import ./grid { Block, Grid, Square }
+import ./grid { Block, Grid, Square, meter }
+import ./overlay { Overlay }
 import ./placement { Turn }
 import ./room { Flaw, Room }
 import ./stroke { Stroke }
@@ -73,6 +75,30 @@ pub fn Bedroom.cut_floor(edit self, block: Block) {
 
   @squares.retain(square => not block.has(square))
   @refurnish()
+}
+
+// The same bedroom at its real size, on other squares.
+pub fn Bedroom.redrawn(self, grid: Grid) -> Bedroom {
+  overlay = Overlay(@bounds(), @grid, grid, paper_of(grid))
+  squares = overlay.redraw(Floor.open(@squares)).spaces.keys()
+  var bedroom = Bedroom { squares, waiting: @waiting, grid }
+
+  // The large things are first in this order, so it's the small ones that make way. Anything would
+  // sooner move a meter than turn.
+  for piece in @furniture.sorted_by(it => Int(it.item)) {
+    nearest = bedroom.spots_for(piece.item).min_by(spot => {
+      drift = overlay.drift(piece.block(@grid), spot.block(grid))
+      if spot.turn == piece.turn { drift } else { drift + meter }
+    })
+
+    match nearest {
+      some(spot) => bedroom.furniture.push(spot)
+      none => bedroom.waiting.push(piece.item)
+    }
+  }
+
+  bedroom.refurnish()
+  bedroom
 }
 
 pub fn Bedroom.has(self, item: Item) -> Bool {

@@ -98,6 +98,11 @@ pub fn Block.within(self, other: Block) -> Block {
   Block(left, top, max(0, right - left), max(0, bottom - top))
 }
 
+// Moves it left and up, just as far as it takes not to hang over the sheet's right or bottom edge.
+pub fn Block.pushed_back_onto(self, sheet: Block) -> Block {
+  Block(min(@x, sheet.right() - @width), min(@y, sheet.bottom() - @height), @width, @height)
+}
+
 pub fn Block.nearest(self, square: Square) -> Square {
   Square(square.x.clamp(@x, @right() - 1), square.y.clamp(@y, @bottom() - 1))
 }

@@ -2,6 +2,7 @@
 import ./floor { Floor }
 import ./grid { Block, Grid, Square, meter }
 import ./outline { blocks_of, is_in_any }
+import ./overlay { Overlay }
 
 // The longest side that a new place may have, in squares.
 pub fn longest_side(grid: Grid) -> Int { grid.squares_in(120 * meter) }
@@ -124,6 +125,12 @@ pub proof fn reads_back(floor: Floor) {
   claim if Plan(floor) returns plan {
     if plan.floor() returns restored { restored.matches(floor) }
   }
+}
+
+// The same place at its real size, on other squares.
+pub fn Plan.redrawn(self, from: Grid, to: Grid) -> Plan {
+  floor = @floor()
+  Plan(Overlay(floor.bounds(), from, to, site_of(to)).redraw(floor))
 }
 
 pub fn Plan.blocks(self) -> List<Block> { @patches.map(patch => patch.block) }
