@@ -17,9 +17,9 @@ fn space_sizes(plan: Plan) -> List<Int> {
 test "the examples are redrawn at their real sizes" {
   bedroom = Bedroom.example().redrawn(:one_foot)
   expect (bedroom.bounds(), bedroom.squares.size) == (Block(7, 3, 11, 11), 109)
-  gym = Kind.gym.plan().redrawn(:half_meter, :one_foot)
+  gym = Kind.gym.plan(:half_meter).redrawn(:half_meter, :one_foot)
   expect (gym.bounds(), gym.area()) == (Block(0, -7, 102, 62), 5862)
-  expect space_sizes(Kind.apartment.plan().redrawn(:half_meter, :one_foot))
+  expect space_sizes(Kind.apartment.plan(:half_meter).redrawn(:half_meter, :one_foot))
     == [458, 195, 182, 170, 156, 120]
   expect rectangle(94, 50).redrawn(:one_foot, :half_meter) == rectangle(57, 30)
 }

@@ -24,7 +24,7 @@ pub Project is Json
 
 pub fn Project.example() -> Project {
   var project = Project { bedroom: Bedroom.example() }
-  for kind in [Kind.gym, :apartment, :soccer] { project.add(kind.label, kind, kind.plan()) }
+  for kind in [Kind.gym, :apartment, :soccer] { project.add(kind.label, kind, kind.plan(:half_meter)) }
   project
 }
 

@@ -2,6 +2,7 @@
 import unicode
 import widgets/dialog { Dialog }
 import ../rules/catalog { Kind }
+import ../rules/grid { Grid }
 import ../rules/plan { Plan, longest_side }
 import ../state/desk
 import ./frame { Frame, OnGrid }
@@ -13,9 +14,14 @@ data Offer { key kind: Kind, plan: Plan, walls: Text }
 
 // These are worked out when the page is built, so that the dialog opens at once.
 const offers = Kind.all.filter(kind => kind != :custom).map(kind => {
-  plan = kind.plan()
+  plan = kind.plan(:half_meter)
   Offer { kind, plan, walls: paths.of_walls(plan.floor()) }
 })
+
+// The plan in feet takes too long to work out in the build, and isn't needed for the picture.
+fn Offer.plan_on(self, grid: Grid) -> Plan {
+  if grid == :half_meter { @plan } else { @kind.plan(grid) }
+}
 
 pub view AddPlace(on.close, on.add) {
   fn add(name: Str, kind: Kind, plan: Plan) {
@@ -33,7 +39,7 @@ pub view AddPlace(on.close, on.add) {
         <button
           class="plain"
           aria-label="Add {offer.kind.label}"
-          on.click={add(offer.kind.label, offer.kind, offer.plan)}
+          on.click={add(offer.kind.label, offer.kind, offer.plan_on(desk.grid))}
         >
           <Thumbnail offer={offer}/>
           {offer.kind.label}
@@ -48,7 +54,7 @@ view Thumbnail(offer: Offer) {
   <svg viewBox="0 0 320 170" aria-hidden="true">
     <OnGrid frame={Frame(offer.plan.bounds(), width: 320.0, height: 170.0, margin: 8.0)}>
       <Surface plan={offer.plan} kind={offer.kind}/>
-      <Markings kind={offer.kind}/>
+      <Markings kind={offer.kind} grid={:half_meter}/>
       <path class="outline" d={offer.walls}/>
     </OnGrid>
   </svg>

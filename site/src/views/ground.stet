@@ -12,7 +12,7 @@ pub view Ground(plan: Plan, kind: Kind, children: view()) {
   <clipPath id="floor"><path d={paths.of_blocks(plan.blocks())}/></clipPath>
   <Surface plan={plan} kind={kind}/>
   children()
-  <g class="paint" clip-path="url(#floor)"><Markings kind={kind}/></g>
+  <g class="paint" clip-path="url(#floor)"><Markings kind={kind} grid={desk.grid}/></g>
   <path class="walls" d={paths.of_walls(plan.floor())}/>
 }
 

@@ -1,8 +1,11 @@
-// The lines that are painted on a court or a field, measured in squares. They're only decoration.
+// The lines that are painted on a court or a field, measured in half meters. They're only decoration.
 import ../rules/catalog { Kind }
+import ../rules/grid { Grid }
 
-pub view Markings(kind: Kind) {
-  <g class="markings">
+pub view Markings(kind: Kind, grid: Grid) {
+  stretch = F64(Grid.half_meter.side) / F64(grid.side)
+
+  <g class="markings" transform="scale({stretch})" style.--stretch="{stretch}">
     match kind {
       :studio | :apartment | :custom => {}
       :circus => <path d="M13 9l1.2 2.4l2.6 .4l-1.9 1.8l.5 2.6l-2.4-1.2l-2.4 1.2l.5-2.6l-1.9-1.8l2.6-.4z{circle(13, 13, 11)}"/>
