@@ -1,6 +1,6 @@
 // What the page tests do and read again and again.
 import json
-import test_tabs { BrowserTab, css, open_blank_tab, wait }
+import test_tabs { BrowserTab, css, open_blank_tab, role, wait }
 import ./rules/bedroom { Bedroom }
 import ./rules/building { Work }
 import ./rules/floor { Floor }
@@ -47,7 +47,14 @@ pub fn shown(tab: BrowserTab, selector: Str) -> Text {
 
 pub fn headline(tab: BrowserTab) -> Text { shown(tab, ".answer h2") }
 
-// Points at the middle of one of the paper's squares.
+pub fn add_by_size(tab: BrowserTab, length: Str, width: Str, unit: Str = "m") {
+  if not tab.is_visible(role(:dialog)) { tab.click("Add a place") }
+  tab.type("Length ({unit})", length)
+  tab.type("Width ({unit})", width)
+  tab.click("Add")
+}
+
+// Points at the middle of one of the paper's half-meter squares.
 pub fn point_at_square(tab: BrowserTab, x: Int, y: Int) {
   tab.point_at("Bedroom sketch", F64(45 + 30 * x), F64(45 + 30 * y))
 }

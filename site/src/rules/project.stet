@@ -2,6 +2,7 @@
 import json { Json }
 import ./bedroom { Bedroom }
 import ./catalog { Kind }
+import ./grid { Grid }
 import ./guess { Guess }
 import ./plan { Plan, site_of }
 
@@ -47,9 +48,15 @@ pub fn Project.add(
   @next_id - 1
 }
 
-// The bedroom whose copies the places keep.
 pub fn Project.last_whole(self) -> Bedroom? {
   if @bedroom.whole_room() is none { @when_whole } else { @bedroom }
+}
+
+// The bedroom whose copies the places keep. One from before a switch of squares can't measure them,
+// but it will again if they're switched back.
+pub fn Project.yardstick(self) -> Bedroom? {
+  bedroom = try @last_whole()
+  if bedroom.grid == @bedroom.grid { bedroom } else { none }
 }
 
 // This project, as it takes over from another. Even one that Undo brings back goes by the whole
@@ -63,6 +70,21 @@ pub fn Project.following(self, previous: Project) -> Project {
     ..self,
     when_whole: if @bedroom.whole_room() is none { previous.last_whole() } else { none },
   }
+}
+
+// All of it at its real size, on other squares. The guesses were about the old ones.
+pub fn Project.redrawn(self, grid: Grid) -> Project {
+  claim result.bedroom.grid == grid
+  claim if grid == @bedroom.grid { result == self }
+
+  if grid == @bedroom.grid { return self }
+  places = @places.map(place => Place {
+    ..place,
+    plan: place.plan.redrawn(@bedroom.grid, grid),
+    guess: if place.guess == :awaited { :awaited } else { :skipped },
+  })
+
+  Project { ..self, bedroom: @bedroom.redrawn(grid), places }
 }
 
 // A guess was about one outline, so it's dropped when that changes.

@@ -10,6 +10,11 @@ pub table Units | label: Str | symbol: Str | ticks: Int {
 
 pub Units is Json
 
+pub table units_of(grid: Grid) -> Units {
+  :half_meter => :meters
+  :one_foot   => :feet
+}
+
 fn Units.per_square(self, grid: Grid) -> F64 { F64(grid.side) / F64(@ticks) }
 
 pub fn Units.length(self, squares: Int, grid: Grid) -> Text {

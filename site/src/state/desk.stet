@@ -3,10 +3,11 @@ import storage
 import extra/undo { History }
 import ../rules/bedroom { Bedroom }
 import ../rules/catalog { Kind }
+import ../rules/grid { Grid }
 import ../rules/plan { Plan }
 import ../rules/project { Place, Project, most_places }
 import ../rules/room { Room }
-import ../rules/units { Units }
+import ../rules/units { Units, units_of }
 import ./results
 
 const example = Project.example()
@@ -33,7 +34,7 @@ pub live chosen = @places.first_where(place => place.id == @chosen_id.value) els
 // This is none while the sketch isn't a whole room.
 pub live room: Room? = @bedroom.whole_room()
 
-pub live last_whole = @saved.value.last_whole()
+pub live yardstick = @saved.value.yardstick()
 
 pub live is_full = @places.size >= most_places
 pub live can_undo = @history.can_undo()
@@ -76,6 +77,11 @@ pub fn set_bedroom(take sketched: Bedroom) {
   var project = copy @saved.value
   project.set_bedroom(sketched)
   save(project)
+}
+
+pub fn switch_to(new_grid: Grid) {
+  save(@saved.value.redrawn(new_grid))
+  measure_in(units_of(new_grid))
 }
 
 pub fn add_place(name: Str, kind: Kind, plan: Plan) {

@@ -78,7 +78,7 @@ fn puzzles_for(bedroom: Room?, places: [Place]) -> Map<Int, Puzzle> {
 }
 
 // A sketch that isn't whole leaves each place its puzzle, which is then neither searched nor shown.
-live last_room = desk.last_whole?.whole_room()
+live last_room = desk.yardstick?.whole_room()
 live puzzles = puzzles_for(@last_room, desk.places)
 
 live names_in_use = @puzzles.map((_, puzzle) => puzzle.name)
@@ -110,9 +110,9 @@ pub fn try_harder(place_id: Int) {
 pub fn carry_copies_to(project: Project) {
   claim every place in project.places { carry_copies_of(place: place) called }
 
-  bedroom = project.last_whole()
+  bedroom = project.yardstick()
   names_to_come = puzzles_for(bedroom?.whole_room(), project.places).map((_, puzzle) => puzzle.name)
-  trim = match (desk.last_whole, bedroom) {
+  trim = match (desk.yardstick, bedroom) {
     (some(earlier), some(later)) => Trim.between(earlier, later)
     else => none
   }

@@ -1,18 +1,11 @@
 import test_tabs { BrowserTab, role }
 import ../rules/catalog { rectangle }
 import ../rules/pictures { open_floor }
-import ../visitor { open_project, open_with, project_of, shown }
+import ../visitor { add_by_size, open_project, open_with, project_of, shown }
 
 with test_tabs
 
 fn open_hall() -> BrowserTab { open_with("#### ####", open_floor(8, 2)) }
-
-fn add_by_size(tab: BrowserTab, length: Str, width: Str, unit: Str = "m") {
-  if not tab.is_visible(role(:dialog)) { tab.click("Add a place") }
-  tab.type("Length ({unit})", length)
-  tab.type("Width ({unit})", width)
-  tab.click("Add")
-}
 
 test "a place from the catalog has its real size, and a second one gets a number" {
   tab = open_hall()

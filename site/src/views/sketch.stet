@@ -2,6 +2,7 @@
 import icons { Icon }
 import ../rules/bedroom { Bedroom }
 import ../rules/furniture { Item, Piece }
+import ../rules/grid { Grid }
 import ../rules/stroke { Stroke }
 import ../state/desk
 import ./frame { Frame }
@@ -76,6 +77,13 @@ pub view Sketch() {
         "{@shown.squares.size.with_noun("square", "squares")}, {desk.length(1)} a side"
       </span>
     </p>
+    <div class="segmented" role="group" aria-label="Size of the squares">
+      for grid in Grid.all {
+        <button class="small" aria-pressed={grid == desk.grid} on.click={desk.switch_to(grid)}>
+          {grid.label}
+        </button>
+      }
+    </div>
     <FurniturePicker on.pick={if not desk.bedroom.furniture.is_empty() { @tool = :arrange }}/>
   </section>
 }

@@ -29,6 +29,13 @@ pub view Sketchpad(
 
   fn call_off() { (@stroke, @held_by) = (none, none) }
 
+  // Undo or another tab can switch the squares in the middle of a drag, which began on the old ones.
+  task follow_grid {
+    restart on desk.grid
+
+    call_off()
+  }
+
   fn finish() {
     finished = copy @stroke
     call_off()
