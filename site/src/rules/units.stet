@@ -26,12 +26,6 @@ pub fn Units.area(self, squares: Int, grid: Grid) -> Text {
   "{rounded(F64(squares) * @per_square(grid) * @per_square(grid), decimals)} {@symbol}²"
 }
 
-// The nearest whole number of squares, if that's from 1 to `most`.
-pub fn Units.squares_in(self, length: F64, grid: Grid, most: Int) -> Int? {
-  squares = try (length / @per_square(grid)).round().to_int()
-  if 1 <= squares <= most { squares } else { none }
-}
-
 // The number with commas, and without any zeros at the end of its fraction.
 fn rounded(number: F64, decimals: Int) -> Text {
   scale = 10.pow(decimals)

@@ -9,7 +9,14 @@ header { display: flex; align-items: center; justify-content: space-between }
 
 .outline { fill: none; stroke: var(--ink); stroke-width: calc(3 * var(--line)); stroke-linecap: square }
 
-form { display: grid; grid-template-columns: 2fr 1fr 1fr auto; align-items: end; gap: 0.5rem; max-width: none }
+form { display: grid; grid-template-columns: minmax(0, 1fr) 8rem 8rem auto; align-items: start; gap: 0.5rem; max-width: none }
 form p { grid-column: 1 / -1 }
-form button { align-self: end }
 input { width: 100% }
+
+/* It lines up with the fields, above the line that's kept for their notes. */
+form button { align-self: end; margin-bottom: 1.4rem }
+
+@media (width < 36rem) {
+  form { grid-template-columns: 1fr 1fr }
+  form label, form button { grid-column: 1 / -1; margin-bottom: 0 }
+}

@@ -9,6 +9,7 @@ import ./frame { Frame, OnGrid }
 import ./ground { Surface }
 import ./markings { Markings }
 import ./paths
+import ./size_field { Refusal, SizeField, squares_in }
 
 data Offer { key kind: Kind, plan: Plan, walls: Text }
 
@@ -62,14 +63,13 @@ view Thumbnail(offer: Offer) {
 
 view SizeForm(on.make: (Text, Plan)) {
   var name = ""
-  var length: F64? = none
-  var width: F64? = none
+  var length = ""
+  var width = ""
   var is_refused = false
-
-  fn side(entered: F64?) -> Int? { desk.units.squares_in(try entered, desk.grid, longest_side(desk.grid)) }
+  live most = longest_side(desk.grid)
 
   fn submit() {
-    (some(across), some(down)) = (side(@length), side(@width)) else {
+    (some(across), some(down)) = (squares_in(@length, @most), squares_in(@width, @most)) else {
       @is_refused = true
       return
     }
@@ -86,13 +86,11 @@ view SizeForm(on.make: (Text, Plan)) {
   <form on.submit={submit()}>
     <p><b>"Or a place you know. "</b>"Start from its size, and reshape it afterward."</p>
     <label>"Name" <input maxlength="40" placeholder="Grandma's garden" value={edit @name}/></label>
-    <label>"Length ({desk.units.symbol})" <input inputmode="decimal" value={edit @length}/></label>
-    <label>"Width ({desk.units.symbol})" <input inputmode="decimal" value={edit @width}/></label>
+    <SizeField name="Length" typed={edit @length} most={@most}/>
+    <SizeField name="Width" typed={edit @width} most={@most}/>
     <button class="primary">"Add"</button>
     if @is_refused {
-      <p class="danger" role="alert">
-        "Give a length and a width, each from {desk.length(1)} to {desk.length(longest_side(desk.grid))}."
-      </p>
+      <Refusal limits="Give a length and a width, each from {desk.length(1)} to {desk.length(@most)}."/>
     }
   </form>
 }

@@ -1,9 +1,11 @@
-import test_tabs { BrowserTab, role }
+import test_tabs { BrowserTab, css, role }
 import ../rules/catalog { rectangle }
 import ../rules/pictures { open_floor }
-import ../visitor { add_by_size, open_project, open_with, project_of, shown }
+import ../visitor { add_by_size, open_project, open_with, project_of, saved_project, shown }
 
 with test_tabs
+
+const examples = `Write a size like 12, 3.5 m, 350 cm, 12 ft, 144 in or 11' 6".`
 
 fn open_hall() -> BrowserTab { open_with("#### ####", open_floor(8, 2)) }
 
@@ -32,9 +34,62 @@ test "a size in feet goes to the nearest square" {
 test "a size that's missing or out of range is refused" {
   tab = open_hall()
   add_by_size(tab, "10", each("", "0", "-4", "120.5", "99999999999999999999999"))
-  expect tab.texts(role(:alert)) == ["Give a length and a width, each from 0.5 m to 120 m."]
+  expect tab.texts(role(:alert))
+    == ["Give a length and a width, each from 0.5 m to 120 m. {examples}"]
   tab.click("Cancel")
   expect tab.texts(role(:tab)) == ["Hall"]
+}
+
+fn open_hall_in_feet() -> BrowserTab {
+  tab = open_with("### ### ###", open_floor(6, 3))
+  tab.click("One-foot squares")
+  tab
+}
+
+// What the length's field says before the place is added, and how many squares it's then given.
+fn note_and_squares(tab: BrowserTab, length: Str, unit: Str) -> (Text, Int) {
+  tab.click("Add a place")
+  tab.type("Length ({unit})", length)
+  note = tab.texts(css("#note-length")).join("")
+  add_by_size(tab, length, "3", unit: unit)
+  (note, saved_project(tab).places.last()?.plan.bounds().width else 0)
+}
+
+test "a size can have its own units, and its field says if it's drawn as something else" {
+  tab = open_hall_in_feet()
+  for exact in ["12", "12'", "12 FT", "144 in"] {
+    expect note_and_squares(tab, exact, "ft") == ("", 12)
+  }
+
+  for near in ["11'6", "11’ 6”", "11 ft 6 in", "3,66 m", "366cm"] {
+    expect note_and_squares(tab, near, "ft") == ("Drawn as 12 ft", 12)
+  }
+
+  expect note_and_squares(tab, "11'5", "ft") == ("Drawn as 11 ft", 11)
+}
+
+test "so it does on half-meter squares, in the units on show" {
+  tab = open_hall()
+  expect note_and_squares(tab, "7,5", "m") == ("", 15)
+  expect note_and_squares(tab, "3.25", "m") == ("Drawn as 3.5 m", 7)
+  expect note_and_squares(tab, "12 ft", "m") == ("Drawn as 3.5 m", 7)
+  tab.click("Feet")
+  expect note_and_squares(tab, "12", "ft") == ("Drawn as 11.5 ft", 7)
+}
+
+test "a refusal keeps what was typed, and changes nothing" {
+  tab = open_hall_in_feet()
+  before = saved_project(tab)
+  for length in ["", "abc", "-3", "0", "5 in", "11'12", "3 m 20", "395"] {
+    add_by_size(tab, length, "9'", unit: "ft")
+    expect tab.texts(role(:alert))
+      == ["Give a length and a width, each from 1 ft to 394 ft. {examples}"]
+    expect tab.value("Length (ft)") == length and tab.value("Width (ft)") == "9'"
+    expect saved_project(tab) == before and not tab.screen().contains("Drawn as")
+  }
+
+  add_by_size(tab, "394", "9'", unit: "ft")
+  expect shown(tab, ".picture .dimension") == "394 ft | 9 ft"
 }
 
 test "the last place can be removed, and brought back" {
