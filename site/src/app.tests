@@ -33,10 +33,10 @@ test "the ledger accounts for every square, in either units" {
   expect shown(tab, ".picture .dimension") == "11.5 ft | 6.6 ft"
 }
 
-test "the page and its dialog fit a phone" {
+test "the page and its dialogs fit a phone" {
   tab = open_with("### ### ###", open_floor(60, 40))
   tab.resize(340, 700)
-  for step in ["Melt", "Reshape", "Add a place"] {
+  for step in ["Melt", "Reshape", "Type its size", "Draw it", "Cancel", "Add a place", "Add"] {
     tab.click(step)
     expect not tab.overflows_horizontally(css("html, dialog"))
   }

@@ -54,6 +54,13 @@ pub fn add_by_size(tab: BrowserTab, length: Str, width: Str, unit: Str = "m") {
   tab.click("Add")
 }
 
+pub fn type_size(tab: BrowserTab, length: Str, width: Str, unit: Str = "m") {
+  if not tab.is_visible(role(:dialog)) { tab.click("Type its size") }
+  tab.type("Length ({unit})", length)
+  tab.type("Width ({unit})", width)
+  tab.click("Draw it")
+}
+
 // Points at the middle of one of the paper's half-meter squares.
 pub fn point_at_square(tab: BrowserTab, x: Int, y: Int) {
   tab.point_at("Bedroom sketch", F64(45 + 30 * x), F64(45 + 30 * y))

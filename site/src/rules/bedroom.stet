@@ -77,6 +77,21 @@ pub fn Bedroom.cut_floor(edit self, block: Block) {
   @refurnish()
 }
 
+// Replaces the floor. The corner stays where it was if it can, and empty paper has it in the middle.
+pub fn Bedroom.make_rectangle(edit self, width: Int, height: Int) {
+  require 1 <= width <= @paper().width, 1 <= height <= @paper().height
+
+  (paper, box) = (@paper(), @bounds())
+  block = if @squares.is_empty() {
+    Block((paper.width - width) / 2, (paper.height - height) / 2, width, height)
+  } else {
+    Block { ..box, width, height }.pushed_back_onto(paper)
+  }
+
+  @squares = block.squares()
+  @refurnish()
+}
+
 // The same bedroom at its real size, on other squares.
 pub fn Bedroom.redrawn(self, grid: Grid) -> Bedroom {
   overlay = Overlay(@bounds(), @grid, grid, paper_of(grid))

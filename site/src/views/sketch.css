@@ -4,7 +4,8 @@
 .sketch :global(.carpet) { fill: light-dark(#f3c66da8, #ffe2aaed) }
 .sketch :global(.sketchpad) { align-self: center; width: min(100% + 1.25rem, 30rem); margin-top: auto }
 
-header { display: flex; align-items: center; justify-content: space-between }
+header { display: flex; flex-wrap: wrap; align-items: center }
+h2 { margin-inline-end: auto }
 .segmented { display: flex; width: 100% }
 .segmented button { flex: 1 }
 p { margin: 0 }

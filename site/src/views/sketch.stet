@@ -8,6 +8,7 @@ import ../state/desk
 import ./frame { Frame }
 import ./furnished { FurnishedRoom, Furniture }
 import ./sketchpad { Sketchpad }
+import ./type_size { TypeSize }
 
 table Tool | label: Str  | hint: Str {
   add      | "Add floor" | "Drag out a rectangle to add floor."
@@ -28,6 +29,7 @@ fn Tool.used_on(self, take bedroom: Bedroom, stroke: Stroke) -> Bedroom {
 pub view Sketch() {
   var tool = Tool.add
   var stroke: Stroke? = none
+  var is_typing = false
   live paper = desk.bedroom.paper()
 
   // A half-meter square is 30 units wide, and so is the margin.
@@ -49,6 +51,9 @@ pub view Sketch() {
   <section class="sketch sheet-of-paper" aria-label="Your bedroom">
     <header>
       <h2>"Your bedroom"</h2>
+      <button class="ghost small" on.click={@is_typing = true}>
+        <Icon name={icons.ruler}/>"Type its size"
+      </button>
       <button class="ghost small" disabled={desk.bedroom.squares.is_empty()} on.click={clear()}>
         <Icon name={icons.eraser}/>"Clear"
       </button>
@@ -85,6 +90,7 @@ pub view Sketch() {
       }
     </div>
     <FurniturePicker on.pick={if not desk.bedroom.furniture.is_empty() { @tool = :arrange }}/>
+    if @is_typing { <TypeSize on.close={@is_typing = false}/> }
   </section>
 }
 
