@@ -5,7 +5,7 @@ import ../visitor { add_by_size, open_project, open_with, project_of, saved_proj
 
 with test_tabs
 
-const examples = `Write a size like 12, 3.5 m, 350 cm, 12 ft, 144 in or 11' 6".`
+const examples = `Write a size like 3.5 m, 350 cm, 12 ft, 144 in, 11' 6" or just 6.`
 
 fn open_hall() -> BrowserTab { open_with("#### ####", open_floor(8, 2)) }
 

@@ -28,6 +28,6 @@ pub view SizeField(name: Str, edit typed: Text, most: Int) {
 
 pub view Refusal(limits: Str) {
   <p class="danger" role="alert">
-    "{limits} Write a size like 12, 3.5 m, 350 cm, 12 ft, 144 in or 11' 6\"."
+    "{limits} Write a size like 3.5 m, 350 cm, 12 ft, 144 in, 11' 6\" or just 6."
   </p>
 }

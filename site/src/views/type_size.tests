@@ -82,7 +82,7 @@ test "a rectangle that's too small or too large is refused, with the limits" {
   for (length, width) in [("24", "10"), ("10", "21"), ("3", "7"), ("10", "abc")] {
     type_size(tab, length, width, unit: "ft")
     expect tab.texts(role(:alert)) == [
-      `Give a length of up to 23 ft and a width of up to 20 ft, which make at least 22 ft² (22 squares). Write a size like 12, 3.5 m, 350 cm, 12 ft, 144 in or 11' 6".`,
+      `Give a length of up to 23 ft and a width of up to 20 ft, which make at least 22 ft² (22 squares). Write a size like 3.5 m, 350 cm, 12 ft, 144 in, 11' 6" or just 6.`,
     ]
     expect tab.value("Length (ft)") == length and tab.value("Width (ft)") == width
     expect saved_project(tab) == before
