@@ -7,7 +7,7 @@ pub spec fn is_in_any(square: Square, blocks: [Block]) -> Bool {
 }
 
 // The unbroken stretches in each row, in reading order.
-fn runs_of(squares: [Square]) -> List<Block> {
+pub fn runs_of(squares: [Square]) -> List<Block> {
   claim every run in result { run.height == 1 and run.width >= 1 }
   claim every square: Square { is_in_any(square, result) == squares.has(square) }
 
