@@ -52,6 +52,24 @@ def cut_away(tab, square):
     tab.drag(point, point)
 
 
+def type_size(tab, length, width):
+    tab.click("Type its size")
+    tab.wait_until("document.querySelector('dialog input')")
+    for number, text in enumerate([length, width]):
+        tab.evaluate(f"document.querySelectorAll('dialog input')[{number}].focus()")
+        tab.call("Input.insertText", text=text)
+    tab.click("Draw it")
+
+
+def start_with(tab, bedroom, patches):
+    """Saves a project of one place, as a build from before one-foot squares would have."""
+    project = {
+        "bedroom": {"squares": [{"x": x, "y": y} for x, y in bedroom]},
+        "places": [{"id": 1, "name": "Field", "kind": "custom", "plan": {"patches": patches}}],
+    }
+    tab.run_before_each_page(f"localStorage.project ??= {json.dumps(json.dumps(project))}")
+
+
 def layers_at(tab, squares):
     """What the browser finds in the middle of each square, from the top down."""
     tab.wait_until("document.getAnimations().every(it => it.playState != 'running')")
@@ -109,17 +127,45 @@ def gains_outlast_a_reshape_and_a_reload_that_interrupt_the_worker(tab, site):
 
 def the_largest_floor_is_packed_drawn_and_saved(tab, site):
     whole_site = {"block": {"x": -10, "y": -10, "width": 260, "height": 260}, "space": 0}
-    project = {
-        "bedroom": {"squares": [{"x": x, "y": y} for y in range(2) for x in range(4)]},
-        "places": [{"id": 1, "name": "Field", "kind": "custom", "plan": {"patches": [whole_site]}}],
-    }
-    tab.run_before_each_page(f"localStorage.project ??= {json.dumps(json.dumps(project))}")
+    start_with(tab, [(x, y) for y in range(2) for x in range(4)], [whole_site])
     for is_first_visit in [True, False]:
         tab.visit(site)
         assert settle(tab) == [260 * 260 // 8]
         assert tab.texts(".answer h2") == ["Exactly 8,450 bedrooms fit"]
         assert len(tab.texts(".copy")) == 8450
         assert (tab.evaluate("heardFromWorkers.message") > 0) == is_first_visit
+
+
+def the_largest_floor_is_switched_to_feet_and_packed_with_the_smallest_bedroom(tab, site):
+    whole_site = {"block": {"x": -10, "y": -10, "width": 260, "height": 260}, "space": 0}
+    start_with(tab, [(x, y) for y in range(2) for x in range(4)], [whole_site])
+    tab.visit(site)
+    assert settle(tab) == [8450]
+
+    # The bedroom comes out as 7 by 3 ft, which is one square short.
+    tab.click("One-foot squares")
+    tab.wait_until("document.querySelector('.answer h2').textContent.startsWith('Sketch')")
+    type_size(tab, "11'", "24 in")
+    [count] = settle(tab)
+    assert 38 * 213 <= count <= 427 * 427 // 22, count
+    figures = [f"{n:,} squares" for n in [22 * count, 427 * 427 - 22 * count, 427 * 427]]
+    assert tab.texts(".ledger b") == figures and len(tab.texts(".copy")) == count
+
+    tab.visit(site)
+    assert settle(tab) == [count] and tab.texts(".ledger b") == figures
+    tab.click("Half-meter squares")
+    tab.wait_until("document.querySelector('tbody').textContent.includes('16,900 m²')")
+
+
+def a_large_hollow_bedroom_is_packed_in_feet(tab, site):
+    """It has no tight pattern, and looking for one square by square would take minutes."""
+    ring = [(x, y) for y in range(12) for x in range(14) if not (3 <= x < 11 and 3 <= y < 9)]
+    start_with(tab, ring, [{"block": {"x": 0, "y": 0, "width": 30, "height": 12}, "space": 0}])
+    tab.visit(site)
+    assert settle(tab) == [2]
+    tab.click("One-foot squares")
+    tab.wait_until("document.querySelector('.ledger')?.textContent.includes('980 squares')")
+    assert settle(tab) == [2]
 
 
 def twelve_of_the_largest_floors_keep_their_copies_of_a_smaller_bedroom(tab, site):
@@ -189,6 +235,8 @@ with serve(os.environ["SITE"]) as address:
     run(each_square_of_the_gym_has_one_copy_or_is_hatched, address)
     run(gains_outlast_a_reshape_and_a_reload_that_interrupt_the_worker, address)
     run(the_largest_floor_is_packed_drawn_and_saved, address)
+    run(the_largest_floor_is_switched_to_feet_and_packed_with_the_smallest_bedroom, address)
+    run(a_large_hollow_bedroom_is_packed_in_feet, address)
     run(twelve_of_the_largest_floors_keep_their_copies_of_a_smaller_bedroom, address)
     work_outlasts_a_killed_browser(address)
 

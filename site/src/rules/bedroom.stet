@@ -77,7 +77,8 @@ pub fn Bedroom.cut_floor(edit self, block: Block) {
   @refurnish()
 }
 
-// Replaces the floor. The corner stays where it was if it can, and empty paper has it in the middle.
+// Replaces the floor. The corner stays where it was if it can, and empty paper has it in the
+// middle.
 pub fn Bedroom.make_rectangle(edit self, width: Int, height: Int) {
   require 1 <= width <= @paper().width, 1 <= height <= @paper().height
 

@@ -25,7 +25,10 @@ pub Project is Json
 
 pub fn Project.example() -> Project {
   var project = Project { bedroom: Bedroom.example() }
-  for kind in [Kind.gym, :apartment, :soccer] { project.add(kind.label, kind, kind.plan(:half_meter)) }
+  for kind in [Kind.gym, :apartment, :soccer] {
+    project.add(kind.label, kind, kind.plan(:half_meter))
+  }
+
   project
 }
 

@@ -6,7 +6,7 @@ import json
 import test_tabs { BrowserTab, css, open_blank_tab, open_tab, role, wait }
 import ../rules/building { Work }
 import ../rules/catalog { rectangle }
-import ../rules/grid { Square }
+import ../rules/grid { Grid, Square }
 import ../rules/logbook { Entry, Logbook }
 import ../rules/packing { footprint }
 import ../rules/pictures { fits, open_floor }
@@ -14,7 +14,9 @@ import ../rules/placement { Placement }
 import ../rules/plan { Plan }
 import ../rules/project { Place }
 import ../rules/room { Room }
-import ../visitor { numbers_in, project_of, reshape, resketch, saved_project, saved_text }
+import ../visitor {
+  numbers_in, project_of, reshape, resketch, saved_project, saved_text, type_size,
+}
 import ./results { fill_logbook, filler, puzzle_name, saved_book }
 
 with test_tabs
@@ -48,6 +50,8 @@ type Step =
   | remove(Position)
   | add_place
   | sketch(Sketch)
+  | type_size(is_wide: Bool)
+  | switch_squares
   | furnish
   | undo
   | redo
@@ -69,6 +73,7 @@ type Visit {
   last_whole: List<Square>,
   // The copies that each place last showed, by its id. Each lists where those squares landed.
   last_shown: Map<Int, List<List<Square>>> = Map(),
+  grid: Grid = :half_meter,
   logbook_before_step: Text = "",
 }
 
@@ -124,6 +129,11 @@ fn Visit.take_step(edit self, step: Step) {
       // A click that took the focus from the paper would need Chromium, which is slow.
       tab.focus(sketch.tool)
     }
+    :type_size(is_wide) => type_size(tab, if is_wide { "2" } else { "1.5" }, "1.5")
+    :switch_squares => {
+      tab.click(if @grid == :half_meter { "One-foot squares" } else { "Half-meter squares" })
+      tab.click("Meters")
+    }
     :furnish => tab.click("Cat")
     :undo => if tab.is_enabled("Undo") { tab.click("Undo") }
     :redo => if tab.is_enabled("Redo") { tab.click("Redo") }
@@ -171,6 +181,10 @@ fn Visit.check(edit self) {
   (project, book) = (saved_project(tab), saved_book(tab))
   rows = tab.texts(css("tbody .link, tbody b"))
   @last_shown.retain((id, _) => project.places.any(place => place.id == id))
+
+  // After a switch of squares, only the records are owed.
+  if project.bedroom.grid != @grid { @last_shown.clear() }
+  @grid = project.bedroom.grid
   room = project.bedroom.room() catch _ {
     expect rows.size == project.places.size
     return
@@ -310,6 +324,29 @@ test "Undo through a spell in pieces carries the copies of the whole bedroom tha
     (:undo, :hurry),
     (:undo, :reload),
   ]) == [4, 5]
+}
+
+test "a switch of squares keeps the records of both, over a reload and in another tab" {
+  expect counts_after([
+    (:try_harder(0), :wait_it_out),
+    (:switch_squares, :wait_it_out),
+    (:switch_tabs, :hurry),
+    (:switch_squares, :reload),
+    (:switch_squares, :hurry),
+    (:undo, :reload),
+  ]) == [2, 6]
+}
+
+test "on one-foot squares too, reshaping, a smaller bedroom and a spell in pieces keep the copies" {
+  expect counts_after([
+    (:switch_squares, :hurry),
+    (:type_size(true), :wait_it_out),
+    (:reshape(0, :cut, :pillar), :hurry),
+    (:sketch(:add_stray), :reload),
+    (:reshape(0, :add, :everything), :hurry),
+    (:sketch(:cut_stray), :hurry),
+    (:type_size(false), each(Afterward.hurry, :reload)),
+  ]) == [4, 6]
 }
 
 type Steps = List<(Step, Afterward)> where 4 <= it.size <= 10

@@ -1,4 +1,5 @@
-// The lines that are painted on a court or a field, measured in half meters. They're only decoration.
+// The lines that are painted on a court or a field, measured in half meters. They're only
+// decoration.
 import ../rules/catalog { Kind }
 import ../rules/grid { Grid }
 

@@ -29,7 +29,8 @@ pub view Sketchpad(
 
   fn call_off() { (@stroke, @held_by) = (none, none) }
 
-  // Undo or another tab can switch the squares in the middle of a drag, which began on the old ones.
+  // Undo or another tab can switch the squares in the middle of a drag, which began on the old
+  // ones.
   task follow_grid {
     restart on desk.grid
 
