@@ -2,7 +2,7 @@
 import ./floor { Floor }
 import ./furniture { Item, Piece }
 import ./grid { Block, Grid, Square, meter }
-import ./overlay { Overlay }
+import ./overlay { Overlay, comes_back }
 import ./placement { Turn }
 import ./room { Flaw, Room }
 import ./stroke { Stroke }
@@ -82,6 +82,14 @@ pub fn Bedroom.cut_floor(edit self, block: Block) {
 pub fn Bedroom.make_rectangle(edit self, width: Int, height: Int) {
   require 1 <= width <= @paper().width, 1 <= height <= @paper().height
 
+  // The floor is a whole rectangle of just that size, wherever it's put.
+  claim any corner: Square {
+    every square: Square {
+      @squares.has(square)
+        == (0 <= square.x - corner.x < width and 0 <= square.y - corner.y < height)
+    }
+  }
+
   (paper, box) = (@paper(), @bounds())
   block = if @squares.is_empty() {
     Block((paper.width - width) / 2, (paper.height - height) / 2, width, height)
@@ -91,10 +99,21 @@ pub fn Bedroom.make_rectangle(edit self, width: Int, height: Int) {
 
   @squares = block.squares()
   @refurnish()
+  prove every square: Square { @squares.has(square) == block.covers(square) }
 }
 
 // The same bedroom at its real size, on other squares.
 pub fn Bedroom.redrawn(self, grid: Grid) -> Bedroom {
+  claim result.grid == grid
+
+  // The first claim lets a proof use the second, which would say nothing if those calls panicked.
+  claim Floor.open(@squares) returns _ and Overlay(@bounds(), @grid, grid, paper_of(grid)) returns _
+  claim if Overlay(@bounds(), @grid, grid, paper_of(grid)) returns overlay {
+    if Floor.open(@squares) returns floor {
+      if Floor.open(result.squares) returns redrawn { overlay.redraws(floor, redrawn) }
+    }
+  }
+
   overlay = Overlay(@bounds(), @grid, grid, paper_of(grid))
   squares = overlay.redraw(Floor.open(@squares)).spaces.keys()
   var bedroom = Bedroom { squares, waiting: @waiting, grid }
@@ -115,6 +134,37 @@ pub fn Bedroom.redrawn(self, grid: Grid) -> Bedroom {
 
   bedroom.refurnish()
   bedroom
+}
+
+// Going to one-foot squares and straight back neither changes the bedroom's outline nor moves it.
+pub proof fn bedroom_comes_back(bedroom: Bedroom) {
+  require bedroom.grid == :half_meter
+  claim if bedroom.redrawn(:one_foot) returns in_feet {
+    if in_feet.redrawn(:half_meter) returns again {
+      if Floor.open(bedroom.squares) returns before {
+        if Floor.open(again.squares) returns after { after.matches(before) }
+      }
+    }
+  }
+
+  if bedroom.redrawn(:one_foot) returns in_feet {
+    if in_feet.redrawn(:half_meter) returns again {
+      (paper, paper_in_feet) = (paper_of(:half_meter), paper_of(:one_foot))
+      there = Overlay(bedroom.bounds(), :half_meter, :one_foot, paper_in_feet)
+      back = Overlay(in_feet.bounds(), :one_foot, :half_meter, paper)
+      (floor, between) = (Floor.open(bedroom.squares), Floor.open(in_feet.squares))
+      comes_back(
+        there,
+        back,
+        paper,
+        paper_in_feet,
+        floor,
+        between,
+        between,
+        Floor.open(again.squares),
+      )
+    }
+  }
 }
 
 pub fn Bedroom.has(self, item: Item) -> Bool {

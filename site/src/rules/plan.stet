@@ -2,7 +2,7 @@
 import ./floor { Floor }
 import ./grid { Block, Grid, Square, meter }
 import ./outline { blocks_of, is_in_any }
-import ./overlay { Overlay }
+import ./overlay { Overlay, comes_back }
 
 // The longest side that a new place may have, in squares.
 pub fn longest_side(grid: Grid) -> Int { grid.squares_in(120 * meter) }
@@ -129,8 +129,39 @@ pub proof fn reads_back(floor: Floor) {
 
 // The same place at its real size, on other squares.
 pub fn Plan.redrawn(self, from: Grid, to: Grid) -> Plan {
+  claim if @floor() returns floor {
+    if Overlay(floor.bounds(), from, to, site_of(to)).redraw(floor) returns redrawn {
+      result.describes(redrawn)
+    }
+  }
+
   floor = @floor()
   Plan(Overlay(floor.bounds(), from, to, site_of(to)).redraw(floor))
+}
+
+// Going to one-foot squares and straight back changes none of a place's floor or walls, and doesn't
+// move them.
+pub proof fn place_comes_back(plan: Plan) {
+  require plan.is_on(site_of(:half_meter))
+  claim if plan.redrawn(:half_meter, :one_foot) returns in_feet {
+    if in_feet.redrawn(:one_foot, :half_meter) returns again {
+      if plan.floor() returns before {
+        if again.floor() returns after { after.matches(before) }
+      }
+    }
+  }
+
+  if plan.redrawn(:half_meter, :one_foot) returns in_feet {
+    if in_feet.redrawn(:one_foot, :half_meter) returns again {
+      (floor, saved) = (plan.floor(), in_feet.floor())
+      there = Overlay(floor.bounds(), :half_meter, :one_foot, site_of(:one_foot))
+      back = Overlay(saved.bounds(), :one_foot, :half_meter, site_of(:half_meter))
+      (between, last) = (there.redraw(floor), back.redraw(saved))
+      prove saved.matches(between)
+      prove again.floor().matches(last)
+      comes_back(there, back, site_of(:half_meter), site_of(:one_foot), floor, between, saved, last)
+    }
+  }
 }
 
 pub fn Plan.blocks(self) -> List<Block> { @patches.map(patch => patch.block) }
