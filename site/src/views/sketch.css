@@ -4,14 +4,16 @@
 .sketch :global(.carpet) { fill: light-dark(#f3c66da8, #ffe2aaed) }
 .sketch :global(.sketchpad) { align-self: center; width: min(100% + 1.25rem, 30rem); margin-top: auto }
 
-header { display: flex; flex-wrap: wrap; align-items: center }
-h2 { margin-inline-end: auto }
+header { display: flex; align-items: center; justify-content: space-between }
 .segmented { display: flex; width: 100% }
 .segmented button { flex: 1 }
+.segmented .small { padding-inline: 0.25rem }
 p { margin: 0 }
 
 .size { text-align: center }
 .size b { font: 700 1.5rem var(--font-heading) }
+
+.type-size { align-self: center }
 
 .picker { display: grid; grid-template-columns: repeat(3, 1fr); gap: 0.4rem; margin-top: auto }
 

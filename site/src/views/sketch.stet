@@ -51,9 +51,6 @@ pub view Sketch() {
   <section class="sketch sheet-of-paper" aria-label="Your bedroom">
     <header>
       <h2>"Your bedroom"</h2>
-      <button class="ghost small" on.click={@is_typing = true}>
-        <Icon name={icons.ruler}/>"Type its size"
-      </button>
       <button class="ghost small" disabled={desk.bedroom.squares.is_empty()} on.click={clear()}>
         <Icon name={icons.eraser}/>"Clear"
       </button>
@@ -82,6 +79,9 @@ pub view Sketch() {
         "{@shown.squares.size.with_noun("square", "squares")}, {desk.length(1)} a side"
       </span>
     </p>
+    <button class="type-size small" on.click={@is_typing = true}>
+      <Icon name={icons.ruler}/>"Type its size"
+    </button>
     <div class="segmented" role="group" aria-label="Size of the squares">
       for grid in Grid.all {
         <button class="small" aria-pressed={grid == desk.grid} on.click={desk.switch_to(grid)}>
