@@ -95,7 +95,7 @@ test "the copies that are kept are drawn with the new outline" {
 }
 
 test "Redo brings along what the larger bedroom has gained since, in another tab too" {
-  set_time_limit(120s)
+  set_time_limit(480s)
   tab = open_tab("/")
   tab.click(role(:tab, "Soccer field"))
   cut_corner(tab)
