@@ -45,10 +45,19 @@ type Change =
   | turn(Spot, Spot)
   | toggle(Item)
 
-test "furniture stays on the floor and apart, and is never lost" (
-  changes: [Change; 6],
-  grid: Grid,
-) {
+// Each size of square has a test of its own, so that it gets a whole test's runs.
+test "furniture stays on the floor and apart, and is never lost" (changes: [Change; 6]) {
+  check_furniture(changes, :half_meter)
+}
+
+// That test gets 4,000 runs. Stet gives a slower one fewer, down to 200, so each run here tries a
+// batch. That's twice the 20 that it would take, since Stet repeats some of a batch's items.
+test "so does furniture on one-foot squares" (batch: [[Change; 6]; 40]) {
+  set_time_limit(120s)
+  for changes in batch { check_furniture(changes, :one_foot) }
+}
+
+fn check_furniture(changes: [Change], grid: Grid) {
   var bedroom = Bedroom { ..Bedroom.example(), grid }, count = 7
 
   // The example's pieces are too large for their spots on one-foot squares.

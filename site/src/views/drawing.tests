@@ -81,10 +81,14 @@ fn sides_between_spaces(floor: Floor) -> Set<Side> {
   sides
 }
 
-test "the picture has just the floor, the walls and the copies that were counted" (
-  seed: u32,
-  grid: Grid,
-) {
+// Each size of square has a test of its own, so that it gets a whole test's runs.
+test "the picture has just the floor, the walls and the copies that were counted" (seed: u32) {
+  check_picture(seed, :half_meter)
+}
+
+test "so does the picture on one-foot squares" (seed: u32) { check_picture(seed, :one_foot) }
+
+fn check_picture(seed: u32, grid: Grid) {
   var rng = random.new(seed)
   (bedroom, floor, proposed) =
     (any_bedroom(grid, edit rng), any_floor(edit rng), any_copies(edit rng))
