@@ -3,7 +3,7 @@ import ./floor { Floor }
 import ./furniture { Item, Piece }
 import ./grid { Block, Grid, Square, meter }
 import ./overlay { Overlay, comes_back }
-import ./placement { Turn }
+import ./placement { Placement, Turn }
 import ./room { Flaw, Room }
 import ./stroke { Stroke }
 
@@ -100,6 +100,23 @@ pub fn Bedroom.make_rectangle(edit self, width: Int, height: Int) {
   @squares = block.squares()
   @refurnish()
   prove every square: Square { @squares.has(square) == block.covers(square) }
+}
+
+// A quarter turn clockwise, or none if that would be too tall for the paper. The corner stays where
+// it was if it can.
+pub fn Bedroom.turned(self) -> Bedroom? {
+  if @bounds().width > @paper().height { return none }
+  turning = @turning()
+
+  // The other edits leave the squares in reading order, and a new order would count as a change.
+  squares = @squares.map(square => turning.carry(square)).sorted_by(it => (it.y, it.x))
+  Bedroom { ..self, squares, furniture: @furniture.map(piece => piece.carried(turning, @grid)) }
+}
+
+fn Bedroom.turning(self) -> Placement {
+  box = @bounds()
+  landing = Block { ..box, width: box.height, height: box.width }.pushed_back_onto(@paper())
+  Placement.of_box(box, :right, Square(landing.x, landing.y))
 }
 
 // The same bedroom at its real size, on other squares.

@@ -84,3 +84,74 @@ fn check_furniture(changes: [Change], grid: Grid) {
     expect bedroom.furniture.size + bedroom.waiting.size == count
   }
 }
+
+fn turned(bedroom: Bedroom) -> Bedroom { bedroom.turned() else panic("it's short enough to turn") }
+
+test "the example's furniture turns with its floor, and four turns give it back" {
+  once = turned(Bedroom.example())
+  expect once.squares == Block(4, 2, 7, 4).squares() + Block(4, 6, 5, 3).squares()
+  expect once.furniture == [
+    Piece { item: :rug, x: 5, y: 4, turn: :right },
+    Piece { item: :bed, x: 7, y: 2, turn: :right },
+    Piece { item: :desk, x: 7, y: 7, turn: :about },
+    Piece { item: :wardrobe, x: 4, y: 2, turn: :upright },
+    Piece { item: :books, x: 10, y: 4, turn: :right },
+    Piece { item: :plant, x: 4, y: 8, turn: :right },
+    Piece { item: :cat, x: 6, y: 5, turn: :right },
+  ]
+  expect turned(turned(turned(once))) == Bedroom.example()
+}
+
+test "a sketch turns if it's as long as the paper is tall, but not if it's longer" {
+  (grid, most) = each((Grid.half_meter, 12), (Grid.one_foot, 20))
+  expect turned(Bedroom { squares: Block(1, 5, most, 1).squares(), grid }).bounds()
+    == Block(1, 0, 1, most)
+  expect Bedroom { squares: Block(1, 5, most + 1, 1).squares(), grid }.turned() is none
+}
+
+expect turned(Bedroom { squares: Block(12, 3, 2, 5).squares() }).bounds() == Block(9, 3, 5, 2)
+expect turned(Bedroom { waiting: [:cat] }) == Bedroom { waiting: [:cat] }
+
+// The box around the sketch, row by row. Each square lists its floor, and the part of each piece
+// that's on it.
+fn picture_of(bedroom: Bedroom) -> List<List<Text>> {
+  var marks = Map.of(bedroom.squares, square => (square, Text("floor")))
+  for piece in bedroom.furniture {
+    (width, height) = piece.item.size_on(bedroom.grid)
+    for own in Block(0, 0, width, height).squares() {
+      marks[piece.placement(bedroom.grid).carry(own)].add(", {piece.item.name} {own.x} {own.y}")
+    }
+  }
+
+  box = bedroom.bounds()
+  List.filled_by(box.height, y => {
+    List.filled_by(box.width, x => marks.get(Square(box.x + x, box.y + y)) else "")
+  })
+}
+
+type Patch = (Spot, Spot, Spot, Spot)
+
+test "a turn makes each column of the picture, read upward, into a row" (
+  patches: [Patch; 3],
+  items: [Item; 4],
+) {
+  for grid in Grid.all {
+    var bedroom = Bedroom { grid }
+    for (x, y, width, height) in patches {
+      bedroom.add_floor(Block(grid.converted(x - 2, :half_meter), y - 2, width, height))
+    }
+
+    for item in items { bedroom.toggle(item) }
+    (box, paper, before) = (bedroom.bounds(), bedroom.paper(), picture_of(bedroom))
+    expect (bedroom.turned() is none) == (box.width > paper.height)
+    after = bedroom.turned() else continue
+
+    expect picture_of(after) == List.filled_by(box.width, x => before.reversed().map(row => row[x]))
+    expect after.waiting == bedroom.waiting and after.grid == grid
+
+    var corner = Square(box.x, box.y)
+    while corner.x + box.height > paper.width { corner.x -= 1 }
+    while corner.y + box.width > paper.height { corner.y -= 1 }
+    expect after.bounds() == Block(corner.x, corner.y, box.height, box.width)
+  }
+}

@@ -1,5 +1,5 @@
 // The things in a bedroom. They make its copies recognizable, and have no effect on the packing.
-import ./grid { Block, Grid }
+import ./grid { Block, Grid, Square }
 import ./placement { Offset, Placement, Turn }
 
 // The sizes are in half meters. Things are drawn in this order, so the rug is under the rest.
@@ -42,6 +42,14 @@ pub fn Piece.placement(self, grid: Grid) -> Placement {
   x = if @turn is :right | :about { block.right() } else { block.x }
   y = if @turn is :about | :left { block.bottom() } else { block.y }
   Placement(x, y, @turn)
+}
+
+// Where it stands once its floor has been laid like this.
+pub fn Piece.carried(self, floor: Placement, grid: Grid) -> Piece {
+  block = @block(grid)
+  corners = [Square(block.x, block.y), Square(block.right() - 1, block.bottom() - 1)]
+  landed = Block.around(corners.map(square => floor.carry(square)))
+  Piece { item: @item, x: landed.x, y: landed.y, turn: @turn.plus(floor.turn) }
 }
 
 test "a piece is drawn on the floor that it takes up" {

@@ -1,5 +1,5 @@
 // How a copy of something is laid on the grid. It may be turned, but never mirrored or stretched.
-import ./grid { Square }
+import ./grid { Block, Square }
 
 // Turns are clockwise.
 pub table Turn | degrees: Int {
@@ -8,6 +8,9 @@ pub table Turn | degrees: Int {
   about        | 180
   left         | -90
 }
+
+// This turn, and then the other.
+pub fn Turn.plus(self, other: Turn) -> Turn { Turn.all[(Int(self) + Int(other)) % 4] }
 
 // No drawing comes near this limit. It only keeps sums from overflowing, whatever was saved.
 const reach = 10_000
@@ -19,6 +22,16 @@ pub type Offset = Int where -reach <= it <= reach
 pub data Placement { x: Offset, y: Offset, turn: Turn }
 
 pub fn Placement.new(x: Offset, y: Offset, turn: Turn) -> Placement { Placement { x, y, turn } }
+
+// Turns whatever is in the box, and lays it so that the box's top left corner is then `corner`.
+pub fn Placement.of_box(box: Block, turn: Turn, corner: Square) -> Placement {
+  match turn {
+    :upright => Placement(corner.x - box.x, corner.y - box.y, turn)
+    :right => Placement(corner.x + box.bottom(), corner.y - box.x, turn)
+    :about => Placement(corner.x + box.right(), corner.y + box.bottom(), turn)
+    :left => Placement(corner.x - box.y, corner.y + box.right(), turn)
+  }
+}
 
 // Thousands of these are saved, so each is written without its fields' names.
 pub Placement is StandIn {
