@@ -1,6 +1,6 @@
 import test_tabs { css, open_tab, role }
 import ./rules/pictures { open_floor }
-import ./visitor { headline, open_with, saved_text, shown }
+import ./visitor { headline, open_with, saved_text, shown, type_size }
 
 with test_tabs
 
@@ -36,7 +36,10 @@ test "the ledger accounts for every square, in either units" {
 test "the page and its dialogs fit a phone" {
   tab = open_with("### ### ###", open_floor(60, 40))
   tab.resize(340, 700)
-  for step in ["Melt", "Reshape", "Type its size", "Draw it", "Cancel", "Add a place", "Add"] {
+  type_size(tab, "7", "2")
+  for step in [
+    "Turn it", "Melt", "Reshape", "Type its size", "Draw it", "Cancel", "Add a place", "Add",
+  ] {
     tab.click(step)
     expect not tab.overflows_horizontally(css("html, dialog"))
   }

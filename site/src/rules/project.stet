@@ -90,6 +90,11 @@ pub fn Project.redrawn(self, grid: Grid) -> Project {
   Project { ..self, bedroom: @bedroom.redrawn(grid), places }
 }
 
+// It's still the same room, so the guesses stay. Returns none if the bedroom is too long to turn.
+pub fn Project.with_bedroom_turned(self) -> Project? {
+  Project { ..self, bedroom: try @bedroom.turned() }
+}
+
 // A guess was about one outline, so it's dropped when that changes.
 pub fn Project.set_bedroom(edit self, take bedroom: Bedroom) {
   for edit place in @places {

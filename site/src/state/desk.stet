@@ -79,6 +79,12 @@ pub fn set_bedroom(take sketched: Bedroom) {
   save(project)
 }
 
+// Returns false if it's too long to turn.
+pub fn turn_bedroom() -> Bool {
+  save(@saved.value.with_bedroom_turned() else return false)
+  true
+}
+
 pub fn switch_to(new_grid: Grid) {
   save(@saved.value.redrawn(new_grid))
   measure_in(units_of(new_grid))

@@ -10,10 +10,10 @@ header { display: flex; align-items: center; justify-content: space-between }
 .segmented .small { padding-inline: 0.25rem }
 p { margin: 0 }
 
-.size { text-align: center }
+.size, .danger { text-align: center }
 .size b { font: 700 1.5rem var(--font-heading) }
 
-.type-size { align-self: center }
+.row { justify-content: center }
 
 .picker { display: grid; grid-template-columns: repeat(3, 1fr); gap: 0.4rem; margin-top: auto }
 

@@ -30,6 +30,7 @@ pub view Sketch() {
   var tool = Tool.add
   var stroke: Stroke? = none
   var is_typing = false
+  var is_turn_refused = false
   live paper = desk.bedroom.paper()
 
   // A half-meter square is 30 units wide, and so is the margin.
@@ -39,6 +40,12 @@ pub view Sketch() {
   live shown = match @stroke {
     some(it) if not (it.is_tap and @tool == :arrange) => @tool.used_on(desk.bedroom, it)
     else => desk.bedroom
+  }
+
+  task forget_refusal {
+    restart on desk.bedroom
+
+    @is_turn_refused = false
   }
 
   fn clear() {
@@ -79,9 +86,19 @@ pub view Sketch() {
         "{@shown.squares.size.with_noun("square", "squares")}, {desk.length(1)} a side"
       </span>
     </p>
-    <button class="type-size small" on.click={@is_typing = true}>
-      <Icon name={icons.ruler}/>"Type its size"
-    </button>
+    <div class="row">
+      <button class="small" on.click={@is_typing = true}>
+        <Icon name={icons.ruler}/>"Type its size"
+      </button>
+      <button class="small" disabled={desk.bedroom.squares.is_empty()} on.click={@is_turn_refused = not desk.turn_bedroom()}>
+        <Icon name={icons.rotate_cw_square}/>"Turn it"
+      </button>
+    </div>
+    if @is_turn_refused {
+      <p class="danger" role="alert">
+        "Turned, it would be too tall for the paper. It may be {desk.length(@paper.height)} long at most."
+      </p>
+    }
     <div class="segmented" role="group" aria-label="Size of the squares">
       for grid in Grid.all {
         <button class="small" aria-pressed={grid == desk.grid} on.click={desk.switch_to(grid)}>
