@@ -57,6 +57,8 @@ test "anything else is refused" {
     "11'6 in 2",
     "6 in 2",
     "12 feet",
+    "11 6",
+    "11'6''",
     "12 f t",
     "12 mm",
     "１２",
