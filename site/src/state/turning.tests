@@ -67,9 +67,10 @@ test "a sketch that's too long is refused in the units on show, which adds no st
   expect refusal(tab) == ""
   tab.click("Turn it")
   expect saved_project(tab) == before
-  expect refusal(tab) == "Turned, it would be too tall for the paper. It may be 6 m long at most."
+  expect refusal(tab)
+    == "To turn, it may be 6 m long at most. Any longer would be too tall for the paper."
   tab.click("Feet")
-  expect refusal(tab).ends_with("It may be 19.7 ft long at most.")
+  expect refusal(tab).contains("it may be 19.7 ft long at most.")
   tab.click("Undo")
   expect saved_project(tab).bedroom == Bedroom.example() and tab.is_disabled("Undo")
   expect refusal(tab) == ""
@@ -87,7 +88,7 @@ test "on one-foot squares it may be 20 ft long" {
   type_size(tab, "21", "8", unit: "ft")
   before = saved_project(tab)
   tab.click("Turn it")
-  expect saved_project(tab) == before and refusal(tab).ends_with("It may be 20 ft long at most.")
+  expect saved_project(tab) == before and refusal(tab).contains("it may be 20 ft long at most.")
 }
 
 test "a sketch in pieces turns as one, and empty paper can't be turned" {

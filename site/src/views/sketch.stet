@@ -96,7 +96,7 @@ pub view Sketch() {
     </div>
     if @is_turn_refused {
       <p class="danger" role="alert">
-        "Turned, it would be too tall for the paper. It may be {desk.length(@paper.height)} long at most."
+        "To turn, it may be {desk.length(@paper.height)} long at most. Any longer would be too tall for the paper."
       </p>
     }
     <div class="segmented" role="group" aria-label="Size of the squares">
