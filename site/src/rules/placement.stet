@@ -56,25 +56,23 @@ pub fn Placement.carry(self, square: Square) -> Square {
   }
 }
 
-// Lays a part of the thing just where it lies now, given where the part's own origin is in the
-// thing. Returns none if that's out of reach.
-pub fn Placement.of_part_at(self, origin: Square) -> Placement? {
-  claim if result is some(part) {
+// Lays a part of the thing just where it lies now, given how the part lies in the thing. Returns
+// none if that's out of reach.
+pub fn Placement.of_part(self, part: Placement) -> Placement? {
+  claim if result is some(laid) {
     every square: Square {
-      if is_in_reach(square) and is_in_reach(origin) {
-        part.carry(square) == @carry(square.moved(origin.x, origin.y))
-      }
+      if is_in_reach(square) { laid.carry(square) == @carry(part.carry(square)) }
     }
   }
 
   (x, y) = match @turn {
-    :upright => (@x + origin.x, @y + origin.y)
-    :right => (@x - origin.y, @y + origin.x)
-    :about => (@x - origin.x, @y - origin.y)
-    :left => (@x + origin.y, @y - origin.x)
+    :upright => (@x + part.x, @y + part.y)
+    :right => (@x - part.y, @y + part.x)
+    :about => (@x - part.x, @y - part.y)
+    :left => (@x + part.y, @y - part.x)
   }
 
-  Placement(try Offset.of(x), try Offset.of(y), @turn)
+  Placement(try Offset.of(x), try Offset.of(y), @turn.plus(part.turn))
 }
 
 spec fn distance_squared(a: Square, b: Square) -> Int {

@@ -1,22 +1,23 @@
-// A change that takes squares from the bedroom and adds none, so that each copy can stay put.
+// A change that takes squares from the bedroom and adds none, or that only turns it. Either way,
+// each copy can stay put.
 import ./bedroom { Bedroom, paper_of }
-import ./grid { Square }
+import ./grid { Block, Square }
 import ./packing { Packing, all_fit, fits_inside }
-import ./placement { Placement }
+import ./placement { Placement, Turn }
 import ./plan { widest_site }
 import ./room { Room }
 
 const widest_paper = paper_of(:one_foot)
 
 // A room's squares are counted from its own corner, which a cut from the left or the top moves.
-// `corner` is where the new one is, in the room as it was. A trim may take nothing at all.
-pub type Trim { pub readonly before: Room, pub readonly after: Room, corner: Square }
-  claim every square in @after.squares { @before.squares.has(square.moved(@corner.x, @corner.y)) }
+// `inside` is how the new room lies in the room as it was. A trim may take nothing at all.
+pub type Trim { pub readonly before: Room, pub readonly after: Room, inside: Placement }
+  claim every square in @after.squares { @before.squares.has(@inside.carry(square)) }
   claim every square in @after.squares { widest_paper.covers(square) }
-  claim widest_paper.covers(@corner)
+  claim every square in @before.squares { widest_paper.covers(square) }
 
-// Returns none unless both are whole and on one grid, and the second has no square that the first
-// hasn't.
+// Returns none unless both are whole and on one grid, and the second either has no square that the
+// first hasn't, or is the first one turned.
 pub fn Trim.between(earlier: Bedroom, later: Bedroom) -> Trim? {
   claim if earlier.room() returns before {
     if later.room() returns after {
@@ -31,23 +32,43 @@ pub fn Trim.between(earlier: Bedroom, later: Bedroom) -> Trim? {
   if earlier.grid != later.grid { return none }
   before = earlier.room() catch _ { return none }
   after = later.room() catch _ { return none }
-  if not later.squares.all(square => earlier.squares.has(square)) { return none }
   (from, to) = (earlier.bounds(), later.bounds())
-  Trim { before, after, corner: Square(to.x - from.x, to.y - from.y) }
+  inside = if later.squares.all(square => earlier.squares.has(square)) {
+    Placement(to.x - from.x, to.y - from.y, :upright)
+  } else {
+    try turned_onto(before, after, Block { ..to, x: 0, y: 0 })
+  }
+
+  Trim { before, after, inside }
 }
+
+// Lays the room that's in `box` just on the one before it, if a turn can do that.
+fn turned_onto(before: Room, after: Room, box: Block) -> Placement? {
+  if after.area() != before.area() { return none }
+
+  // Left goes first since it undoes Turn it, so a rectangle's furniture stays put in each copy too.
+  for turn in [Turn.left, :right, :about] {
+    placement = Placement.of_box(box, turn, Square(0, 0))
+    if after.squares.all(square => before.squares.has(placement.carry(square))) { return placement }
+  }
+
+  none
+}
+
+pub fn Trim.takes_nothing(self) -> Bool { @after.area() == @before.area() }
 
 // Copies of the room after the trim, each standing where one of these did before it.
 pub fn Trim.carry(self, copies: [Placement]) -> List<Placement> {
-  claim if copies.all(placement => placement.of_part_at(@corner) is not none) {
+  claim if copies.all(placement => placement.of_part(@inside) is not none) {
     result.size == copies.size
-      and every at in 0..copies.size { copies[at].of_part_at(@corner) == result[at] }
+      and every at in 0..copies.size { copies[at].of_part(@inside) == result[at] }
   }
 
-  copies.filter_map(placement => placement.of_part_at(@corner))
+  copies.filter_map(placement => placement.of_part(@inside))
 }
 
-// Making the bedroom smaller never makes fewer of it fit. Every copy is carried, and they all still
-// fit, so `Packing.keep_better` ends up with at least as many.
+// Turning the bedroom or making it smaller never makes fewer of it fit. Every copy is carried, and
+// they all still fit, so `Packing.keep_better` ends up with at least as many.
 pub proof fn never_fits_fewer(trim: Trim, packing: Packing) {
   require packing.room == trim.before
   require every square, _ in packing.floor.spaces { widest_site.covers(square) }
@@ -58,7 +79,7 @@ pub proof fn never_fits_fewer(trim: Trim, packing: Packing) {
 
   // Each copy has a square on the site, so none is anywhere near out of reach.
   prove every placement in packing.copies {
-    widest_site.covers(placement.carry(trim.after.squares[0].moved(trim.corner.x, trim.corner.y)))
+    widest_site.covers(placement.carry(trim.inside.carry(trim.after.squares[0])))
   }
 
   if trim.carry(packing.copies) returns carried { fits_inside(packing, trim.after, carried) }

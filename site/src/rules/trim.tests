@@ -1,6 +1,5 @@
-import ./grid { Block }
 import ./packing { footprint }
-import ./placement { Turn }
+import ./pictures { floor_of }
 
 fn sketch_of(block: Block) -> Bedroom { Bedroom { squares: block.squares() } }
 
@@ -26,3 +25,24 @@ test "a saved copy that can't be carried is left out" {
   expect trim.carry([Placement(10_000, 0, :upright), Placement(0, 0, :upright)])
     == [Placement(1, 0, :upright)]
 }
+
+fn pictured(picture: Str) -> Bedroom { Bedroom { squares: floor_of(picture).spaces.keys() } }
+
+const hooked = pictured("##... ##### #####")
+
+test "a copy of a turned room lies on just the squares that it did, square for square" {
+  var later = hooked, squares = hooked.squares
+  for _ in 0..each(1..4) {
+    squares = squares.map(it => Square(later.bounds().height - 1 - it.y, it.x))
+    later = later.turned() else panic("it's short enough to turn")
+  }
+
+  trim = Trim.between(hooked, later) else panic("it has only turned")
+  stood = Placement(20, 30, Turn.all[each(0..4)])
+  [carried] = trim.carry([stood]) else panic("it's in reach")
+  expect squares.map(square => carried.carry(square)) == footprint(trim.before, stood)
+}
+
+// A mirror image is no turn, and nor is a room that's both turned and smaller.
+expect Trim.between(hooked, pictured("...## ##### #####")) is none
+expect Trim.between(hooked, pictured("### ##. ##. ##. ##.")) is none

@@ -132,8 +132,8 @@ fn set_aside_all_but(names_to_come: [Text]) {
   if not leaving.is_empty() { @logbook.change(it => it.set_aside(leaving)) }
 }
 
-// If a place is about to get a different outline or a smaller bedroom, this starts that puzzle off
-// with the copies that still fit, unless it has a better packing already.
+// If a place is about to get a different outline, or a smaller or turned bedroom, this starts that
+// puzzle off with the copies that still fit, unless it has a better packing already.
 fn carry_copies_of(place: Place, bedroom_change: Trim?, in_use: [Text]) {
   trim = bedroom_change else return
   before = @puzzles.get(place.id) else return
@@ -158,6 +158,12 @@ fn carry_copies_of(place: Place, bedroom_change: Trim?, in_use: [Text]) {
   // Another tab may have logged a different packing of the same count.
   for copies in Set.of([current.packing.copies] + last_shown + [logged.copies]) {
     outcome.inherit(trim.carry(copies))
+  }
+
+  // The same room on the same floor has had these rounds already, whichever way up it was.
+  if trim.takes_nothing() and puzzle.plan == before.plan {
+    outcome.rounds = max(outcome.rounds, current.rounds)
+    outcome.tries = max(outcome.tries, current.tries)
   }
 
   record(puzzle.name, outcome, in_use)
