@@ -6,7 +6,7 @@ import json
 import test_tabs { BrowserTab, css, open_blank_tab, open_tab, role, wait }
 import ../rules/building { Work }
 import ../rules/catalog { rectangle }
-import ../rules/grid { Grid, Square }
+import ../rules/grid { Block, Grid, Square }
 import ../rules/logbook { Entry, Logbook }
 import ../rules/packing { footprint }
 import ../rules/pictures { fits, open_floor }
@@ -51,6 +51,7 @@ type Step =
   | add_place
   | sketch(Sketch)
   | type_size(is_wide: Bool)
+  | turn
   | switch_squares
   | furnish
   | undo
@@ -130,6 +131,7 @@ fn Visit.take_step(edit self, step: Step) {
       tab.focus(sketch.tool)
     }
     :type_size(is_wide) => type_size(tab, if is_wide { "2" } else { "1.5" }, "1.5")
+    :turn => if tab.is_enabled("Turn it") { tab.click("Turn it") }
     :switch_squares => {
       tab.click(if @grid == :half_meter { "One-foot squares" } else { "Half-meter squares" })
       tab.click("Meters")
@@ -210,10 +212,18 @@ fn Visit.check(edit self) {
 }
 
 // If the bedroom has only lost squares since it was last whole, then so has each copy, and it's
-// still owed where it stood.
+// still owed where it stood. So is each copy of a bedroom that has only turned.
 fn Visit.follow_sketch(edit self, sketched: [Square]) {
-  is_only_moved = Room(sketched) == Room(@last_whole)
-  if is_only_moved { @last_whole = sketched }
+  for quarters in [0, 1, 3, 2] {
+    var turned = @last_whole
+    for _ in 0..quarters { turned = turned.map(it => Square(-it.y, it.x)) }
+    if Room(turned) == Room(sketched) {
+      (from, to) = (Block.around(turned), Block.around(sketched))
+      @last_whole = turned.map(it => it.moved(to.x - from.x, to.y - from.y))
+      break
+    }
+  }
+
   kept = sketched.filter_map(square => @last_whole.find(square))
   if kept.size < sketched.size { @last_shown.clear() }
   for _, edit copies in @last_shown { copies = copies.map(landed => kept.map(at => landed[at])) }
@@ -349,6 +359,19 @@ test "on one-foot squares too, reshaping, a smaller bedroom and a spell in piece
   ]) == [4, 6]
 }
 
+test "a turn keeps what trying harder gained, through quick changes, another tab and a reload" {
+  expect counts_after([
+    (:sketch(:nick), :wait_it_out),
+    (:try_harder(0), :wait_one_round),
+    (:turn, each(Afterward.hurry, :lose_a_race)),
+    (:reshape(0, :cut, :pillar), :hurry),
+    (:turn, :hurry),
+    (:switch_tabs, :hurry),
+    (:reshape(0, :add, :everything), :hurry),
+    (:turn, :reload),
+  ]) == [5, 7]
+}
+
 type Steps = List<(Step, Afterward)> where 4 <= it.size <= 10
 
 test "no visit loses a bedroom that the page should have kept" (steps: Steps) {
@@ -357,7 +380,7 @@ test "no visit loses a bedroom that the page should have kept" (steps: Steps) {
 }
 
 // These are the steps that matter most to a bedroom that's being corrected.
-type Correction = sketch(Sketch) | reshape(Work, Drag) | undo | redo
+type Correction = sketch(Sketch) | turn | reshape(Work, Drag) | undo | redo
 type Corrections = List<(Correction, Afterward)> where 2 <= it.size <= 5
 
 test "no run of corrections loses a bedroom that still fits" (
@@ -371,6 +394,7 @@ test "no run of corrections loses a bedroom that still fits" (
     step: Step = match correction {
       :sketch(sketch) => :sketch(sketch)
       :reshape(work, drag) => :reshape(0, work, drag)
+      :turn => :turn
       :undo => :undo
       :redo => :redo
     }
