@@ -5,7 +5,7 @@ import os
 import sys
 
 sys.dont_write_bytecode = True
-from support.checks import MIDDLE_OF_SQUARE, run, settle, start_with
+from support.checks import MIDDLE_OF_SQUARE, run, settle, start_with, start_with_twelve_largest
 from support.chromium import serve
 
 
@@ -37,16 +37,7 @@ def the_largest_floor_is_packed_drawn_and_saved(tab, site):
 
 def twelve_of_the_largest_floors_keep_their_copies_of_a_smaller_bedroom(tab, site):
     """They have four times the copies that the logbook keeps for outlines that aren't in use."""
-    blocks = [{"x": -10, "y": -10, "width": 260, "height": 249 + n} for n in range(12)]
-    plans = [{"patches": [{"block": block, "space": 0}]} for block in blocks]
-    project = {
-        "bedroom": {"squares": [{"x": x, "y": y} for y in range(2) for x in range(5)]},
-        "places": [
-            {"id": n, "name": f"Field {n}", "kind": "custom", "plan": plan}
-            for n, plan in enumerate(plans)
-        ],
-    }
-    tab.run_before_each_page(f"localStorage.project ??= {json.dumps(json.dumps(project))}")
+    start_with_twelve_largest(tab)
     tab.visit(site)
     before = settle(tab)
 

@@ -38,6 +38,20 @@ def start_with(tab, bedroom, patches):
     tab.run_before_each_page(f"localStorage.project ??= {json.dumps(json.dumps(project))}")
 
 
+def start_with_twelve_largest(tab):
+    """Saves twelve floors that each nearly fill the site, and a bedroom of 2.5 by 1 m."""
+    blocks = [{"x": -10, "y": -10, "width": 260, "height": 249 + n} for n in range(12)]
+    plans = [{"patches": [{"block": block, "space": 0}]} for block in blocks]
+    project = {
+        "bedroom": {"squares": [{"x": x, "y": y} for y in range(2) for x in range(5)]},
+        "places": [
+            {"id": n, "name": f"Field {n}", "kind": "custom", "plan": plan}
+            for n, plan in enumerate(plans)
+        ],
+    }
+    tab.run_before_each_page(f"localStorage.project ??= {json.dumps(json.dumps(project))}")
+
+
 def run(check, site):
     start = time.monotonic()
     with new_profile() as profile, open_tab(profile) as tab:
