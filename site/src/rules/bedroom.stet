@@ -102,21 +102,75 @@ pub fn Bedroom.make_rectangle(edit self, width: Int, height: Int) {
   prove every square: Square { @squares.has(square) == block.covers(square) }
 }
 
+// Whether the later sketch's rows, from the top, are the earlier one's columns, read upward.
+pub spec fn is_turned_right(earlier: Bedroom, later: Bedroom) -> Bool {
+  (from, to) = (earlier.bounds(), later.bounds())
+  later.squares.size == earlier.squares.size and every square in later.squares {
+    any other in earlier.squares {
+      other.x - from.x == square.y - to.y and other.y - from.y == to.x + to.width - 1 - square.x
+    }
+  }
+}
+
 // A quarter turn clockwise, or none if that would be too tall for the paper. The corner stays where
 // it was if it can.
 pub fn Bedroom.turned(self) -> Bedroom? {
+  claim (result is none) == (@bounds().width > @paper().height)
+  claim if result is some(after) {
+    after.grid == @grid and after.waiting == @waiting and after.squares.size == @squares.size
+  }
+
+  claim if result is some(after) { is_turned_right(self, after) }
+  claim if result is some(after) and not @squares.is_empty() {
+    (box, paper) = (@bounds(), @paper())
+    after.bounds().x == min(box.x, paper.width - box.height)
+      and after.bounds().y == min(box.y, paper.height - box.width)
+  }
+
+  // One placement carries the whole floor, and `keeps_its_shape` says that none stretches or
+  // mirrors.
+  claim if result is some(after) {
+    @turning().turn == :right
+      and is_permutation(after.squares, @squares.map(square => @turning().carry(square)))
+  }
+
+  // The same one carries every piece, whose own claims say that it stays on its part of the floor.
+  claim if result is some(after) {
+    after.furniture == @furniture.map(piece => piece.carried(@turning(), @grid))
+  }
+
   if @bounds().width > @paper().height { return none }
   turning = @turning()
 
   // The other edits leave the squares in reading order, and a new order would count as a change.
   squares = @squares.map(square => turning.carry(square)).sorted_by(it => (it.y, it.x))
+  proof box_turns_too(@squares, turning, squares)
   Bedroom { ..self, squares, furniture: @furniture.map(piece => piece.carried(turning, @grid)) }
 }
 
 fn Bedroom.turning(self) -> Placement {
+  // Nothing is turned off the paper.
+  claim if @bounds().width <= @paper().height {
+    every square in @squares { @paper().covers(result.carry(square)) }
+  }
+
   box = @bounds()
   landing = Block { ..box, width: box.height, height: box.width }.pushed_back_onto(@paper())
   Placement.of_box(box, :right, Square(landing.x, landing.y))
+}
+
+proof fn box_turns_too(before: [Square], turning: Placement, after: [Square]) {
+  require turning.turn == :right
+  require every square in before { after.has(turning.carry(square)) }
+  require every square in after {
+    any other in before { turning.carry(other) == square }
+  }
+
+  spec from = Block.around(before)
+  spec to = Block.around(after)
+  claim if not before.is_empty() { to.y == turning.y + from.x }
+  claim if not before.is_empty() { to.x == turning.x - from.y - from.height }
+  claim if not before.is_empty() { to.x + to.width == turning.x - from.y }
 }
 
 // The same bedroom at its real size, on other squares.

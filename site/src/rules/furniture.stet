@@ -1,6 +1,6 @@
 // The things in a bedroom. They make its copies recognizable, and have no effect on the packing.
 import ./grid { Block, Grid, Square }
-import ./placement { Offset, Placement, Turn }
+import ./placement { Offset, Placement, Turn, is_in_reach }
 
 // The sizes are in half meters. Things are drawn in this order, so the rug is under the rest.
 pub table Item | label: Str | width: Int | height: Int | is_solid: Bool {
@@ -46,6 +46,17 @@ pub fn Piece.placement(self, grid: Grid) -> Placement {
 
 // Where it stands once its floor has been laid like this.
 pub fn Piece.carried(self, floor: Placement, grid: Grid) -> Piece {
+  claim result.item == @item and Int(result.turn) == (Int(@turn) + Int(floor.turn)) % 4
+
+  // Each square of the item is drawn just where the floor that was under it has gone.
+  claim if @placement(grid) returns before {
+    if result.placement(grid) returns after {
+      every own: Square {
+        if is_in_reach(own) { after.carry(own) == floor.carry(before.carry(own)) }
+      }
+    }
+  }
+
   block = @block(grid)
   corners = [Square(block.x, block.y), Square(block.right() - 1, block.bottom() - 1)]
   landed = Block.around(corners.map(square => floor.carry(square)))

@@ -92,6 +92,11 @@ pub fn Project.redrawn(self, grid: Grid) -> Project {
 
 // It's still the same room, so the guesses stay. Returns none if the bedroom is too long to turn.
 pub fn Project.with_bedroom_turned(self) -> Project? {
+  claim match result {
+    some(after) => @bedroom.turned() == after.bedroom and after.places == @places
+    none => @bedroom.turned() is none
+  }
+
   Project { ..self, bedroom: try @bedroom.turned() }
 }
 

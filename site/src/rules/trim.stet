@@ -1,6 +1,6 @@
 // A change that takes squares from the bedroom and adds none, or that only turns it. Either way,
 // each copy can stay put.
-import ./bedroom { Bedroom, paper_of }
+import ./bedroom { Bedroom, is_turned_right, paper_of }
 import ./grid { Block, Square }
 import ./packing { Packing, all_fit, fits_inside }
 import ./placement { Placement, Turn }
@@ -24,7 +24,8 @@ pub fn Trim.between(earlier: Bedroom, later: Bedroom) -> Trim? {
       match result {
         some(trim) => earlier.grid == later.grid and trim.before == before and trim.after == after
         none => earlier.grid != later.grid
-          or any square in later.squares { not earlier.squares.has(square) }
+          or (not is_turned_right(earlier, later)
+            and any square in later.squares { not earlier.squares.has(square) })
       }
     }
   }
@@ -36,15 +37,24 @@ pub fn Trim.between(earlier: Bedroom, later: Bedroom) -> Trim? {
   inside = if later.squares.all(square => earlier.squares.has(square)) {
     Placement(to.x - from.x, to.y - from.y, :upright)
   } else {
+    if later.squares.size != earlier.squares.size { return none }
     try turned_onto(before, after, Block { ..to, x: 0, y: 0 })
   }
 
   Trim { before, after, inside }
 }
 
-// Lays the room that's in `box` just on the one before it, if a turn can do that.
+// Lays the room that's in `box` on the one before it, if a turn can do that.
 fn turned_onto(before: Room, after: Room, box: Block) -> Placement? {
-  if after.area() != before.area() { return none }
+  claim if result is some(placement) {
+    every square in after.squares { before.squares.has(placement.carry(square)) }
+  }
+
+  claim if result is none {
+    any square in after.squares {
+      not before.squares.has(Placement.of_box(box, :left, Square(0, 0)).carry(square))
+    }
+  }
 
   // Left goes first since it undoes Turn it, so a rectangle's furniture stays put in each copy too.
   for turn in [Turn.left, :right, :about] {
@@ -65,6 +75,17 @@ pub fn Trim.carry(self, copies: [Placement]) -> List<Placement> {
   }
 
   copies.filter_map(placement => placement.of_part(@inside))
+}
+
+// Turn it always gives a trim, so the lemma below covers it.
+pub proof fn a_turn_is_a_trim(earlier: Bedroom) {
+  claim if earlier.turned() returns some(later) {
+    if earlier.room() returns _ {
+      if later.room() returns _ {
+        if Trim.between(earlier, later) returns found { found is not none }
+      }
+    }
+  }
 }
 
 // Turning the bedroom or making it smaller never makes fewer of it fit. Every copy is carried, and

@@ -90,7 +90,11 @@ pub view Sketch() {
       <button class="small" on.click={@is_typing = true}>
         <Icon name={icons.ruler}/>"Type its size"
       </button>
-      <button class="small" disabled={desk.bedroom.squares.is_empty()} on.click={@is_turn_refused = not desk.turn_bedroom()}>
+      <button
+        class="small"
+        disabled={desk.bedroom.squares.is_empty()}
+        on.click={@is_turn_refused = not desk.turn_bedroom()}
+      >
         <Icon name={icons.rotate_cw_square}/>"Turn it"
       </button>
     </div>
