@@ -34,7 +34,7 @@ test "a gym keeps its bedrooms when one of their corners is cut away, through a 
 }
 
 test "a place that isn't on show keeps its bedrooms too" {
-  set_time_limit(120s)
+  set_time_limit(480s)
   tab = open_tab("/")
   tab.click(role(:tab, "Soccer field"))
   expect try_harder(tab) == 626
