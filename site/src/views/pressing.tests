@@ -1,7 +1,10 @@
 // Pressing twice. The second press goes to the same point of the screen, whatever is there by then.
+import json
 import test_tabs { BrowserTab, css, open_blank_tab, wait }
+import ../rules/catalog { rectangle }
+import ../rules/pictures { open_floor }
 import ../rules/project { Project }
-import ../visitor { add_by_size, headline, saved_project, shown }
+import ../visitor { add_by_size, headline, project_of, saved_project, shown }
 
 with test_tabs
 
@@ -16,9 +19,10 @@ table Device    | width: Int | height: Int | is_touched: Bool {
 // In pixels from the window's top left corner.
 data Point { x: F64, y: F64 }
 
-fn Device.first_visit(self) -> BrowserTab {
-  tab = open_blank_tab()
+fn Device.open(self, project: Project = Project.example(), browser: Str = "tab") -> BrowserTab {
+  tab = open_blank_tab(browser: browser)
   if @is_touched { tab.add_touch_screen() }
+  tab.store(:local, "project", json.encode(project))
   tab.resize(@width, @height)
   tab.visit("/")
   wait(1s)
@@ -39,10 +43,11 @@ fn Device.press(self, tab: BrowserTab, at: Point) {
   }
 }
 
-fn Device.press_twice(self, tab: BrowserTab, at: Point) {
+// The second press may slip a few pixels to the right.
+fn Device.press_twice(self, tab: BrowserTab, at: Point, slip: F64 = 0.0) {
   @press(tab, at)
   wait(150ms)
-  @press(tab, at)
+  @press(tab, Point { ..at, x: at.x + slip })
 }
 
 // A person takes a moment to find the next thing to press.
@@ -56,7 +61,7 @@ fn bedroom_size(tab: BrowserTab) -> Text { shown(tab, ".size span").cut(',').0 }
 
 test "a double tap on Draw it draws just the typed bedroom" {
   set_time_limit(120s)
-  tab = Device.phone.first_visit()
+  tab = Device.phone.open()
   tab.click("Type its size")
   tab.type("Length (m)", "3")
   tab.type("Width (m)", "4")
@@ -74,7 +79,7 @@ test "a double press of Cancel leaves the bedroom alone" {
     (Device.small_phone, "Add a place"),
   )
 
-  tab = device.first_visit()
+  tab = device.open()
   tab.click(opener)
   device.press_twice(tab, middle_of(tab, "Cancel"))
   expect bedroom_size(tab) == "43 squares" and headline(tab) == "At least 44 bedrooms fit"
@@ -83,10 +88,83 @@ test "a double press of Cancel leaves the bedroom alone" {
 
 test "a double click on Cancel leaves a place its floor and its guess" {
   set_time_limit(120s)
-  tab = Device.wide_window.first_visit()
+  tab = Device.wide_window.open()
   add_by_size(tab, "20", "10")
   tab.type("Your guess", "15")
   for step in ["Pack them in", "Reshape", "Demolish", "Type its size"] { tab.click(step) }
   Device.wide_window.press_twice(tab, middle_of(tab, "Cancel"))
   expect shown(tab, ".remark") == "You guessed 15. Spot on!" and tab.is_visible("200 m²")
+}
+
+// Each of these closes a dialog or moves the page, so that something else comes under the pointer.
+table Control | opener: Str?    | target: Str {
+  draw_it     | "Type its size" | "Draw it"
+  keep_size   | "Type its size" | "Cancel"
+  add_offer   | "Add a place"   | "Add Studio apartment"
+  add_typed   | "Add a place"   | "Add"
+  add_nothing | "Add a place"   | "Cancel"
+  show_place  | none            | "Show Barn"
+  reshape     | none            | "Reshape"
+}
+
+// Both papers are on show, with tools that change whichever square they're used on.
+fn Device.ready_for(self, control: Control, browser: Str) -> BrowserTab {
+  var project = project_of("### ### ###", open_floor(8, 4))
+  project.add("Barn", :custom, rectangle(5, 5))
+  tab = @open(project, browser)
+  for step in ["Reshape", "Wall off"] { tab.click(step) }
+  if control == :reshape { tab.click("Pack") }
+  if control.opener is some(opener) {
+    tab.click(opener)
+    for field in ["Length (m)", "Width (m)"] { tab.type(field, "2") }
+  }
+
+  tab.focus(control.target)
+  tab
+}
+
+// The saved work, and all that's on show.
+fn outcome_in(tab: BrowserTab) -> (Project, Text) {
+  wait(1s)
+  (saved_project(tab), tab.screen())
+}
+
+test "pressing a control twice does what pressing it once does, whatever comes under the pointer" {
+  set_time_limit(120s)
+  (device, control) = (each(Device.phone, :tablet, :wide_window), Control.all[each(0..7)])
+  once = device.ready_for(control, "once")
+  device.press(once, middle_of(once, control.target))
+  expected = outcome_in(once)
+
+  twice = device.ready_for(control, "twice")
+  at = middle_of(twice, control.target)
+  if device.is_touched {
+    device.press_twice(twice, at, slip: 14.0)
+  } else {
+    twice.double_click(control.target)
+  }
+
+  expect outcome_in(twice) == expected
+}
+
+test "a double click on a dialog's button leaves the focus where one click does" {
+  control = Control.all[each(0..5)]
+  tab = Device.wide_window.ready_for(control, "tab")
+  wait(1s)
+  tab.double_click(control.target)
+  wait(1s)
+  opener = control.opener else panic("it's in a dialog")
+  expect tab.is_focused(if control is :add_offer | :add_typed { "Your guess" } else { opener })
+}
+
+test "a double click beside a dialog only closes it, and a later click there draws" {
+  device = Device.wide_window
+  tab = device.open(project_of("### ### ###", open_floor(8, 4)))
+  on_paper = middle_of(tab, "Bedroom sketch")
+  tab.click("Type its size")
+  wait(1s)
+  device.press_twice(tab, on_paper)
+  expect tab.count(css("dialog")) == 0 and bedroom_size(tab) == "9 squares"
+  device.press(tab, on_paper)
+  expect bedroom_size(tab) == "10 squares"
 }
