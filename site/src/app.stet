@@ -4,6 +4,7 @@ import widgets/shortcuts { Command }
 import widgets/tooltips { Tooltips }
 import ./rules/units { Units }
 import ./state/desk
+import ./state/presses
 import ./state/results
 import ./views/comparison { Comparison }
 import ./views/places { Places }
@@ -40,7 +41,11 @@ view Page() {
     }
   }
 
-  <main on.keydown={press(event)}>
+  <main
+    on.keydown={press(event)}
+    on.pointerup={presses.note_off_paper(event)}
+    on.mousedown={presses.keep_focus(event)}
+  >
     <header>
       <hgroup>
         <h1>"How many bedrooms fit?"</h1>

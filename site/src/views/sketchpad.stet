@@ -2,6 +2,7 @@
 import ../rules/grid { Block, Square }
 import ../rules/stroke { Stroke }
 import ../state/desk
+import ../state/presses
 import ./frame { Frame, OnGrid }
 import ./ground { Dimensions }
 import ./paths
@@ -48,9 +49,15 @@ pub view Sketchpad(
   }
 
   fn put_down(event: PointerEvent) {
-    if event.button != 0 or @held_by is not none { return }
+    if event.button != 0 or @held_by is not none or not presses.is_aimed_at_paper(event) { return }
     move_to(frame.square_at(event))
     (@stroke, @held_by) = (Stroke.tap(@cursor), event.id)
+  }
+
+  fn lift(event: PointerEvent) {
+    if @held_by != event.id { return }
+    event.stop_propagation()
+    finish()
   }
 
   fn press(event: KeyEvent) {
@@ -77,7 +84,7 @@ pub view Sketchpad(
     tabindex="0"
     on.pointerdown={put_down(event)}
     on.pointermove={follow(event)}
-    on.pointerup={if @held_by == event.id { finish() }}
+    on.pointerup={lift(event)}
     on.pointercancel={call_off()}
     on.blur={call_off()}
     on.keydown={press(event)}
