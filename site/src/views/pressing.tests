@@ -1,7 +1,9 @@
 // Pressing twice. The second press goes to the same point of the screen, whatever is there by then.
 import json
 import test_tabs { BrowserTab, css, open_blank_tab, wait }
+import ../rules/bedroom { Bedroom }
 import ../rules/catalog { rectangle }
+import ../rules/grid { Block, Square }
 import ../rules/pictures { open_floor }
 import ../rules/project { Project }
 import ../visitor { add_by_size, headline, project_of, saved_project, shown }
@@ -167,4 +169,43 @@ test "a double click beside a dialog only closes it, and a later click there dra
   expect tab.count(css("dialog")) == 0 and bedroom_size(tab) == "9 squares"
   device.press(tab, on_paper)
   expect bedroom_size(tab) == "10 squares"
+}
+
+// The middle of a square, given a path that's drawn on its paper and the block round that path.
+fn middle_of_square(tab: BrowserTab, path: Str, bounds: Block, square: Square) -> Point {
+  box = tab.bounding_box(css(path))
+  side = box.width / F64(bounds.width)
+  Point {
+    x: box.x + (F64(square.x - bounds.x) + 0.5) * side,
+    y: box.y + (F64(square.y - bounds.y) + 0.5) * side,
+  }
+}
+
+fn on_place(tab: BrowserTab, square: Square) -> Point {
+  middle_of_square(tab, ".reshape .surface", saved_project(tab).places[0].plan.bounds(), square)
+}
+
+test "a double click below the gym's wall adds just that square" {
+  set_time_limit(120s)
+  tab = Device.wide_window.open()
+  tab.click("Reshape")
+  wait(1s)
+  Device.wide_window.press_twice(tab, on_place(tab, Square(30, 34)))
+  expect shown(tab, ".reshape .dimension") == "31 m | 19.5 m" and tab.is_visible("549.25 m²")
+}
+
+fn on_bedroom(tab: BrowserTab, square: Square) -> Point {
+  middle_of_square(tab, ".sketch .carpet", saved_project(tab).bedroom.bounds(), square)
+}
+
+test "quick presses on different squares each count, and two with Arrange turn a piece twice" {
+  device = each(Device.phone, :wide_window)
+  tab = device.open(Project { bedroom: Bedroom.example() })
+  for x in [8, 9] { device.press(tab, on_bedroom(tab, Square(x, 3))) }
+  expect bedroom_size(tab) == "45 squares"
+
+  tab.click("Arrange")
+  device.press_twice(tab, on_bedroom(tab, Square(10, 8)))
+  expect tab.attribute(css(".sketchpad [data-item=plant]"), "transform")
+    == "translate(11 9) rotate(180)"
 }
