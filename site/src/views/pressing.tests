@@ -2,10 +2,12 @@
 import json
 import test_tabs { BrowserTab, css, open_blank_tab, wait }
 import ../rules/bedroom { Bedroom }
+import ../rules/building { Work }
 import ../rules/catalog { rectangle }
 import ../rules/grid { Block, Square }
-import ../rules/pictures { open_floor }
+import ../rules/pictures { floor_of, open_floor }
 import ../rules/project { Project }
+import ../rules/stroke { Stroke }
 import ../visitor { add_by_size, headline, project_of, saved_project, shown }
 
 with test_tabs
@@ -31,16 +33,19 @@ fn Device.open(self, project: Project = Project.example(), browser: Str = "tab")
   tab
 }
 
-fn Device.press(self, tab: BrowserTab, at: Point) {
+// It may be dragged to the right before it's let go.
+fn Device.press(self, tab: BrowserTab, at: Point, dragged_by: F64 = 0.0) {
   layer = css(if tab.count(css("dialog")) > 0 { "dialog" } else { "html" })
   box = tab.bounding_box(layer)
   (x, y) = (at.x - box.x, at.y - box.y)
   if @is_touched {
     tab.finger_down(layer, x, y)
+    if dragged_by > 0.0 { tab.finger_move(layer, x + dragged_by, y) }
     tab.finger_up()
   } else {
     tab.point_at(layer, x, y)
     tab.pointer_down()
+    if dragged_by > 0.0 { tab.point_at(layer, x + dragged_by, y) }
     tab.pointer_up()
   }
 }
@@ -208,4 +213,44 @@ test "quick presses on different squares each count, and two with Arrange turn a
   device.press_twice(tab, on_bedroom(tab, Square(10, 8)))
   expect tab.attribute(css(".sketchpad [data-item=plant]"), "transform")
     == "translate(11 9) rotate(180)"
+}
+
+// The hall has a spur on each side. So adding or taking one of these squares makes the paper grow
+// or shrink in each direction, or leaves it as it was.
+const spurred_hall = "..#... .####. ###### .####. ...#.."
+const aims = [(2, -1), (2, 0), (-1, 2), (0, 2), (6, 2), (5, 2), (3, 5), (3, 4), (2, 2), (9, 8)]
+
+test "with any tool, a double press changes just the square that was aimed at, in one step" {
+  set_time_limit(120s)
+  (device, work) = (each(Device.phone, :wide_window), Work.all[each(0..3)])
+  project = project_of("### ### ###", floor_of(spurred_hall))
+  tab = device.open(project)
+  for step in ["Reshape", work.label] { tab.click(step) }
+  for (x, y) in aims {
+    wait(1s)
+    device.press_twice(tab, on_place(tab, Square(x, y)))
+    expect saved_project(tab).places[0].plan
+      == work.done_on(project.places[0].plan, Stroke.tap(Square(x, y)), :half_meter)
+    if tab.is_enabled("Undo") { tab.press("ctrl+z") }
+    expect saved_project(tab) == project
+  }
+}
+
+test "a second half that slips over a line stays on the first one's square, until it's dragged" {
+  set_time_limit(120s)
+  (device, slip) = each((Device.phone, 8.0), (Device.wide_window, 2.0))
+  tab = device.open(project_of("### ### ###", open_floor(8, 4)))
+  (near, far) = (on_bedroom(tab, Square(4, 1)), on_bedroom(tab, Square(5, 1)))
+  by_the_line = Point { ..near, x: (near.x + far.x - slip) / 2.0 }
+  device.press_twice(tab, by_the_line, slip)
+  expect bedroom_size(tab) == "10 squares"
+
+  tab.press("ctrl+z")
+  device.press(tab, by_the_line)
+  device.press(tab, by_the_line, dragged_by: slip)
+  expect bedroom_size(tab) == "10 squares"
+
+  device.press(tab, near)
+  device.press(tab, near, dragged_by: 2.0 * (far.x - near.x))
+  expect bedroom_size(tab) == "12 squares"
 }
