@@ -4,7 +4,7 @@ import widgets/shortcuts { Command }
 import widgets/tooltips { Tooltips }
 import ./rules/units { Units }
 import ./state/desk
-import ./state/presses
+import ./state/presses { Press }
 import ./state/results
 import ./views/comparison { Comparison }
 import ./views/places { Places }
@@ -43,7 +43,7 @@ view Page() {
 
   <main
     on.keydown={press(event)}
-    on.pointerup={presses.note_off_paper(event)}
+    on.pointerup={presses.note(Press { event })}
     on.mousedown={presses.keep_focus(event)}
   >
     <header>

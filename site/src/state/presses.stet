@@ -1,22 +1,34 @@
-// Tells the second half of a double click or tap from a new press. The first half may close a dialog
-// or move the page, so the second can land on something that nobody aimed at.
+// Tells the second half of a double click or tap from a new press. The first half may close a dialog,
+// or move the page or a paper, so the second can land on something that nobody aimed at.
+import ../rules/grid { Square }
 
 // This is also how long Stet keeps a second click from another control.
 const double_press_time = 500ms
 
-// How many pixels the second half may land from the first.
-table slip_allowed(is_finger: Bool) -> F64 {
-  false => 8.0
-  true  => 40.0
+// How a press ended, and on which square if it was on a paper.
+pub data Press { event: PointerEvent, square: Square? = none }
+
+// How many pixels the second half may land from the first. On a paper, one that's any further off is
+// aimed at a square of its own.
+table slip_allowed(is_on_paper: Bool, is_finger: Bool) -> F64 {
+  true  | false => 2.5
+  true  | true  => 10.0
+  false | false => 8.0
+  false | true  => 40.0
 }
 
-// How the latest press ended, for as long as a second half may follow it.
-var latest: PointerEvent? = none
+pub fn Press.is_at(self, pointer: PointerEvent) -> Bool {
+  slip = (pointer.client_x - @event.client_x).hypot(pointer.client_y - @event.client_y)
+  slip <= slip_allowed(@square is not none, @event.touch or @event.pen)
+}
 
-action note(event: PointerEvent) {
+// The latest press, for as long as a second half may follow it.
+var latest: Press? = none
+
+pub action note(press: Press) {
   restart if running
 
-  @latest = event
+  @latest = press
 
   // A press may stall the page, and nobody can aim at what it did until that has been drawn.
   _ = await Window.next_frame()
@@ -24,13 +36,10 @@ action note(event: PointerEvent) {
   @latest = none
 }
 
-// The page calls this as a press ends, unless a paper took it.
-pub fn note_off_paper(event: PointerEvent) { note(event) }
-
-pub fn is_aimed_at_paper(event: PointerEvent) -> Bool {
-  first = @latest else return true
-  slip = (event.client_x - first.client_x).hypot(event.client_y - first.client_y)
-  slip > slip_allowed(first.touch or first.pen)
+// Returns none if this begins a new press.
+pub fn first_half_of(pointerdown: PointerEvent) -> Press? {
+  first = try @latest
+  if first.is_at(pointerdown) { first } else { none }
 }
 
 var began_in_dialog = false

@@ -2,7 +2,7 @@
 import ../rules/grid { Block, Square }
 import ../rules/stroke { Stroke }
 import ../state/desk
-import ../state/presses
+import ../state/presses { Press }
 import ./frame { Frame, OnGrid }
 import ./ground { Dimensions }
 import ./paths
@@ -21,6 +21,9 @@ pub view Sketchpad(
 ) {
   var aim = Square(sheet.x + sheet.width / 2, sheet.y + sheet.height / 2)
   var held_by: Int? = none
+
+  // While the pointer is down for the second half of a double press, and hasn't been dragged away.
+  var first_half: Press? = none
   live cursor = sheet.nearest(@aim)
 
   fn move_to(square: Square) {
@@ -28,7 +31,7 @@ pub view Sketchpad(
     if edit @stroke is some(it) { it.extend(@cursor) }
   }
 
-  fn call_off() { (@stroke, @held_by) = (none, none) }
+  fn call_off() { (@stroke, @held_by, @first_half) = (none, none, none) }
 
   // Undo or another tab can switch the squares in the middle of a drag, which began on the old
   // ones.
@@ -45,18 +48,27 @@ pub view Sketchpad(
   }
 
   fn follow(event: PointerEvent) {
-    if @stroke is none or @held_by == event.id { move_to(frame.square_at(event)) }
+    if @stroke is not none and @held_by != event.id { return }
+    if @first_half is some(first) and first.is_at(event) { return }
+    @first_half = none
+    move_to(frame.square_at(event))
   }
 
+  // A second half goes where the first was aimed, so it's dropped if that wasn't at a paper.
   fn put_down(event: PointerEvent) {
-    if event.button != 0 or @held_by is not none or not presses.is_aimed_at_paper(event) { return }
-    move_to(frame.square_at(event))
-    (@stroke, @held_by) = (Stroke.tap(@cursor), event.id)
+    if event.button != 0 or @held_by is not none { return }
+    first = presses.first_half_of(event)
+    aimed_at = if first is some(press) { press.square } else { frame.square_at(event) }
+    move_to(aimed_at else return)
+    (@stroke, @held_by, @first_half) = (Stroke.tap(@cursor), event.id, first)
   }
 
   fn lift(event: PointerEvent) {
     if @held_by != event.id { return }
+
+    // The page would note it as a press that wasn't on a paper.
     event.stop_propagation()
+    presses.note(@first_half else Press { event, square: @cursor })
     finish()
   }
 
