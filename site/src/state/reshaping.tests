@@ -106,7 +106,7 @@ test "the new floor is judged by its own area, and is searched too" {
 }
 
 // The page saved this after trying harder. A first search seldom matches it, so a lost copy shows.
-const logbook_of_51 = """
+pub const logbook_of_51 = """
   \{"entries": [\{"puzzle": "a23141c4f9453799ca1b3f79", "rounds": 15, "tries": 30231, "copies": [
     [4,0,"right"], [8,0,"right"], [12,0,"right"], [16,0,"right"], [20,0,"right"], [22,0,"upright"],
     [27,4,"about"], [27,4,"right"], [0,5,"left"], [4,5,"right"], [4,5,"left"], [8,5,"right"],

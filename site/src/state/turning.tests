@@ -1,16 +1,17 @@
 // Turning the bedroom on its paper.
-import test_tabs { BrowserTab, css, open_tab, role }
+import json
+import test_tabs { BrowserTab, css, open_blank_tab, open_tab, role }
 import ../rules/bedroom { Bedroom }
 import ../rules/catalog { rectangle }
 import ../rules/grid { Block, Square }
 import ../rules/pictures { open_floor }
 import ../rules/project { Project }
 import ../visitor {
-  add_by_size, reshape, drawn_squares, headline, open_project, open_with, resketch, saved_project,
-  shown, type_size,
+  add_by_size, drag_by_keys, project_of, reshape, drawn_squares, headline, open_project, open_with,
+  resketch, saved_project, shown, type_size,
 }
 import ./reshaping {
-  count, drawn_copies, open_gym_of_46, open_hall_of_51, saved_copies, try_harder,
+  count, drawn_copies, logbook_of_51, open_gym_of_46, open_hall_of_51, saved_copies, try_harder,
 }
 import ./results { fill_logbook }
 
@@ -196,4 +197,79 @@ test "turns while the bedroom is in pieces cost no copies, though the hall is ex
 
   // No time has passed, so no search has run.
   expect tab.is_visible("Exactly 51 bedrooms fit")
+}
+
+fn add_gym(tab: BrowserTab) {
+  for step in ["Add a place", "Add School gym", "Just show me"] { tab.click(step) }
+}
+
+test "a removed gym gets its best packing back, whichever way up the bedroom is by then" {
+  set_time_limit(120s)
+  tab = open_gym_of_46()
+  answer = shown(tab, ".answer")
+  tab.click("Remove School gym")
+  for _ in 0..each(1..4) { tab.click("Turn it") }
+  add_gym(tab)
+  expect shown(tab, ".answer") == answer
+}
+
+// The example after one turn.
+fn draw_turned_example(tab: BrowserTab) {
+  tab.click("Clear")
+  resketch(tab, "Add floor", (1, 1), (7, 4))
+  drag_by_keys(tab, ".sketch .sketchpad", (1, 5), (5, 7))
+}
+
+type Detour = wider_bedroom | shorter_gym | other_squares | new_sketch
+
+test "the gym's best packing comes back, however the bedroom came to be the other way up" {
+  set_time_limit(120s)
+  tab = open_gym_of_46()
+  match Detour.all[each(0..4)] {
+    :wider_bedroom => {
+      resketch(tab, "Add floor", (8, 3), (8, 3))
+      tab.focus("Turn it")
+      tab.click("Turn it")
+      tab.reload()
+      resketch(tab, "Cut away", (9, 6), (9, 6))
+    }
+    :shorter_gym => {
+      reshape(tab, :cut, (58, 0), (61, 33))
+      expect count(tab) < 46
+      tab.click("Turn it")
+      reshape(tab, :add, (58, 0), (61, 33))
+    }
+    :other_squares => for step in ["One-foot squares", "Turn it", "Half-meter squares"] {
+      tab.click(step)
+    }
+    :new_sketch => draw_turned_example(tab)
+  }
+
+  expect count(tab) >= 46
+  expect shown(tab, ".size span").starts_with("43 squares")
+  expect shown(tab, ".ledger b").ends_with("| 2,196 squares")
+}
+
+test "a mirror image is a different room, and is packed afresh" {
+  tab = open_hall_of_51()
+  tab.click("Clear")
+  resketch(tab, "Add floor", (1, 1), (5, 1))
+  for (from, to) in [((2, 2), (5, 2)), ((5, 3), (5, 3))] {
+    drag_by_keys(tab, ".sketch .sketchpad", from, to)
+  }
+
+  expect tab.is_visible("Packing…") and saved_copies(tab).is_empty()
+}
+
+test "a packing that an earlier build saved comes back, whichever way up it left the bedroom" {
+  var project = project_of("##### ####. #....", open_floor(27, 19))
+  for _ in 0..each(0..4) {
+    project = project.with_bedroom_turned() else panic("it's short enough")
+  }
+
+  tab = open_blank_tab()
+  tab.store(:local, "project", json.encode(project))
+  tab.store(:local, "packings", logbook_of_51)
+  tab.visit("/")
+  expect headline(tab) == "Exactly 51 bedrooms fit" and saved_copies(tab).size == 51
 }
