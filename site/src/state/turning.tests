@@ -4,7 +4,9 @@ import test_tabs { BrowserTab, css, open_blank_tab, open_tab, role }
 import ../rules/bedroom { Bedroom }
 import ../rules/catalog { rectangle }
 import ../rules/grid { Block, Square }
+import ../rules/logbook { Entry, Logbook }
 import ../rules/pictures { open_floor }
+import ../rules/placement { Placement }
 import ../rules/project { Project }
 import ../visitor {
   add_by_size, drag_by_keys, project_of, reshape, drawn_squares, headline, open_project, open_with,
@@ -13,7 +15,7 @@ import ../visitor {
 import ./reshaping {
   count, drawn_copies, logbook_of_51, open_gym_of_46, open_hall_of_51, saved_copies, try_harder,
 }
-import ./results { fill_logbook }
+import ./results { fill_logbook, saved_book }
 
 with test_tabs
 
@@ -272,4 +274,15 @@ test "a packing that an earlier build saved comes back, whichever way up it left
   tab.store(:local, "packings", logbook_of_51)
   tab.visit("/")
   expect headline(tab) == "Exactly 51 bedrooms fit" and saved_copies(tab).size == 51
+}
+
+test "turns push no earlier outline's packing out of the logbook" {
+  tab = open_hall_of_51()
+
+  // This leaves room for the hall's packing once more, but not twice.
+  earlier = Entry { puzzle: "earlier", copies: List.filled(19_900, Placement(0, 0, :left)) }
+  book = Logbook { entries: [earlier] + saved_book(tab).entries }
+  tab.store(:unsent, "packings", json.encode(book))
+  for _ in 0..3 { tab.click("Turn it") }
+  expect count(tab) == 51 and saved_book(tab).entries.any(it => it.puzzle == "earlier")
 }

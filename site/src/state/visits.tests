@@ -199,9 +199,13 @@ fn Visit.check(edit self) {
     covered = copies.flat_map(squares => squares)
     expect copies.all(squares => fits(squares, floor)) and Set.of(covered).size == covered.size
 
-    outlines = Outlines { room: room.squares, plan: place.plan }
-    expect copies.size >= (@records.get(outlines) else 0)
-    @records[outlines] = copies.size
+    for earlier, record in @records {
+      if earlier.plan == place.plan and is_same_room(room, earlier.room) {
+        expect copies.size >= record
+      }
+    }
+
+    @records[Outlines { room: room.squares, plan: place.plan }] = copies.size
 
     owed = @last_shown.get(place.id) else []
     expect copies.size >= owed.count(squares => fits(squares, floor))
@@ -211,12 +215,21 @@ fn Visit.check(edit self) {
   }
 }
 
+fn turned_by(quarters: Int, squares: [Square]) -> List<Square> {
+  var turned: List<Square> = squares
+  for _ in 0..quarters { turned = turned.map(it => Square(-it.y, it.x)) }
+  turned
+}
+
+fn is_same_room(room: Room, other: [Square]) -> Bool {
+  [0, 1, 2, 3].any(quarters => Room(turned_by(quarters, other)) == room)
+}
+
 // If the bedroom has only lost squares since it was last whole, then so has each copy, and it's
 // still owed where it stood. So is each copy of a bedroom that has only turned.
 fn Visit.follow_sketch(edit self, sketched: [Square]) {
   for quarters in [0, 1, 3, 2] {
-    var turned = @last_whole
-    for _ in 0..quarters { turned = turned.map(it => Square(-it.y, it.x)) }
+    turned = turned_by(quarters, @last_whole)
     if Room(turned) == Room(sketched) {
       (from, to) = (Block.around(turned), Block.around(sketched))
       @last_whole = turned.map(it => it.moved(to.x - from.x, to.y - from.y))
@@ -370,6 +383,17 @@ test "a turn keeps what trying harder gained, through quick changes, another tab
     (:reshape(0, :add, :everything), :hurry),
     (:turn, :reload),
   ]) == [5, 7]
+}
+
+test "a place that's away while the bedroom turns gets its best packing back" {
+  (away, back) = each(
+    (Step.remove(0), Step.add_place),
+    (Step.reshape(0, :cut, :east_end), Step.reshape(0, :add, :everything)),
+  )
+
+  var steps: List<(Step, Afterward)> = [(:sketch(:nick), :wait_it_out), (away, :wait_it_out)]
+  for _ in 0..each(1..4) { steps.push((:turn, :hurry)) }
+  _ = counts_after(steps + [(each(Step.furnish, :switch_tabs), :reload), (back, :hurry)])
 }
 
 type Steps = List<(Step, Afterward)> where 4 <= it.size <= 10
