@@ -3,6 +3,7 @@
 import json { Json }
 import ./packing { Packing }
 import ./placement { Placement }
+import ./trim { Trim }
 
 // The browser's storage is small, so this limits what's kept for outlines that are no longer drawn.
 const history_limit = 20_000
@@ -18,6 +19,12 @@ pub data Entry {
 }
 
 pub Entry is Json { removed = ["earlier_copies"] }
+
+// What this is worth to the room after the trim. Only the same room has had its rounds already.
+pub fn Entry.carried(self, trim: Trim) -> Entry {
+  (rounds, tries) = if trim.takes_nothing() { (@rounds, @tries) } else { (0, 0) }
+  Entry { puzzle: @puzzle, copies: trim.carry(@copies), rounds, tries }
+}
 
 // The entries run from the one that was written or set aside longest ago to the latest.
 pub data Logbook { entries: List<Entry> = [] }
@@ -63,15 +70,16 @@ pub fn Logbook.write(
   @trim(in_use + [entry.puzzle], limit)
 }
 
-// Makes these the latest entries, in the order that they had, since they were in use until now.
-pub fn Logbook.set_aside(edit self, puzzles: [Text]) {
+// Makes these the latest entries, in the order that they had, since they were in use until now. If
+// other entries have all of their copies, they're spare, and become the first to go instead.
+pub fn Logbook.set_aside(edit self, puzzles: [Text], are_spare: Bool = false) {
   claim every puzzle: Text { @look_up(puzzle) == (old self).look_up(puzzle) }
 
-  (others, latest) = (
+  (others, leaving) = (
     @entries.filter(it => not puzzles.has(it.puzzle)),
     @entries.filter(it => puzzles.has(it.puzzle)),
   )
-  @entries = others + latest
+  @entries = if are_spare { leaving + others } else { others + leaving }
 }
 
 fn Logbook.put(edit self, entry: Entry) {

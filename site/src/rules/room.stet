@@ -1,6 +1,6 @@
 // The outline of the remembered room, once it's fit to be copied.
 import ./grid { Block, Square }
-import ./placement { is_in_reach }
+import ./placement { Placement, Turn, is_in_reach }
 
 // No room has fewer squares than this, even of the larger size.
 const least_area = 8
@@ -46,6 +46,12 @@ pub fn Room.new(sketched: [Square]) -> Room fails Flaw {
 }
 
 pub fn Room.area(self) -> Int { @squares.size }
+
+pub fn Room.turned(self, turn: Turn) -> Room {
+  Room(@squares.map(square => Placement(0, 0, turn).carry(square))) catch _ {
+    panic("a turn leaves a room whole")
+  }
+}
 
 // Squares that only meet at a corner aren't joined, since nobody could walk between them.
 fn is_one_piece(squares: [Square]) -> Bool {

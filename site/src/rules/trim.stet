@@ -44,6 +44,13 @@ pub fn Trim.between(earlier: Bedroom, later: Bedroom) -> Trim? {
   Trim { before, after, inside }
 }
 
+// Returns none unless both can be drawn on a paper, and one is the other turned.
+pub fn Trim.of_rooms(before: Room, after: Room) -> Trim? {
+  if not (before.squares + after.squares).all(square => widest_paper.has(square)) { return none }
+  if after.area() != before.area() { return none }
+  Trim { before, after, inside: try turned_onto(before, after, Block.around(after.squares)) }
+}
+
 // Lays the room that's in `box` on the one before it, if a turn can do that.
 fn turned_onto(before: Room, after: Room, box: Block) -> Placement? {
   claim if result is some(placement) {
@@ -66,6 +73,7 @@ fn turned_onto(before: Room, after: Room, box: Block) -> Placement? {
 }
 
 pub fn Trim.takes_nothing(self) -> Bool { @after.area() == @before.area() }
+pub fn Trim.only_turns(self) -> Bool { @takes_nothing() and @after != @before }
 
 // Copies of the room after the trim, each standing where one of these did before it.
 pub fn Trim.carry(self, copies: [Placement]) -> List<Placement> {

@@ -7,7 +7,7 @@ import worker
 import ../rules/grid { Square }
 import ../rules/logbook { Entry, Logbook }
 import ../rules/packing { Packing }
-import ../rules/placement { Placement }
+import ../rules/placement { Placement, Turn }
 import ../rules/plan { Plan }
 import ../rules/project { Place, Project }
 import ../rules/room { Room }
@@ -122,14 +122,14 @@ pub fn carry_copies_to(project: Project) {
   in_use = @names_in_use + copy names_to_come
   @outcomes.retain((name, _) => in_use.has(name))
   for place in project.places { carry_copies_of(place, trim, in_use) }
-  set_aside_all_but(names_to_come)
+  set_aside_all_but(names_to_come, are_spare: trim?.only_turns() else false)
 }
 
 // Undo may be about to ask for the outlines that are being left behind. So they have to be the last
-// that a full logbook drops, however long ago they were packed.
-fn set_aside_all_but(names_to_come: [Text]) {
+// that a full logbook drops, however long ago they were packed. But a turn leaves nothing behind.
+fn set_aside_all_but(names_to_come: [Text], are_spare: Bool = false) {
   leaving = @names_in_use.filter(name => not names_to_come.has(name))
-  if not leaving.is_empty() { @logbook.change(it => it.set_aside(leaving)) }
+  if not leaving.is_empty() { @logbook.change(it => it.set_aside(leaving, are_spare)) }
 }
 
 // If a place is about to get a different outline, or a smaller or turned bedroom, this starts that
@@ -167,6 +167,45 @@ fn carry_copies_of(place: Place, bedroom_change: Trim?, in_use: [Text]) {
   }
 
   record(puzzle.name, outcome, in_use)
+}
+
+task recall_for_new_outlines {
+  restart on @names_in_use
+
+  recall()
+}
+
+// Offers each place whatever better packings the logbook has for its floor, under other names.
+fn recall() {
+  // They're all found first, since saving one may drop another.
+  found = @puzzles.values().flat_map(puzzle => better_entries(puzzle).map(it => (puzzle, it)))
+  for (puzzle, entry) in found { offer(puzzle, entry) }
+}
+
+// Each is carried over to the puzzle's own room.
+fn better_entries(puzzle: Puzzle) -> List<Entry> {
+  count = logged_count(puzzle)
+  [Turn.right, :about, :left].filter_map(turn => {
+    room = puzzle.room.turned(turn)
+    entry = @logbook.value.look_up(Puzzle(room, puzzle.plan).name)
+    if entry.copies.size <= count { return none }
+    entry.carried(try Trim.of_rooms(room, puzzle.room))
+  })
+}
+
+fn logged_count(puzzle: Puzzle) -> Int { @logbook.value.look_up(puzzle.name).copies.size }
+
+// Saves the entry's copies as the puzzle's own, if more of them fit than it has in the logbook.
+fn offer(puzzle: Puzzle, entry: Entry) {
+  if entry.copies.size <= logged_count(puzzle) { return }
+  var outcome = take_up(puzzle)
+  outcome.inherit(entry.copies)
+  if outcome.packing.copies.size <= logged_count(puzzle) { return }
+
+  outcome.earlier_packings.push(entry.copies)
+  outcome.rounds = max(outcome.rounds, entry.rounds)
+  outcome.tries = max(outcome.tries, entry.tries)
+  record(puzzle.name, outcome, copy @names_in_use)
 }
 
 task keep_searching {
