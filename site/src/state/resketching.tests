@@ -1,7 +1,7 @@
 // Correcting the bedroom costs no copies, if it ends up the same or smaller.
 import test_tabs { BrowserTab, css, open_tab, role, wait }
 import ../rules/pictures { open_floor }
-import ../visitor { headline, numbers_in, open_with, reshape, resketch, shown }
+import ../visitor { drag_by_keys, headline, numbers_in, open_with, reshape, resketch, shown }
 import ./reshaping {
   check_packing, count, drawn_copies, open_gym_of_46, open_hall_of_51, saved_copies, try_harder,
 }
@@ -154,4 +154,35 @@ test "a bedroom that an earlier build left in pieces is packed once it's whole" 
   reshape(tab, :add, (7, 0), (11, 1))
   resketch(tab, "Cut away", (1, 4), (1, 4))
   expect headline(tab) == "Exactly 3 bedrooms fit"
+}
+
+test "a bedroom that's turned and cut while it's in pieces fits as many times, in either order" {
+  set_time_limit(120s)
+  tab = open_gym_of_46()
+  add_stray(tab)
+  is_cut_first = each(false, true)
+  if is_cut_first { resketch(tab, "Cut away", (10, 8), (10, 8)) }
+  tab.focus("Turn it")
+  tab.click("Turn it")
+  tab.click("Cut away")
+  if not is_cut_first { drag_by_keys(tab, ".sketch .sketchpad", (0, 10), (0, 10)) }
+  drag_by_keys(tab, ".sketch .sketchpad", (8, 0), (8, 0))
+  expect shown(tab, ".size span").starts_with("42 squares") and count(tab) >= 46
+}
+
+test "a gym that Undo brings back, with the bedroom in pieces, fits a smaller one as many times" {
+  set_time_limit(120s)
+  tab = open_gym_of_46()
+  add_stray(tab)
+  tab.focus("Add floor")
+  tab.click("Remove School gym")
+  cut_corner(tab)
+  cut_stray(tab)
+  for _ in 0..3 { tab.press("ctrl+z") }
+  tab.focus("Show School gym")
+  tab.click("Show School gym")
+  expect headline(tab) == "Your bedroom is in pieces"
+  cut_corner(tab)
+  cut_stray(tab)
+  expect count(tab) >= 46 and ledger(tab)[2] == 2196
 }
