@@ -16,16 +16,18 @@ pub type Trim { pub readonly before: Room, pub readonly after: Room, inside: Pla
   claim every square in @after.squares { widest_paper.covers(square) }
   claim every square in @before.squares { widest_paper.covers(square) }
 
-// Returns none unless both are whole and on one grid, and the second either has no square that the
-// first hasn't, or is the first one turned.
+spec fn lies_in(part: Room, placement: Placement, room: Room) -> Bool {
+  every square in part.squares { room.squares.has(placement.carry(square)) }
+}
+
+// Returns none unless both are whole and on one grid, and the second fits inside the first.
 pub fn Trim.between(earlier: Bedroom, later: Bedroom) -> Trim? {
   claim if earlier.room() returns before {
     if later.room() returns after {
       match result {
         some(trim) => earlier.grid == later.grid and trim.before == before and trim.after == after
         none => earlier.grid != later.grid
-          or (not is_turned_right(earlier, later)
-            and any square in later.squares { not earlier.squares.has(square) })
+          or every placement: Placement { not lies_in(after, placement, before) }
       }
     }
   }

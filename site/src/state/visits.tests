@@ -200,7 +200,7 @@ fn Visit.check(edit self) {
     expect copies.all(squares => fits(squares, floor)) and Set.of(covered).size == covered.size
 
     for earlier, record in @records {
-      if earlier.plan == place.plan and is_same_room(room, earlier.room) {
+      if earlier.plan == place.plan and fits_within(room, earlier.room) {
         expect copies.size >= record
       }
     }
@@ -221,12 +221,18 @@ fn turned_by(quarters: Int, squares: [Square]) -> List<Square> {
   turned
 }
 
-fn is_same_room(room: Room, other: [Square]) -> Bool {
-  [0, 1, 2, 3].any(quarters => Room(turned_by(quarters, other)) == room)
+// Whether the room is the other one, or what cuts could leave of it, any way up.
+fn fits_within(room: Room, other: [Square]) -> Bool {
+  first = room.squares[0]
+  [0, 1, 2, 3].any(quarters => {
+    turned = turned_by(quarters, other)
+    turned.any(to => room.squares.all(it => turned.has(it.moved(to.x - first.x, to.y - first.y))))
+  })
 }
 
 // If the bedroom has only lost squares since it was last whole, then so has each copy, and it's
-// still owed where it stood. So is each copy of a bedroom that has only turned.
+// still owed where it stood. So is each copy of a bedroom that has only turned. One that's
+// both may lie in its old copies in several ways, so those are owed if they fit as they were.
 fn Visit.follow_sketch(edit self, sketched: [Square]) {
   for quarters in [0, 1, 3, 2] {
     turned = turned_by(quarters, @last_whole)
@@ -238,8 +244,14 @@ fn Visit.follow_sketch(edit self, sketched: [Square]) {
   }
 
   kept = sketched.filter_map(square => @last_whole.find(square))
-  if kept.size < sketched.size { @last_shown.clear() }
-  for _, edit copies in @last_shown { copies = copies.map(landed => kept.map(at => landed[at])) }
+  if not fits_within(Room(sketched), @last_whole) { @last_shown.clear() }
+  area = @last_whole.size
+  for _, edit copies in @last_shown {
+    if kept.size == sketched.size and copies.all(landed => landed.size == area) {
+      copies = copies.map(landed => kept.map(at => landed[at]))
+    }
+  }
+
   @last_whole = sketched
 }
 
@@ -394,6 +406,53 @@ test "a place that's away while the bedroom turns gets its best packing back" {
   var steps: List<(Step, Afterward)> = [(:sketch(:nick), :wait_it_out), (away, :wait_it_out)]
   for _ in 0..each(1..4) { steps.push((:turn, :hurry)) }
   _ = counts_after(steps + [(each(Step.furnish, :switch_tabs), :reload), (back, :hurry)])
+}
+
+// The bedroom has five squares to spare, and no turn leaves it as it was.
+test "a spell in pieces costs no copies, whatever the order of its cuts, turns and reshapings" {
+  var visit = Visit()
+  for step in [Step.sketch(:widen), :sketch(:add_nook), :sketch(:add_stray)] {
+    visit.take_step(step)
+    visit.pause(:wait_it_out)
+  }
+
+  for _ in 0..3 {
+    match each(Mishap.turn, :cut_end, :demolish) {
+      :turn => visit.take_step(:turn)
+      :cut_end => visit.cut_where(neighbors => 1 <= neighbors <= 2)
+      :demolish => visit.take_step(:reshape(0, :cut, :pillar))
+    }
+  }
+
+  visit.cut_where(neighbors => neighbors == 0)
+  visit.pause(:wait_it_out)
+}
+
+type Mishap = turn | cut_end | demolish
+
+// Cuts away the sketch's last square that has such a number of neighbors.
+fn Visit.cut_where(edit self, is_wanted: fn(Int) -> Bool) {
+  tab = copy @tabs[0]
+  squares = saved_project(tab).bedroom.squares
+  square = squares.last_where(it => is_wanted(it.neighbors().count(next => squares.has(next))))
+    else panic("the sketch has such a square")
+  resketch(tab, "Cut away", (square.x, square.y), (square.x, square.y))
+  tab.focus("Cut away")
+  @check()
+}
+
+test "a smaller bedroom keeps a larger one's copies, whatever came between the two" {
+  between: List<Step> = each(
+    [:remove(0), :sketch(:nick), :add_place],
+    [:sketch(:add_stray), :sketch(:trim_top), :sketch(:cut_stray), :undo, :undo],
+    [:sketch(:add_stray), :remove(0), :sketch(:add_nook), :sketch(:cut_stray), :undo, :undo, :undo],
+    [:switch_squares, :turn, :switch_squares],
+  )
+
+  pause = each(Afterward.hurry, :wait_it_out)
+  var steps: List<(Step, Afterward)> = [(:sketch(:widen), :wait_it_out)]
+  steps.append(between.map(step => (step, pause)))
+  _ = counts_after(steps + [(:sketch(:trim_left), :hurry), (:sketch(:cut_stray), :reload)])
 }
 
 type Steps = List<(Step, Afterward)> where 4 <= it.size <= 10
