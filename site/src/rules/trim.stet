@@ -1,13 +1,13 @@
-// A change that takes squares from the bedroom and adds none, or that only turns it. Either way,
-// each copy can stay put.
-import ./bedroom { Bedroom, is_turned_right, paper_of }
-import ./grid { Block, Square }
+// A change of bedroom after which it fits inside the one before, as it does after any cuts and
+// turns. Each copy can then stay put.
+import ./bedroom { Bedroom, paper_of }
+import ./grid { Square }
 import ./packing { Packing, all_fit, fits_inside }
 import ./placement { Placement, Turn }
 import ./plan { widest_site }
 import ./room { Room }
 
-const widest_paper = paper_of(:one_foot)
+pub const widest_paper = paper_of(:one_foot)
 
 // A room's squares are counted from its own corner, which a cut from the left or the top moves.
 // `inside` is how the new room lies in the room as it was. A trim may take nothing at all.
@@ -35,40 +35,47 @@ pub fn Trim.between(earlier: Bedroom, later: Bedroom) -> Trim? {
   if earlier.grid != later.grid { return none }
   before = earlier.room() catch _ { return none }
   after = later.room() catch _ { return none }
+  if not later.squares.all(square => earlier.squares.has(square)) {
+    return Trim.of_rooms(before, after)
+  }
+
+  // Where the paper shows which squares were cut, each copy loses just those.
   (from, to) = (earlier.bounds(), later.bounds())
-  inside = if later.squares.all(square => earlier.squares.has(square)) {
-    Placement(to.x - from.x, to.y - from.y, :upright)
-  } else {
-    if later.squares.size != earlier.squares.size { return none }
-    try turned_onto(before, after, Block { ..to, x: 0, y: 0 })
-  }
-
-  Trim { before, after, inside }
+  Trim { before, after, inside: Placement(to.x - from.x, to.y - from.y, :upright) }
 }
 
-// Returns none unless both can be drawn on a paper, and one is the other turned.
+fn is_on_paper(room: Room) -> Bool { room.squares.all(square => widest_paper.has(square)) }
+
+// Returns none unless both can be drawn on a paper, and the second fits inside the first.
 pub fn Trim.of_rooms(before: Room, after: Room) -> Trim? {
-  if not (before.squares + after.squares).all(square => widest_paper.has(square)) { return none }
-  if after.area() != before.area() { return none }
-  Trim { before, after, inside: try turned_onto(before, after, Block.around(after.squares)) }
+  claim match result {
+    some(trim) => trim.before == before and trim.after == after
+    none => not is_on_paper(before)
+      or not is_on_paper(after)
+      or every placement: Placement { not lies_in(after, placement, before) }
+  }
+
+  if not is_on_paper(before) or not is_on_paper(after) { return none }
+  Trim { before, after, inside: try lay_inside(after, before) }
 }
 
-// Lays the room that's in `box` on the one before it, if a turn can do that.
-fn turned_onto(before: Room, after: Room, box: Block) -> Placement? {
-  claim if result is some(placement) {
-    every square in after.squares { before.squares.has(placement.carry(square)) }
+fn lay_inside(part: Room, room: Room) -> Placement? {
+  claim match result {
+    some(placement) => lies_in(part, placement, room)
+    none => every placement: Placement { not lies_in(part, placement, room) }
   }
 
-  claim if result is none {
-    any square in after.squares {
-      not before.squares.has(Placement.of_box(box, :left, Square(0, 0)).carry(square))
+  // The part's last squares are the furthest from its first, so they show a misfit soonest.
+  (floor, from_last) = (Set.of(room.squares), part.squares.reversed())
+
+  // Left goes before right since it undoes Turn it, so a rectangle's furniture stays put in each
+  // copy too.
+  for turn in [Turn.upright, :left, :right, :about] {
+    first = Placement(0, 0, turn).carry(part.squares[0])
+    for landing in room.squares {
+      placement = Placement(landing.x - first.x, landing.y - first.y, turn)
+      if from_last.all(square => floor.has(placement.carry(square))) { return placement }
     }
-  }
-
-  // Left goes first since it undoes Turn it, so a rectangle's furniture stays put in each copy too.
-  for turn in [Turn.left, :right, :about] {
-    placement = Placement.of_box(box, turn, Square(0, 0))
-    if after.squares.all(square => before.squares.has(placement.carry(square))) { return placement }
   }
 
   none

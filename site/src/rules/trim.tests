@@ -1,3 +1,4 @@
+import ./grid { Block }
 import ./packing { footprint }
 import ./pictures { floor_of }
 
@@ -13,8 +14,9 @@ test "each square that's left of a copy stays just where it stood" {
     == [smaller.squares.map(square => stood.carry(square.moved(-3, -2)))]
 }
 
-// This one is smaller, but one of its columns is new.
-expect Trim.between(plain, sketch_of(Block(2, 2, 3, 3))) is none
+// One of the columns of each is new, and only the first would fit inside if it were moved.
+expect Trim.between(plain, sketch_of(Block(2, 2, 3, 3))) is not none
+expect Trim.between(plain, sketch_of(Block(2, 2, 6, 2))) is none
 
 // These squares have the same numbers, but they aren't the same floor.
 expect Trim.between(Bedroom { squares: Block(0, 0, 9, 9).squares(), grid: :one_foot }, plain)
@@ -43,6 +45,12 @@ test "a copy of a turned room lies on just the squares that it did, square for s
   expect squares.map(square => carried.carry(square)) == footprint(trim.before, stood)
 }
 
-// A mirror image is no turn, and nor is a room that's both turned and smaller.
+// A mirror image is no turn.
 expect Trim.between(hooked, pictured("...## ##### #####")) is none
-expect Trim.between(hooked, pictured("### ##. ##. ##. ##.")) is none
+
+test "a copy of a room that's both turned and smaller lies inside the one that it was" {
+  trim = Trim.between(hooked, pictured("### ##. ##. ##. ##.")) else panic("it fits inside")
+  stood = Placement(20, 30, Turn.all[each(0..4)])
+  [carried] = trim.carry([stood]) else panic("it's in reach")
+  expect footprint(trim.after, carried).all(square => footprint(trim.before, stood).has(square))
+}
