@@ -1,12 +1,32 @@
 // The best packings that have been found, so that a reload or a change of mind doesn't lose them.
 // An entry is only a proposal, and is checked by `Packing` like any other.
 import json { Json }
+import ./grid { Block }
 import ./packing { Packing }
 import ./placement { Placement }
-import ./trim { Trim }
+import ./room { Room }
+import ./trim { widest_paper }
 
 // The browser's storage is small, so this limits what's kept for outlines that are no longer drawn.
 const history_limit = 20_000
+
+// What an entry's copies are of, and the name of the floor that they lie on. There can be thousands
+// of entries, so each row of the room is one number, with a bit for each square.
+pub data Label { rows: List<u32>, floor: Text }
+
+pub fn Label.new(room: Room, floor: Str) -> Label {
+  var rows = List.filled(Block.around(room.squares).height, u32(0))
+  for square in room.squares { rows[square.y] |= u32(1) << square.x }
+  Label { rows, floor }
+}
+
+// Returns none if the label is damaged, or if its room has fewer squares than that.
+pub fn Label.room(self, least_area: Int = 0) -> Room? {
+  block = Block { ..widest_paper, height: @rows.size }.within(widest_paper)
+  squares = block.squares().filter(it => (@rows[it.y] >> it.x) & 1 == 1)
+  if squares.size < least_area { return none }
+  some(Room(squares)) catch _ { none }
+}
 
 pub data Entry {
   puzzle: Text,
@@ -16,15 +36,11 @@ pub data Entry {
   // While places wait for this count, these are the copies that each of them last showed. To save
   // space, `copies` isn't repeated here, though it may be one of them.
   earlier_packings: List<List<Placement>> = [],
+  // Earlier builds wrote none.
+  label: Label? = none,
 }
 
 pub Entry is Json { removed = ["earlier_copies"] }
-
-// What this is worth to the room after the trim. Only the same room has had its rounds already.
-pub fn Entry.carried(self, trim: Trim) -> Entry {
-  (rounds, tries) = if trim.takes_nothing() { (@rounds, @tries) } else { (0, 0) }
-  Entry { puzzle: @puzzle, copies: trim.carry(@copies), rounds, tries }
-}
 
 // The entries run from the one that was written or set aside longest ago to the latest.
 pub data Logbook { entries: List<Entry> = [] }
@@ -32,6 +48,12 @@ pub Logbook is Json
 
 pub fn Logbook.look_up(self, puzzle: Str) -> Entry {
   @entries.first_where(entry => entry.puzzle == puzzle) else Entry { puzzle }
+}
+
+pub fn Logbook.relabel(edit self, puzzle: Str, label: Label) {
+  for edit entry in @entries {
+    if entry.puzzle == puzzle { entry.label = label }
+  }
 }
 
 // The space that an entry takes, in copies. Its name and its counts are worth about five.

@@ -1,5 +1,5 @@
 import json
-import ./pictures { open_floor, plain_room }
+import ./pictures { open_floor, plain_room, room_of }
 
 // Copies side by side, of which the hall holds three.
 fn row_of(count: Int, from: Int = 0) -> List<Placement> {
@@ -93,4 +93,16 @@ test "it keeps the best of each puzzle in use, and of the latest others that the
     expect logbook.entries.map(it => "{it.puzzle} {it.copies.size}")
       == model.map(it => "{it.0.name} {it.1}")
   }
+}
+
+test "a label gives its room back, up to the size of the paper" {
+  room = each(room_of("..#.. ##### #..## ...#."), plain_room(23, 20))
+  label = Label(room, "gym")
+  expect label.room(least_area: room.area()) == room
+  expect label.room(least_area: room.area() + 1) is none
+}
+
+test "no damaged label gives a room that's larger than the paper" (rows: List<u32>) {
+  room = Label { rows, floor: "gym" }.room() else return
+  expect widest_paper.holds(Block.around(room.squares))
 }

@@ -1,7 +1,9 @@
 // Correcting the bedroom costs no copies, if it ends up the same or smaller.
 import test_tabs { BrowserTab, css, open_tab, role, wait }
 import ../rules/pictures { open_floor }
-import ../visitor { drag_by_keys, headline, numbers_in, open_with, reshape, resketch, shown }
+import ../visitor {
+  add_by_size, drag_by_keys, headline, numbers_in, open_with, reshape, resketch, shown,
+}
 import ./reshaping {
   check_packing, count, drawn_copies, open_gym_of_46, open_hall_of_51, saved_copies, try_harder,
 }
@@ -185,4 +187,13 @@ test "a gym that Undo brings back, with the bedroom in pieces, fits a smaller on
   cut_corner(tab)
   cut_stray(tab)
   expect count(tab) >= 46 and ledger(tab)[2] == 2196
+}
+
+test "a packing that an earlier build saved is found for a smaller bedroom, once it has been left" {
+  tab = open_hall_of_51()
+  tab.click("Remove Hall")
+  resketch(tab, "Cut away", (1, 3), (1, 3))
+  tab.focus("Cut away")
+  add_by_size(tab, "13.5", "9.5")
+  expect saved_copies(tab).size == 51
 }

@@ -5,7 +5,7 @@ import sha256
 import storage
 import worker
 import ../rules/grid { Square }
-import ../rules/logbook { Entry, Logbook }
+import ../rules/logbook { Entry, Label, Logbook }
 import ../rules/packing { Packing }
 import ../rules/placement { Placement, Turn }
 import ../rules/plan { Plan }
@@ -20,14 +20,18 @@ const harder_rounds = 20
 
 // Its name comes from the two outlines alone, so a result can't be shown for the wrong ones, and
 // moving the furniture doesn't lose it.
-data Puzzle { name: Text, room: Room, plan: Plan }
+data Puzzle { name: Text, room: Room, plan: Plan, label: Label }
 
 data Outlines { room: List<Square>, plan: Plan }
 Outlines is Json
 
+fn name_of(room: [Square], plan: Plan) -> Text {
+  codec.hex(sha256.sha256(json.encode(Outlines { room, plan }))[..12])
+}
+
 fn Puzzle.new(take room: Room, take plan: Plan) -> Puzzle {
-  digest = sha256.sha256(json.encode(Outlines { room: room.squares, plan }))
-  Puzzle { name: codec.hex(digest[..12]), room, plan }
+  label = Label(room, floor: name_of([], plan))
+  Puzzle { name: name_of(room.squares, plan), room, plan, label }
 }
 
 pub data Outcome {
@@ -128,8 +132,13 @@ pub fn carry_copies_to(project: Project) {
 // Undo may be about to ask for the outlines that are being left behind. So they have to be the last
 // that a full logbook drops, however long ago they were packed. But a turn leaves nothing behind.
 fn set_aside_all_but(names_to_come: [Text], are_spare: Bool = false) {
-  leaving = @names_in_use.filter(name => not names_to_come.has(name))
-  if not leaving.is_empty() { @logbook.change(it => it.set_aside(leaving, are_spare)) }
+  leaving = @puzzles.values().filter(puzzle => not names_to_come.has(puzzle.name))
+  if leaving.is_empty() { return }
+  @logbook.change(it => {
+    // An earlier build may have written these, and once they're left only a label can find them.
+    for puzzle in leaving { it.relabel(puzzle.name, puzzle.label) }
+    it.set_aside(leaving.map(puzzle => puzzle.name), are_spare)
+  })
 }
 
 // If a place is about to get a different outline, or a smaller or turned bedroom, this starts that
@@ -166,7 +175,7 @@ fn carry_copies_of(place: Place, bedroom_change: Trim?, in_use: [Text]) {
     outcome.tries = max(outcome.tries, current.tries)
   }
 
-  record(puzzle.name, outcome, in_use)
+  record(puzzle, outcome, in_use)
 }
 
 task recall_for_new_outlines {
@@ -175,37 +184,52 @@ task recall_for_new_outlines {
   recall()
 }
 
-// Offers each place whatever better packings the logbook has for its floor, under other names.
+// Copies of a puzzle's room that were found for another puzzle, and the search that they spare it.
+data Offer { puzzle: Puzzle, copies: List<Placement>, rounds: Int = 0, tries: Int = 0 }
+
+// Offers each place what the logbook has for its floor and any room that the bedroom fits inside.
+// That includes the same room, another way up.
 fn recall() {
-  // They're all found first, since saving one may drop another.
-  found = @puzzles.values().flat_map(puzzle => better_entries(puzzle).map(it => (puzzle, it)))
-  for (puzzle, entry) in found { offer(puzzle, entry) }
+  // They're all found first, since saving one may drop another's entry.
+  offers = @puzzles.values().flat_map(puzzle => offers_for(puzzle))
+  for offer in offers.sorted_by(it => -it.copies.size) { consider(offer) }
 }
 
-// Each is carried over to the puzzle's own room.
-fn better_entries(puzzle: Puzzle) -> List<Entry> {
-  count = logged_count(puzzle)
-  [Turn.right, :about, :left].filter_map(turn => {
+fn offers_for(puzzle: Puzzle) -> List<Offer> {
+  // An earlier build's entries have no labels, but the same room's can be found by their names.
+  turns = Map.of([Turn.right, :about, :left], turn => {
     room = puzzle.room.turned(turn)
-    entry = @logbook.value.look_up(Puzzle(room, puzzle.plan).name)
+    (name_of(room.squares, puzzle.plan), room)
+  })
+
+  count = logged_count(puzzle)
+  @logbook.value.entries.filter_map(entry => {
     if entry.copies.size <= count { return none }
-    entry.carried(try Trim.of_rooms(room, puzzle.room))
+    room = match entry.label {
+      some(label) if label.floor == puzzle.label.floor => label.room(least_area: puzzle.room.area())
+      some(_) => none
+      none => turns.get(entry.puzzle)
+    }
+
+    trim = try Trim.of_rooms(try room, puzzle.room)
+    (rounds, tries) = if trim.takes_nothing() { (entry.rounds, entry.tries) } else { (0, 0) }
+    Offer { puzzle, copies: trim.carry(entry.copies), rounds, tries }
   })
 }
 
 fn logged_count(puzzle: Puzzle) -> Int { @logbook.value.look_up(puzzle.name).copies.size }
 
-// Saves the entry's copies as the puzzle's own, if more of them fit than it has in the logbook.
-fn offer(puzzle: Puzzle, entry: Entry) {
-  if entry.copies.size <= logged_count(puzzle) { return }
-  var outcome = take_up(puzzle)
-  outcome.inherit(entry.copies)
-  if outcome.packing.copies.size <= logged_count(puzzle) { return }
+// Saves the copies as the puzzle's own, if more of them fit than it has in the logbook.
+fn consider(offer: Offer) {
+  if offer.copies.size <= logged_count(offer.puzzle) { return }
+  var outcome = take_up(offer.puzzle)
+  outcome.inherit(offer.copies)
+  if outcome.packing.copies.size <= logged_count(offer.puzzle) { return }
 
-  outcome.earlier_packings.push(entry.copies)
-  outcome.rounds = max(outcome.rounds, entry.rounds)
-  outcome.tries = max(outcome.tries, entry.tries)
-  record(puzzle.name, outcome, copy @names_in_use)
+  outcome.earlier_packings.push(offer.copies)
+  outcome.rounds = max(outcome.rounds, offer.rounds)
+  outcome.tries = max(outcome.tries, offer.tries)
+  record(offer.puzzle, outcome, copy @names_in_use)
 }
 
 task keep_searching {
@@ -219,7 +243,7 @@ task keep_searching {
     proposal = await worker.run(() => run_round(puzzle, best, round))
 
     // If this browser couldn't start a worker, the round is run here instead.
-    finish_round(puzzle.name, proposal else run_round(puzzle, best, round))
+    finish_round(puzzle, proposal else run_round(puzzle, best, round))
   }
 }
 
@@ -246,40 +270,42 @@ fn follow_logbook() {
   for name in @outcomes.keys() {
     // Another tab may be about to reshape a place into an outline that this one has packed less
     // well.
-    logged = copy @logbook.value.look_up(name).copies
-    @outcomes[name].inherit(logged)
+    @outcomes[name].inherit(copy @logbook.value.look_up(name).copies)
+  }
 
-    // The browser has no lock, so a tab that saved at the same moment may have written over a gain.
-    outcome = copy @outcomes[name]
-    if @names_in_use.has(name) and logged.size < outcome.packing.copies.size {
-      record(name, outcome, copy @names_in_use)
+  // The browser has no lock, so a tab that saved at the same moment may have written over a gain.
+  for puzzle in @puzzles.values() {
+    outcome = copy @outcomes.get(puzzle.name) else continue
+    if logged_count(puzzle) < outcome.packing.copies.size {
+      record(puzzle, outcome, copy @names_in_use)
     }
   }
 }
 
-fn finish_round(name: Str, proposal: search.Proposal) {
+fn finish_round(puzzle: Puzzle, proposal: search.Proposal) {
   // Another tab may have done better meanwhile, and its work mustn't be written over.
   @logbook.read_again()
-  logged = @logbook.value.look_up(name)
+  logged = @logbook.value.look_up(puzzle.name)
 
-  var outcome = @outcomes[name]
+  var outcome = @outcomes[puzzle.name]
   for copies in [logged.copies, proposal.copies] { outcome.keep_better(copies) }
   outcome.rounds += 1
   outcome.tries += proposal.tries
-  record(name, outcome, copy @names_in_use)
+  record(puzzle, outcome, copy @names_in_use)
 }
 
-fn record(name: Str, take outcome: Outcome, in_use: [Text]) {
+fn record(puzzle: Puzzle, take outcome: Outcome, in_use: [Text]) {
   if can_show(outcome) { outcome.earlier_packings.clear() }
   entry = Entry {
-    puzzle: name,
+    puzzle: puzzle.name,
     copies: outcome.packing.copies,
     rounds: u32(outcome.rounds),
     tries: u32(outcome.tries),
     earlier_packings: outcome.earlier_packings.filter(copies => copies != outcome.packing.copies),
+    label: puzzle.label,
   }
 
   packing = copy outcome.packing
-  @outcomes[name] = outcome
+  @outcomes[puzzle.name] = outcome
   @logbook.change(it => it.write(entry, packing.value, in_use))
 }
