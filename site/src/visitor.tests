@@ -35,6 +35,21 @@ pub fn saved_text(tab: BrowserTab, key: Str) -> Text {
   tab.stored(:unsent, key) else tab.stored(:local, key) else ""
 }
 
+// A tab that starts from the same saves, and is then too busy to hear of any others.
+pub fn open_out_of_earshot(tab: BrowserTab) -> BrowserTab {
+  busy = open_blank_tab(browser: "busy")
+  for key in ["packings", "project"] { busy.store(:local, key, saved_text(tab, key)) }
+  busy.visit("/")
+  wait(1s)
+  busy
+}
+
+// A tab that's slow to wake may hear of the project before it has read the packings.
+pub fn pass_on_saves(from: BrowserTab, to: BrowserTab, is_project_first: Bool) {
+  to.store(:unsent, "packings", saved_text(from, "packings"), is_heard: not is_project_first)
+  to.store(:unsent, "project", saved_text(from, "project"))
+}
+
 pub fn saved_project(tab: BrowserTab) -> Project {
   json.decode<Project>(saved_text(tab, "project"))
 }

@@ -58,25 +58,21 @@ def open_tab(profile):
     pipes = {"stdin": subprocess.PIPE, "stdout": subprocess.PIPE}
     with subprocess.Popen(command, **pipes, start_new_session=True) as browser:
         try:
-            yield Tab(browser)
+            yield Tab(Pipe(browser))
         finally:
             os.killpg(browser.pid, signal.SIGKILL)
 
 
-class Tab:
-    def __init__(self, browser):
-        self.browser, self.unread, self.last_id, self.session = browser, b"", 0, {}
-        self.errors, self.loads = [], 0
-        target = self.call("Target.createTarget", url="about:blank")
-        self.session = self.call("Target.attachToTarget", **target, flatten=True)
-        for domain in ["Page", "Runtime", "Log"]:
-            self.call(f"{domain}.enable")
-        size = {"width": 1400, "height": 1100, "deviceScaleFactor": 1, "mobile": False}
-        self.call("Emulation.setDeviceMetricsOverride", **size)
+class Pipe:
+    """What all of a browser's tabs are driven through."""
 
-    def call(self, method, **params):
+    def __init__(self, browser):
+        self.browser, self.unread, self.last_id = browser, b"", 0
+        self.errors, self.loads = [], 0
+
+    def call(self, method, params, session):
         self.last_id += 1
-        request = {"id": self.last_id, "method": method, "params": params, **self.session}
+        request = {"id": self.last_id, "method": method, "params": params, **session}
         self.browser.stdin.write(json.dumps(request).encode() + b"\0")
         self.browser.stdin.flush()
         while (reply := self.receive()).get("id") != self.last_id:
@@ -105,14 +101,33 @@ class Tab:
                 self.errors.append(message["params"])
         return message
 
+
+class Tab:
+    def __init__(self, pipe):
+        self.pipe, self.errors, self.session = pipe, pipe.errors, {}
+
+        # With a window of its own, it stays in view when another is opened.
+        target = self.call("Target.createTarget", url="about:blank", newWindow=True)
+        self.session = self.call("Target.attachToTarget", **target, flatten=True)
+        for domain in ["Page", "Runtime", "Log"]:
+            self.call(f"{domain}.enable")
+        size = {"width": 1400, "height": 1100, "deviceScaleFactor": 1, "mobile": False}
+        self.call("Emulation.setDeviceMetricsOverride", **size)
+
+    def open_another(self):
+        return Tab(self.pipe)
+
+    def call(self, method, **params):
+        return self.pipe.call(method, params, self.session)
+
     def run_before_each_page(self, source):
         self.call("Page.addScriptToEvaluateOnNewDocument", source=source)
 
     def visit(self, address):
-        loads = self.loads
+        loads = self.pipe.loads
         self.call("Page.navigate", url=address)
-        while self.loads == loads:
-            self.receive()
+        while self.pipe.loads == loads:
+            self.pipe.receive()
 
     def evaluate(self, expression):
         reply = self.call("Runtime.evaluate", expression=expression, returnByValue=True)

@@ -9,8 +9,8 @@ import ../rules/pictures { open_floor }
 import ../rules/placement { Placement }
 import ../rules/project { Project }
 import ../visitor {
-  add_by_size, drag_by_keys, project_of, reshape, drawn_squares, headline, open_project, open_with,
-  resketch, saved_project, shown, type_size,
+  add_by_size, open_out_of_earshot, pass_on_saves, drag_by_keys, project_of, reshape, drawn_squares,
+  headline, open_project, open_with, resketch, saved_project, saved_text, shown, type_size,
 }
 import ./reshaping {
   count, drawn_copies, logbook_of_51, open_gym_of_46, open_hall_of_51, saved_copies, try_harder,
@@ -285,4 +285,31 @@ test "turns push no earlier outline's packing out of the logbook" {
   tab.store(:unsent, "packings", json.encode(book))
   for _ in 0..3 { tab.click("Turn it") }
   expect count(tab) == 51 and saved_book(tab).entries.any(it => it.puzzle == "earlier")
+}
+
+test "a turn in a tab that hasn't heard of a gain doesn't lower it" {
+  set_time_limit(120s)
+  tab = open_tab("/")
+  expect count(tab) == 44
+  tab.click("Cat")
+  busy = open_out_of_earshot(tab)
+  expect try_harder(tab) == 46
+
+  busy.click("Turn it")
+  pass_on_saves(busy, tab, is_project_first: each(false, true))
+  expect count(tab) == 46 and carpet(tab) == carpet(busy)
+  tab.reload()
+  expect count(tab) == 46
+}
+
+test "a gain that another tab saves just after a turn is taken up, though that tab then closes" {
+  set_time_limit(120s)
+  tab = open_tab("/")
+  expect count(tab) == 44
+  tab.click("Cat")
+  late = open_out_of_earshot(tab)
+  tab.click("Turn it")
+  expect try_harder(late) == 46
+  tab.store(:unsent, "packings", saved_text(late, "packings"))
+  expect count(tab) == 46
 }
