@@ -44,10 +44,15 @@ pub fn open_out_of_earshot(tab: BrowserTab) -> BrowserTab {
   busy
 }
 
-// A tab that's slow to wake may hear of the project before it has read the packings.
+// A tab that's slow to wake may hear of the project before it has read the packings. It then
+// hears of those, which takes a change to their text.
 pub fn pass_on_saves(from: BrowserTab, to: BrowserTab, is_project_first: Bool) {
-  to.store(:unsent, "packings", saved_text(from, "packings"), is_heard: not is_project_first)
+  packings = saved_text(from, "packings")
+  to.store(:unsent, "packings", packings, is_heard: not is_project_first)
   to.store(:unsent, "project", saved_text(from, "project"))
+  if is_project_first and saved_text(to, "packings") == packings {
+    to.store(:unsent, "packings", "{packings} ")
+  }
 }
 
 pub fn saved_project(tab: BrowserTab) -> Project {

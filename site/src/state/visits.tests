@@ -15,7 +15,8 @@ import ../rules/plan { Plan }
 import ../rules/project { Place }
 import ../rules/room { Room }
 import ../visitor {
-  numbers_in, project_of, reshape, resketch, saved_project, saved_text, type_size,
+  numbers_in, open_out_of_earshot, pass_on_saves, project_of, reshape, resketch, saved_project,
+  saved_text, type_size,
 }
 import ./results { fill_logbook, filler, puzzle_name, saved_book }
 
@@ -453,6 +454,37 @@ test "a smaller bedroom keeps a larger one's copies, whatever came between the t
   var steps: List<(Step, Afterward)> = [(:sketch(:widen), :wait_it_out)]
   steps.append(between.map(step => (step, pause)))
   _ = counts_after(steps + [(:sketch(:trim_left), :hurry), (:sketch(:cut_stray), :reload)])
+}
+
+test "no change in a tab that hasn't heard of a gain costs a place that gain" {
+  changes: List<Step> = each(
+    [:turn],
+    [:sketch(:nick)],
+    [:reshape(0, :cut, :pillar)],
+    [:sketch(:add_stray), :turn],
+    [:sketch(:nick), :turn, :reshape(0, :wall_off, :east_end)],
+    [:remove(0)],
+    [:sketch(:widen)],
+    [:switch_squares],
+  )
+
+  var visit = Visit()
+  visit.take_step(:furnish)
+  var busy = Visit { tabs: [open_out_of_earshot(visit.tabs[0])], last_whole: visit.last_whole }
+  visit.take_step(:try_harder(0))
+  visit.pause(:wait_it_out)
+  expect [visit, busy].map(it => it.tabs[0].texts(css("tbody b"))) == [["2", "6"], ["2", "2"]]
+
+  for change in changes { busy.take_step(change) }
+  is_project_first = each(false, true)
+  pass_on_saves(busy.tabs[0], visit.tabs[0], is_project_first)
+  visit.check()
+
+  // The gain is still there once the changes have been undone, even by a tab that has forgotten it.
+  visit.pause(:reload)
+  for _ in changes { busy.take_step(:undo) }
+  visit.tabs[0].store(:unsent, "project", saved_text(busy.tabs[0], "project"))
+  visit.check()
 }
 
 type Steps = List<(Step, Afterward)> where 4 <= it.size <= 10
