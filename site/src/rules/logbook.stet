@@ -50,6 +50,8 @@ pub fn Logbook.look_up(self, puzzle: Str) -> Entry {
   @entries.first_where(entry => entry.puzzle == puzzle) else Entry { puzzle }
 }
 
+pub fn Logbook.has(self, puzzle: Str) -> Bool { @entries.any(entry => entry.puzzle == puzzle) }
+
 pub fn Logbook.relabel(edit self, puzzle: Str, label: Label) {
   for edit entry in @entries {
     if entry.puzzle == puzzle { entry.label = label }

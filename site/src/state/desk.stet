@@ -17,10 +17,12 @@ var history = History<Project>.new(max_steps: 200)
 // Earlier builds saved here. It's only read, and stands in until this one has saved.
 live saved_earlier = storage.slot("project", example)
 
-// Only `:unsent` outlasts a killed browser. Undo would erase what another tab has done, so a change
-// from there ends the history.
+// Only `:unsent` outlasts a killed browser.
 live saved =
-  storage.slot("project", @saved_earlier.value, area: :unsent, on.outside_change: @history.clear())
+  storage.slot("project", @saved_earlier.value, area: :unsent, on.outside_change: follow_other_tab())
+
+// By the time that this tab hears of another's change, the slot has the new project.
+var last_seen = @saved.value
 
 live chosen_id = storage.slot("chosen", 0, area: :session)
 live chosen_units = storage.slot("units", Units.meters)
@@ -54,7 +56,16 @@ fn change_to(wanted: Project) {
 }
 
 // The claims in app.stet make this the only way to save a project, and `change_to` its only caller.
-fn store(project: Project) { @saved.set(project) }
+fn store(project: Project) {
+  @saved.set(project)
+  @last_seen = project
+}
+
+// Undo would erase what another tab has done, so a change from there ends the history.
+fn follow_other_tab() {
+  @history.clear()
+  results.carry_gains_from(replace(edit @last_seen, copy @saved.value))
+}
 
 // Saves the project as one step that can be undone.
 fn save(project: Project) {

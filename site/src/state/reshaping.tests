@@ -10,8 +10,8 @@ import ../rules/pictures { fits, open_floor }
 import ../rules/plan { Plan }
 import ../rules/project { Project }
 import ../visitor {
-  drag_by_keys, headline, numbers_in, open_project, open_with, project_of, reshape, saved_project,
-  shown, squares_of_copy,
+  drag_by_keys, headline, numbers_in, open_out_of_earshot, open_project, pass_on_saves, open_with,
+  project_of, reshape, saved_project, shown, squares_of_copy,
 }
 import ./results { fill_logbook, logged_copies }
 
@@ -225,6 +225,19 @@ test "a hall that takes a worse packed place's outline never shows less, in eith
   reshape(tab, :add, (0, 20), (9, 20))
   expect tab.texts(css("tbody b")) == ["51", "51"]
   expect shown(other, "tbody b") == "51 | 51"
+}
+
+test "an extension in a tab that hasn't heard of a gain doesn't lower it" {
+  set_time_limit(120s)
+  tab = open_tab("/")
+  reshape(tab, :add, (61, 0), (62, 0))
+  at_first = count(tab)
+  busy = open_out_of_earshot(tab)
+  gained = try_harder(tab)
+
+  reshape(busy, :add, (62, 0), (63, 0))
+  pass_on_saves(busy, tab, is_project_first: false)
+  expect gained > at_first and saved_copies(tab).size == gained
 }
 
 type Column = Int where -2 <= it <= 28

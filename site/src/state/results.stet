@@ -4,6 +4,7 @@ import json { Json }
 import sha256
 import storage
 import worker
+import ../rules/bedroom { Bedroom }
 import ../rules/grid { Square }
 import ../rules/logbook { Entry, Label, Logbook }
 import ../rules/packing { Packing }
@@ -110,16 +111,17 @@ pub fn try_harder(place_id: Int) {
   }
 }
 
+fn trim_between(earlier: Bedroom?, later: Bedroom?) -> Trim? {
+  Trim.between(try earlier, try later)
+}
+
 // Has to be called while the page still has the project that this one replaces.
 pub fn carry_copies_to(project: Project) {
   claim every place in project.places { carry_copies_of(place: place) called }
 
   bedroom = project.yardstick()
   names_to_come = puzzles_for(bedroom?.whole_room(), project.places).map((_, puzzle) => puzzle.name)
-  trim = match (desk.yardstick, bedroom) {
-    (some(earlier), some(later)) => Trim.between(earlier, later)
-    else => none
-  }
+  trim = trim_between(desk.yardstick, bedroom)
 
   // Until the project is saved, the outlines on both sides of the change are in use. Otherwise one
   // place's copies could push another's out of the logbook.
@@ -178,13 +180,32 @@ fn carry_copies_of(place: Place, bedroom_change: Trim?, in_use: [Text]) {
   record(puzzle, outcome, in_use)
 }
 
+// Another tab has replaced this project. It carried the copies that it knew of, but it may have been
+// too busy to hear of this tab's latest gains, and may have saved over them.
+pub fn carry_gains_from(previous: Project) {
+  @logbook.read_again()
+  trim = trim_between(previous.yardstick(), desk.yardstick)
+  var offers = List<Offer>()
+  for id, before in puzzles_for(previous.yardstick()?.whole_room(), previous.places) {
+    copies = @outcomes.get(before.name)?.packing.copies else continue
+
+    // An entry that was dropped for space stays dropped.
+    if @logbook.value.has(before.name) { offers.push(Offer { puzzle: before, copies }) }
+    if (trim, @puzzles.get(id)) is (some(change), some(puzzle)) {
+      offers.push(Offer { puzzle, copies: change.carry(copies) })
+    }
+  }
+
+  for offer in offers { consider(offer) }
+}
+
 task recall_for_new_outlines {
   restart on @names_in_use
 
   recall()
 }
 
-// Copies of a puzzle's room that were found for another puzzle, and the search that they spare it.
+// Copies of a puzzle's room that come from outside its entry, and the search that they spare it.
 data Offer { puzzle: Puzzle, copies: List<Placement>, rounds: Int = 0, tries: Int = 0 }
 
 // Offers each place what the logbook has for its floor and any room that the bedroom fits inside.
@@ -280,6 +301,9 @@ fn follow_logbook() {
       record(puzzle, outcome, copy @names_in_use)
     }
   }
+
+  // A tab that hasn't yet heard of a turn or a cut saves its gains under the old outlines.
+  recall()
 }
 
 fn finish_round(puzzle: Puzzle, proposal: search.Proposal) {

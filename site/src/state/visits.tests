@@ -470,6 +470,7 @@ test "no change in a tab that hasn't heard of a gain costs a place that gain" {
 
   var visit = Visit()
   visit.take_step(:furnish)
+  visit.pause(:reload)
   var busy = Visit { tabs: [open_out_of_earshot(visit.tabs[0])], last_whole: visit.last_whole }
   visit.take_step(:try_harder(0))
   visit.pause(:wait_it_out)
