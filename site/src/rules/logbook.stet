@@ -53,6 +53,10 @@ pub fn Logbook.look_up(self, puzzle: Str) -> Entry {
 pub fn Logbook.has(self, puzzle: Str) -> Bool { @entries.any(entry => entry.puzzle == puzzle) }
 
 pub fn Logbook.relabel(edit self, puzzle: Str, label: Label) {
+  claim @entries.size == old @entries.size and every at, before in old @entries {
+    @entries[at] == Entry { ..before, label: @entries[at].label }
+  }
+
   for edit entry in @entries {
     if entry.puzzle == puzzle { entry.label = label }
   }

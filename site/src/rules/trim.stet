@@ -56,26 +56,42 @@ pub fn Trim.of_rooms(before: Room, after: Room) -> Trim? {
   }
 
   if not is_on_paper(before) or not is_on_paper(after) { return none }
-  Trim { before, after, inside: try lay_inside(after, before) }
+
+  // Left goes before right since it undoes Turn it, so a rectangle's furniture stays put in each
+  // copy too.
+  turns = [Turn.upright, :left, :right, :about]
+  for at, turn in turns {
+    invariant every placement: Placement {
+      if turns[..at].has(placement.turn) { not lies_in(after, placement, before) }
+    }
+
+    if lay_inside(after, turn, before) is some(inside) { return Trim { before, after, inside } }
+  }
+
+  none
 }
 
-fn lay_inside(part: Room, room: Room) -> Placement? {
+// Tries the part's first square on each of the room's.
+fn lay_inside(part: Room, turn: Turn, room: Room) -> Placement? {
   claim match result {
     some(placement) => lies_in(part, placement, room)
-    none => every placement: Placement { not lies_in(part, placement, room) }
+    none => every placement: Placement {
+      placement.turn != turn or not lies_in(part, placement, room)
+    }
   }
 
   // The part's last squares are the furthest from its first, so they show a misfit soonest.
   (floor, from_last) = (Set.of(room.squares), part.squares.reversed())
-
-  // Left goes before right since it undoes Turn it, so a rectangle's furniture stays put in each
-  // copy too.
-  for turn in [Turn.upright, :left, :right, :about] {
-    first = Placement(0, 0, turn).carry(part.squares[0])
-    for landing in room.squares {
-      placement = Placement(landing.x - first.x, landing.y - first.y, turn)
-      if from_last.all(square => floor.has(placement.carry(square))) { return placement }
+  first = Placement(0, 0, turn).carry(part.squares[0])
+  for at, landing in room.squares {
+    invariant every placement: Placement {
+      if placement.turn == turn and room.squares[..at].has(placement.carry(part.squares[0])) {
+        not lies_in(part, placement, room)
+      }
     }
+
+    placement = Placement(landing.x - first.x, landing.y - first.y, turn)
+    if from_last.all(square => floor.has(placement.carry(square))) { return placement }
   }
 
   none
@@ -100,6 +116,14 @@ pub proof fn a_turn_is_a_trim(earlier: Bedroom) {
     if earlier.room() returns _ {
       if later.room() returns _ {
         if Trim.between(earlier, later) returns found { found is not none }
+      }
+    }
+  }
+
+  if earlier.turned() returns some(later) {
+    if earlier.room() returns before {
+      if later.room() returns after {
+        prove lies_in(after, Placement(0, later.bounds().width, :left), before)
       }
     }
   }

@@ -18,8 +18,12 @@ var history = History<Project>.new(max_steps: 200)
 live saved_earlier = storage.slot("project", example)
 
 // Only `:unsent` outlasts a killed browser.
-live saved =
-  storage.slot("project", @saved_earlier.value, area: :unsent, on.outside_change: follow_other_tab())
+live saved = storage.slot(
+  "project",
+  @saved_earlier.value,
+  area: :unsent,
+  on.outside_change: follow_other_tab(),
+)
 
 // By the time that this tab hears of another's change, the slot has the new project.
 var last_seen = @saved.value

@@ -1,5 +1,5 @@
-// Tells the second half of a double click or tap from a new press. The first half may close a dialog,
-// or move the page or a paper, so the second can land on something that nobody aimed at.
+// Tells the second half of a double click or tap from a new press. The first half may close a
+// dialog, or move the page or a paper, so the second can land on something that nobody aimed at.
 import ../rules/grid { Square }
 
 // This is also how long Stet keeps a second click from another control.
@@ -8,8 +8,8 @@ const double_press_time = 500ms
 // How a press ended, and on which square if it was on a paper.
 pub data Press { event: PointerEvent, square: Square? = none }
 
-// How many pixels the second half may land from the first. On a paper, one that's any further off is
-// aimed at a square of its own.
+// How many pixels the second half may land from the first. On a paper, one that's any further off
+// is aimed at a square of its own.
 table slip_allowed(is_on_paper: Bool, is_finger: Bool) -> F64 {
   true  | false => 2.5
   true  | true  => 10.0

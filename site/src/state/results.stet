@@ -180,8 +180,8 @@ fn carry_copies_of(place: Place, bedroom_change: Trim?, in_use: [Text]) {
   record(puzzle, outcome, in_use)
 }
 
-// Another tab has replaced this project. It carried the copies that it knew of, but it may have been
-// too busy to hear of this tab's latest gains, and may have saved over them.
+// Another tab has replaced this project. It carried the copies that it knew of, but it may have
+// been too busy to hear of this tab's latest gains, and may have saved over them.
 pub fn carry_gains_from(previous: Project) {
   @logbook.read_again()
   trim = trim_between(previous.yardstick(), desk.yardstick)
@@ -191,7 +191,7 @@ pub fn carry_gains_from(previous: Project) {
 
     // An entry that was dropped for space stays dropped.
     if @logbook.value.has(before.name) { offers.push(Offer { puzzle: before, copies }) }
-    if (trim, @puzzles.get(id)) is (some(change), some(puzzle)) {
+    if trim is some(change) and @puzzles.get(id) is some(puzzle) {
       offers.push(Offer { puzzle, copies: change.carry(copies) })
     }
   }
@@ -229,7 +229,7 @@ fn offers_for(puzzle: Puzzle) -> List<Offer> {
     room = match entry.label {
       some(label) if label.floor == puzzle.label.floor => label.room(least_area: puzzle.room.area())
       some(_) => none
-      none => turns.get(entry.puzzle)
+      none => copy turns.get(entry.puzzle)
     }
 
     trim = try Trim.of_rooms(try room, puzzle.room)
