@@ -5,21 +5,21 @@ import ../rules/grid { Square }
 // This is also how long Stet keeps a second click from another control.
 const double_press_time = 500ms
 
-// How a press ended, and on which square if it was on a paper.
-pub data Press { event: PointerEvent, square: Square? = none }
+// How a press ended. If it was on a paper, `side` is how many pixels wide its square was.
+pub data Press { event: PointerEvent, square: Square? = none, side: F64 = 0.0 }
 
 // How many pixels the second half may land from the first. On a paper, one that's any further off
-// is aimed at a square of its own.
-table slip_allowed(is_on_paper: Bool, is_finger: Bool) -> F64 {
-  true  | false => 2.5
-  true  | true  => 10.0
-  false | false => 8.0
-  false | true  => 40.0
+// is aimed at a square of its own. A mouse can pick out the smallest squares, but a finger can't.
+fn Press.slip_allowed(self) -> F64 {
+  is_finger = @event.touch or @event.pen
+  match @square {
+    some(_) => if is_finger { 10.0 } else { min(5.0, 0.75 * @side) }
+    none => if is_finger { 40.0 } else { 8.0 }
+  }
 }
 
 pub fn Press.is_at(self, pointer: PointerEvent) -> Bool {
-  slip = (pointer.client_x - @event.client_x).hypot(pointer.client_y - @event.client_y)
-  slip <= slip_allowed(@square is not none, @event.touch or @event.pen)
+  (pointer.client_x - @event.client_x).hypot(pointer.client_y - @event.client_y) <= @slip_allowed()
 }
 
 // The latest press, for as long as a second half may follow it.

@@ -21,9 +21,15 @@ pub fn Frame.new(
 pub fn Frame.x(self, squares: Int) -> F64 { @left + F64(squares) * @scale }
 pub fn Frame.y(self, squares: Int) -> F64 { @top + F64(squares) * @scale }
 
-// The square under the pointer. The picture is centered in its element, which it may not fill.
+// How many pixels each of the picture's own units takes. It may not fill its element.
+fn Frame.zoom(self, event: PointerEvent) -> F64 { min(event.width / @width, event.height / @height) }
+
+// In pixels.
+pub fn Frame.square_side(self, event: PointerEvent) -> F64 { @scale * @zoom(event) }
+
+// The square under the pointer. The picture is centered in its element.
 pub fn Frame.square_at(self, event: PointerEvent) -> Square {
-  zoom = min(event.width / @width, event.height / @height)
+  zoom = @zoom(event)
   x = (event.x - event.width / 2.0) / zoom + @width / 2.0
   y = (event.y - event.height / 2.0) / zoom + @height / 2.0
   Square(whole((x - @left) / @scale), whole((y - @top) / @scale))

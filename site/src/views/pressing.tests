@@ -238,7 +238,7 @@ test "with any tool, a double press changes just the square that was aimed at, i
 
 test "a second half that slips over a line stays on the first one's square, until it's dragged" {
   set_time_limit(120s)
-  (device, slip) = each((Device.phone, 8.0), (Device.wide_window, 2.0))
+  (device, slip) = each((Device.phone, 8.0), (Device.wide_window, 4.0))
   tab = device.open(project_of("### ### ###", open_floor(8, 4)))
   (near, far) = (on_bedroom(tab, Square(4, 1)), on_bedroom(tab, Square(5, 1)))
   by_the_line = Point { ..near, x: (near.x + far.x - slip) / 2.0 }
@@ -253,4 +253,13 @@ test "a second half that slips over a line stays on the first one's square, unti
   device.press(tab, near)
   device.press(tab, near, dragged_by: 2.0 * (far.x - near.x))
   expect bedroom_size(tab) == "12 squares"
+}
+
+test "quick clicks on neighboring squares each count, though they're only three pixels wide" {
+  set_time_limit(120s)
+  tab = Device.wide_window.open(project_of("### ### ###", open_floor(210, 136)))
+  for step in ["Reshape", "Demolish"] { tab.click(step) }
+  wait(1s)
+  for x in 100..103 { Device.wide_window.press(tab, on_place(tab, Square(x, 60))) }
+  expect saved_project(tab).places[0].plan.area() == 210 * 136 - 3
 }

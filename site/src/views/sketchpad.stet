@@ -68,7 +68,7 @@ pub view Sketchpad(
 
     // The page would note it as a press that wasn't on a paper.
     event.stop_propagation()
-    presses.note(@first_half else Press { event, square: @cursor })
+    presses.note(@first_half else Press { event, square: @cursor, side: frame.square_side(event) })
     finish()
   }
 
