@@ -1,7 +1,6 @@
 // A change of bedroom after which it fits inside the one before, as it does after any cuts and
 // turns. Each copy can then stay put.
 import ./bedroom { Bedroom, paper_of }
-import ./grid { Square }
 import ./packing { Packing, all_fit, fits_inside }
 import ./placement { Placement, Turn }
 import ./plan { widest_site }

@@ -1,4 +1,4 @@
-import ./grid { Block }
+import ./grid { Block, Square }
 import ./packing { footprint }
 import ./pictures { floor_of }
 

@@ -22,7 +22,9 @@ pub fn Frame.x(self, squares: Int) -> F64 { @left + F64(squares) * @scale }
 pub fn Frame.y(self, squares: Int) -> F64 { @top + F64(squares) * @scale }
 
 // How many pixels each of the picture's own units takes. It may not fill its element.
-fn Frame.zoom(self, event: PointerEvent) -> F64 { min(event.width / @width, event.height / @height) }
+fn Frame.zoom(self, event: PointerEvent) -> F64 {
+  min(event.width / @width, event.height / @height)
+}
 
 // In pixels.
 pub fn Frame.square_side(self, event: PointerEvent) -> F64 { @scale * @zoom(event) }
