@@ -18,8 +18,9 @@ fn Press.slip_allowed(self) -> F64 {
   }
 }
 
-pub fn Press.is_at(self, pointer: PointerEvent) -> Bool {
-  (pointer.client_x - @event.client_x).hypot(pointer.client_y - @event.client_y) <= @slip_allowed()
+// Whether a second half of this press would only have slipped, in going from one to the other.
+pub fn Press.is_slip(self, from: PointerEvent, to: PointerEvent) -> Bool {
+  (to.client_x - from.client_x).hypot(to.client_y - from.client_y) <= @slip_allowed()
 }
 
 // The latest press, for as long as a second half may follow it.
@@ -39,7 +40,7 @@ pub action note(press: Press) {
 // Returns none if this begins a new press.
 pub fn first_half_of(pointerdown: PointerEvent) -> Press? {
   first = try @latest
-  if first.is_at(pointerdown) { first } else { none }
+  if first.is_slip(first.event, pointerdown) { first } else { none }
 }
 
 var began_in_dialog = false

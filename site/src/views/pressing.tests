@@ -263,3 +263,18 @@ test "quick clicks on neighboring squares each count, though they're only three 
   for x in 100..103 { Device.wide_window.press(tab, on_place(tab, Square(x, 60))) }
   expect saved_project(tab).places[0].plan.area() == 210 * 136 - 3
 }
+
+// The paper moves left by half a square, so the second drag's ends are both close to the first's
+// end.
+test "a drag that goes straight on from where the last one ended counts" {
+  set_time_limit(120s)
+  tab = Device.wide_window.open(project_of("### ### ###", open_floor(72, 46)))
+  tab.click("Reshape")
+  wait(1s)
+  for x in 71..73 {
+    (from, to) = (on_place(tab, Square(x, 0)), on_place(tab, Square(x + 1, 0)))
+    Device.wide_window.press(tab, from, dragged_by: to.x - from.x)
+  }
+
+  expect saved_project(tab).places[0].plan.area() == 72 * 46 + 2
+}

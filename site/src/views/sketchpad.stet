@@ -20,7 +20,9 @@ pub view Sketchpad(
   ...svg,
 ) {
   var aim = Square(sheet.x + sheet.width / 2, sheet.y + sheet.height / 2)
-  var held_by: Int? = none
+
+  // How the pointer that's drawing was put down.
+  var held_by: PointerEvent? = none
 
   // While the pointer is down for the second half of a double press, and hasn't been dragged away.
   var first_half: Press? = none
@@ -48,8 +50,11 @@ pub view Sketchpad(
   }
 
   fn follow(event: PointerEvent) {
-    if @stroke is not none and @held_by != event.id { return }
-    if @first_half is some(first) and first.is_at(event) { return }
+    if @stroke is not none and @held_by?.id != event.id { return }
+    if @first_half is some(first) and @held_by is some(down) and first.is_slip(down, event) {
+      return
+    }
+
     @first_half = none
     move_to(frame.square_at(event))
   }
@@ -60,11 +65,11 @@ pub view Sketchpad(
     first = presses.first_half_of(event)
     aimed_at = if first is some(press) { press.square } else { frame.square_at(event) }
     move_to(aimed_at else return)
-    (@stroke, @held_by, @first_half) = (Stroke.tap(@cursor), event.id, first)
+    (@stroke, @held_by, @first_half) = (Stroke.tap(@cursor), event, first)
   }
 
   fn lift(event: PointerEvent) {
-    if @held_by != event.id { return }
+    if @held_by?.id != event.id { return }
 
     // The page would note it as a press that wasn't on a paper.
     event.stop_propagation()
