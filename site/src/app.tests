@@ -1,6 +1,9 @@
 import test_tabs { css, open_tab, role }
+import ./helpers/acting { type_size }
+import ./helpers/opening { open_with }
+import ./helpers/reading { headline, shown }
+import ./helpers/saves { saved_text }
 import ./rules/pictures { open_floor }
-import ./visitor { headline, open_with, saved_text, shown, type_size }
 
 with test_tabs
 

@@ -1,36 +1,21 @@
 // Reshaping a place costs only the copies that the change runs into.
 import json
-import test_tabs { BrowserTab, css, open_blank_tab, open_tab, role, wait }
+import test_tabs { css, open_tab, role, wait }
+import ../helpers/acting { add_from_catalog, drag_by_keys, reshape, try_harder }
+import ../helpers/opening {
+  logbook_of_51, open_gym_of_46, open_hall_of_51, open_out_of_earshot, open_project, open_with,
+  project_of_51,
+}
+import ../helpers/reading { check_packing, count, drawn_copies, headline, shown }
+import ../helpers/saves { fill_logbook, pass_on_saves, saved_copies, saved_floor, saved_project }
 import ../rules/bedroom { Bedroom }
 import ../rules/building { Work }
-import ../rules/floor { Floor }
-import ../rules/grid { Block, Square }
-import ../rules/packing { footprint }
+import ../rules/grid { Block }
 import ../rules/pictures { fits, open_floor }
 import ../rules/plan { Plan }
 import ../rules/project { Project }
-import ../visitor {
-  drag_by_keys, headline, numbers_in, open_out_of_earshot, open_project, pass_on_saves, open_with,
-  project_of, reshape, saved_project, shown, squares_of_copy,
-}
-import ./results { fill_logbook, logged_copies }
 
 with test_tabs
-
-pub fn count(tab: BrowserTab) -> Int { numbers_in(headline(tab))[0] }
-
-pub fn try_harder(tab: BrowserTab) -> Int {
-  wait(1s)
-  tab.click("Try harder")
-  count(tab)
-}
-
-// The first search of the gym, or of anything much like it, finds only 44.
-pub fn open_gym_of_46() -> BrowserTab {
-  tab = open_tab("/")
-  expect try_harder(tab) == 46
-  tab
-}
 
 test "a gym with one more square keeps its bedrooms, through a reload too" {
   set_time_limit(120s)
@@ -46,7 +31,7 @@ test "a gym with one more square keeps its bedrooms, through a reload too" {
 test "an extended pool keeps its bedrooms, and Redo brings along those gained since" {
   set_time_limit(120s)
   tab = open_tab("/")
-  for step in ["Add a place", "Add Olympic pool", "Just show me"] { tab.click(step) }
+  add_from_catalog(tab, "Olympic pool")
   expect count(tab) == 102
   reshape(tab, :add, (99, 0), (100, 0))
   expect count(tab) >= 102
@@ -105,65 +90,15 @@ test "the new floor is judged by its own area, and is searched too" {
   expect shown(tab, ".ledger b") == "32 squares | 0 squares | 32 squares"
 }
 
-// The page saved this after trying harder. A first search seldom matches it, so a lost copy shows.
-pub const logbook_of_51 = """
-  \{"entries": [\{"puzzle": "a23141c4f9453799ca1b3f79", "rounds": 15, "tries": 30231, "copies": [
-    [4,0,"right"], [8,0,"right"], [12,0,"right"], [16,0,"right"], [20,0,"right"], [22,0,"upright"],
-    [27,4,"about"], [27,4,"right"], [0,5,"left"], [4,5,"right"], [4,5,"left"], [8,5,"right"],
-    [8,5,"left"], [12,5,"left"], [12,5,"right"], [16,5,"left"], [16,5,"right"], [18,5,"upright"],
-    [20,5,"left"], [23,9,"about"], [23,9,"left"], [23,9,"right"], [27,9,"right"], [0,10,"left"],
-    [4,10,"right"], [4,10,"left"], [8,10,"left"], [8,10,"right"], [12,10,"right"], [12,10,"left"],
-    [14,10,"upright"], [16,10,"left"], [19,14,"right"], [19,14,"left"], [19,14,"about"],
-    [23,14,"right"], [23,14,"left"], [27,14,"right"], [0,15,"upright"], [0,15,"left"],
-    [4,15,"left"], [5,15,"upright"], [8,15,"left"], [10,15,"upright"], [12,15,"left"],
-    [5,19,"about"], [10,19,"about"], [15,19,"left"], [15,19,"about"], [19,19,"left"], [23,19,"left"]
-  ]\}]\}
-  """
-
-pub fn open_hall_of_51() -> BrowserTab {
-  tab = open_blank_tab()
-  tab.store(:local, "project", json.encode(project_of("##### ####. #....", open_floor(27, 19))))
-  tab.store(:local, "packings", logbook_of_51)
-  tab.visit("/")
-  expect count(tab) == 51
-  tab
-}
-
 test "what an earlier build saved is taken up, and is left as it was for a rollback" {
-  tab = open_blank_tab()
-  project = json.encode(project_of("##### ####. #....", open_floor(27, 19)))
-  tab.store(:local, "project", project)
-  tab.store(:local, "packings", logbook_of_51)
-  tab.visit("/")
+  tab = open_project(project_of_51(), logbook_of_51)
   expect headline(tab) == "Exactly 51 bedrooms fit"
 
   reshape(tab, :add, (0, -2), (9, -2))
   tab.reload()
   expect headline(tab) == "At least 51 bedrooms fit"
-  expect tab.stored(:local, "project") == project
+  expect tab.stored(:local, "project") == json.encode(project_of_51())
     and tab.stored(:local, "packings") == logbook_of_51
-}
-
-fn saved_floor(tab: BrowserTab) -> Floor { saved_project(tab).places[0].plan.floor() }
-
-// The squares of each copy, from the picture. Reading that needs Chromium, which is slow.
-pub fn drawn_copies(tab: BrowserTab) -> List<List<Square>> {
-  List.filled_by(tab.count(css(".copy")), index => squares_of_copy(tab, index + 1))
-}
-
-pub fn saved_copies(tab: BrowserTab) -> List<List<Square>> {
-  project = saved_project(tab)
-  room = project.bedroom.room()
-  logged_copies(tab, project).map(placement => footprint(room, placement))
-}
-
-// Checks that the copies fit the hall, and that the page's figures are theirs.
-pub fn check_packing(tab: BrowserTab, copies: [List<Square>]) {
-  (floor, covered) = (saved_floor(tab), copies.flat_map(squares => squares))
-  expect copies.all(squares => fits(squares, floor)) and Set.of(covered).size == covered.size
-  expect numbers_in(tab.texts(css(".answer h2, .ledger b, tbody b")).join(" "))
-    == [copies.size, covered.size, floor.area() - covered.size, floor.area(), copies.size]
-  expect tab.count(css(".copy")) == copies.size
 }
 
 test "a copy that's been walled through or undermined is neither drawn nor counted" {

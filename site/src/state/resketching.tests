@@ -1,27 +1,17 @@
 // Correcting the bedroom costs no copies, if it ends up the same or smaller.
-import test_tabs { BrowserTab, css, open_tab, role, wait }
+import test_tabs { css, open_tab, role, wait }
+import ../helpers/acting {
+  add_by_size, add_stray, cut_corner, cut_stray, drag_by_keys, leave_paper, reshape, resketch,
+  save_example, try_harder,
+}
+import ../helpers/opening { open_gym_of_46, open_hall_of_51, open_with }
+import ../helpers/reading {
+  check_packing, count, drawn_copies, headline, ledger, numbers_in, shown,
+}
+import ../helpers/saves { saved_copies }
 import ../rules/pictures { open_floor }
-import ../visitor {
-  add_by_size, drag_by_keys, headline, numbers_in, open_with, reshape, resketch, shown,
-}
-import ./reshaping {
-  check_packing, count, drawn_copies, open_gym_of_46, open_hall_of_51, saved_copies, try_harder,
-}
 
 with test_tabs
-
-// The top square along the example's far right wall.
-fn cut_corner(tab: BrowserTab) { resketch(tab, "Cut away", (10, 4), (10, 4)) }
-
-fn add_stray(tab: BrowserTab) {
-  resketch(tab, "Add floor", (0, 0), (0, 0))
-  expect headline(tab) == "Your bedroom is in pieces"
-}
-
-fn cut_stray(tab: BrowserTab) { resketch(tab, "Cut away", (0, 0), (0, 0)) }
-
-// The squares that are covered, left over and in all.
-fn ledger(tab: BrowserTab) -> List<Int> { numbers_in(shown(tab, ".ledger b").replace(",", "")) }
 
 test "a gym keeps its bedrooms when one of their corners is cut away, through a reload too" {
   set_time_limit(120s)
@@ -68,9 +58,7 @@ test "a smaller bedroom is judged by its own area, and Undo brings the maximum b
 test "two quick cuts leave each copy where it stood, and a reload loses none of them" {
   set_time_limit(120s)
   tab = open_gym_of_46()
-
-  // The example isn't saved until something in it changes.
-  tab.click("Cat")
+  save_example(tab)
   before = saved_copies(tab)
   resketch(tab, "Cut away", (4, 2), (4, 8))
   resketch(tab, "Cut away", (5, 2), (7, 2))
@@ -164,7 +152,7 @@ test "a bedroom that's turned and cut while it's in pieces fits as many times, i
   add_stray(tab)
   is_cut_first = each(false, true)
   if is_cut_first { resketch(tab, "Cut away", (10, 8), (10, 8)) }
-  tab.focus("Turn it")
+  leave_paper(tab)
   tab.click("Turn it")
   tab.click("Cut away")
   if not is_cut_first { drag_by_keys(tab, ".sketch .sketchpad", (0, 10), (0, 10)) }
@@ -176,12 +164,12 @@ test "a gym that Undo brings back, with the bedroom in pieces, fits a smaller on
   set_time_limit(120s)
   tab = open_gym_of_46()
   add_stray(tab)
-  tab.focus("Add floor")
+  leave_paper(tab)
   tab.click("Remove School gym")
   cut_corner(tab)
   cut_stray(tab)
   for _ in 0..3 { tab.press("ctrl+z") }
-  tab.focus("Show School gym")
+  leave_paper(tab)
   tab.click("Show School gym")
   expect headline(tab) == "Your bedroom is in pieces"
   cut_corner(tab)
@@ -193,7 +181,7 @@ test "a packing that an earlier build saved is found for a smaller bedroom, once
   tab = open_hall_of_51()
   tab.click("Remove Hall")
   resketch(tab, "Cut away", (1, 3), (1, 3))
-  tab.focus("Cut away")
+  leave_paper(tab)
   add_by_size(tab, "13.5", "9.5")
   expect saved_copies(tab).size == 51
 }

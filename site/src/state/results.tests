@@ -1,13 +1,16 @@
-import test_tabs { BrowserTab, css, open_tab, wait }
+import test_tabs { css, open_tab, wait }
+import ../helpers/acting { reshape, sketch }
+import ../helpers/opening { open_project, open_with, project_of }
+import ../helpers/reading { headline, shown }
+import ../helpers/saves { log_for_hall, logged_copies, saved_book, saved_text }
 import ../rules/catalog { rectangle }
 import ../rules/pictures { open_floor }
-import ../visitor {
-  headline, open_project, open_with, project_of, reshape, saved_text, shown, sketch,
-}
 
 with test_tabs
 
 const bed_sized = "#### ####"
+
+pub fn puzzle_name(room: Room, plan: Plan) -> Text { Puzzle(room, plan).name }
 
 test "a count is called the maximum when the area proves it" {
   tab = open_with(bed_sized, open_floor(9, 4))
@@ -34,35 +37,9 @@ test "a floor that's too small is told apart from one that's too narrow" {
   expect headline(open_with(bed_sized, open_floor(8, 1))) == "No bedroom has fit so far"
 }
 
-pub fn saved_book(tab: BrowserTab) -> Logbook { json.decode<Logbook>(saved_text(tab, "packings")) }
-
-pub fn puzzle_name(room: Room, plan: Plan) -> Text { Puzzle(room, plan).name }
-
-// The copies that are saved for the outline that the hall has in this project.
-pub fn logged_copies(tab: BrowserTab, project: Project) -> List<Placement> {
-  saved_book(tab).look_up(puzzle_name(project.bedroom.room(), project.places[0].plan)).copies
-}
-
-pub const filler = Entry { puzzle: "filler", copies: List.filled(20_000, Placement(0, 0, :left)) }
-
-// It stands for a long run of edits, whose outlines have all been left since. It's the latest
-// entry, so the next write drops every other that it's allowed to.
-pub fn fill_logbook(tab: BrowserTab) {
-  book = Logbook { entries: saved_book(tab).entries + [filler] }
-  tab.store(:unsent, "packings", json.encode(book))
-}
-
-// Writes over the hall's entry, as if these copies were the best that had been found. A page that
-// heard of a worse packing would put its own back.
-fn log(tab: BrowserTab, copies: [Placement], is_heard: Bool = false) {
-  var book = saved_book(tab)
-  book.entries[0] = Entry { puzzle: book.entries[0].puzzle, copies, rounds: 2 }
-  tab.store(:unsent, "packings", json.encode(book), is_heard: is_heard)
-}
-
 test "what trying harder gains is kept, through a reload and in another tab" {
   tab = open_with("### ### ###", open_floor(8, 8))
-  log(tab, [Placement(2, 2, :upright)])
+  log_for_hall(tab, [Placement(2, 2, :upright)])
   tab.reload()
   expect headline(tab) == "At least 1 bedroom fits"
 
@@ -78,7 +55,7 @@ test "what trying harder gains is kept, through a reload and in another tab" {
 
 test "a gain outlasts another tab's save of the logbook as it was before" {
   tab = open_with("### ### ###", open_floor(8, 8))
-  log(tab, [Placement(2, 2, :upright)])
+  log_for_hall(tab, [Placement(2, 2, :upright)])
   tab.reload()
   before = saved_text(tab, "packings")
   tab.click("Try harder")
@@ -93,11 +70,11 @@ const in_corners = [(0, 0), (5, 0), (0, 5), (5, 5)].map(((x, y)) => Placement(x,
 
 test "a better packing from another tab is taken up, and not written over" {
   tab = open_with("### ### ###", open_floor(8, 8))
-  log(tab, [])
+  log_for_hall(tab, [])
   tab.reload()
   expect headline(tab) == "No bedroom has fit so far"
 
-  log(tab, in_corners, is_heard: true)
+  log_for_hall(tab, in_corners, is_heard: true)
   tab.click("Try harder")
   expect headline(tab) == "At least 4 bedrooms fit"
   expect saved_book(tab).entries[0].copies == in_corners
@@ -107,11 +84,11 @@ test "a tab that missed a better packing doesn't write over it by reshaping a pl
   var project = project_of("### ### ###", open_floor(8, 8))
   project.add("Closet", :custom, rectangle(4, 4))
   tab = open_project(project)
-  log(tab, [Placement(2, 2, :upright)])
+  log_for_hall(tab, [Placement(2, 2, :upright)])
   tab.reload()
   expect shown(tab, "tbody b") == "1 | 1"
 
-  log(tab, in_corners)
+  log_for_hall(tab, in_corners)
   tab.click("Show Closet")
   reshape(tab, :add, (0, 0), (7, 7))
   expect logged_copies(tab, project) == in_corners
@@ -122,7 +99,7 @@ test "a packing outlasts new furniture, and comes back with its outline" {
   tab = open_with("### ### ###", open_floor(5, 5))
 
   // No search would leave its copy in the middle of the floor.
-  log(tab, [Placement(1, 1, :upright)])
+  log_for_hall(tab, [Placement(1, 1, :upright)])
   tab.reload()
   sketch(tab, (1, 1), (5, 5))
   expect headline(tab) == "Exactly 1 bedroom fits"
@@ -134,7 +111,9 @@ test "a packing outlasts new furniture, and comes back with its outline" {
 
 test "saved copies that overlap or stick out are neither drawn nor counted" {
   tab = open_with(bed_sized, open_floor(5, 2))
-  log(tab, [Placement(0, 0, :upright), Placement(1, 0, :upright), Placement(4, 0, :upright)])
+  log_for_hall(tab, [
+    Placement(0, 0, :upright), Placement(1, 0, :upright), Placement(4, 0, :upright),
+  ])
   tab.reload()
   expect headline(tab) == "Exactly 1 bedroom fits"
   expect tab.count(css(".copy")) == 1

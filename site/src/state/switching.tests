@@ -1,16 +1,14 @@
 // Switching between half-meter and one-foot squares.
 import test_tabs { BrowserTab, css, open_tab, role }
+import ../helpers/acting { reshape, resketch }
+import ../helpers/opening { open_gym_of_46, open_hall_of_51, open_project, open_with, project_of }
+import ../helpers/reading { count, headline, shown, sketched_squares }
+import ../helpers/saves { fill_logbook, saved_book, saved_copies, saved_project }
 import ../rules/bedroom { Bedroom }
 import ../rules/catalog { rectangle }
 import ../rules/grid { Block }
 import ../rules/pictures { open_floor }
 import ../rules/project { Project }
-import ../visitor {
-  drawn_squares, headline, open_project, open_with, project_of, reshape, resketch, saved_project,
-  shown,
-}
-import ./reshaping { count, open_gym_of_46, open_hall_of_51, saved_copies }
-import ./results { fill_logbook, saved_book }
 
 with test_tabs
 
@@ -54,7 +52,7 @@ test "going to feet and back leaves the bedroom on its spot, and the gym its bes
   tab.click(to_feet)
   expect count(tab) > 0
   tab.click(to_half_meters)
-  expect drawn_squares(tab, ".sketch .carpet") == Bedroom.example().squares
+  expect sketched_squares(tab) == Bedroom.example().squares
   expect count(tab) >= 46 and measures(tab) == "31 m | 19 m | 2,196 squares"
   expect saved_project(tab) == Project.example()
 }

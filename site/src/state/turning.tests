@@ -1,6 +1,18 @@
 // Turning the bedroom on its paper.
 import json
-import test_tabs { BrowserTab, css, open_blank_tab, open_tab, role }
+import test_tabs { BrowserTab, css, open_tab, role }
+import ../helpers/acting {
+  add_by_size, add_from_catalog, drag_by_keys, leave_paper, reshape, resketch, save_example,
+  try_harder, type_size,
+}
+import ../helpers/opening {
+  logbook_of_51, open_gym_of_46, open_hall_of_51, open_out_of_earshot, open_project, open_with,
+  project_of_51,
+}
+import ../helpers/reading { count, drawn_copies, headline, shown, sketched_squares }
+import ../helpers/saves {
+  fill_logbook, pass_on_saves, saved_book, saved_copies, saved_project, saved_text,
+}
 import ../rules/bedroom { Bedroom }
 import ../rules/catalog { rectangle }
 import ../rules/grid { Block, Square }
@@ -8,25 +20,15 @@ import ../rules/logbook { Entry, Logbook }
 import ../rules/pictures { open_floor }
 import ../rules/placement { Placement }
 import ../rules/project { Project }
-import ../visitor {
-  add_by_size, open_out_of_earshot, pass_on_saves, drag_by_keys, project_of, reshape, drawn_squares,
-  headline, open_project, open_with, resketch, saved_project, saved_text, shown, type_size,
-}
-import ./reshaping {
-  count, drawn_copies, logbook_of_51, open_gym_of_46, open_hall_of_51, saved_copies, try_harder,
-}
-import ./results { fill_logbook, saved_book }
 
 with test_tabs
 
 // The example bedroom, with a hall in place of the places that take a while to pack.
-fn open_example() -> BrowserTab {
+fn open_example_with_hall() -> BrowserTab {
   var project = Project { bedroom: Bedroom.example() }
   project.add("Hall", :custom, rectangle(7, 7))
   open_project(project)
 }
-
-fn carpet(tab: BrowserTab) -> List<Square> { drawn_squares(tab, ".sketch .carpet") }
 
 fn drawn_at(tab: BrowserTab, item: Str) -> Text? {
   tab.attribute(css(".sketchpad [data-item={item}]"), "transform")
@@ -40,7 +42,7 @@ test "the example turns with its furniture, is saved, and is back after three mo
   tab.click("Turn it")
   for _ in 0..2 {
     expect shown(tab, ".size span") == "43 squares, 0.5 m a side"
-    expect carpet(tab) == Block(4, 2, 7, 4).squares() + Block(4, 6, 5, 3).squares()
+    expect sketched_squares(tab) == Block(4, 2, 7, 4).squares() + Block(4, 6, 5, 3).squares()
 
     // The pillow is at the bed's own origin, which is now the room's top right corner.
     expect drawn_at(tab, "bed") == "translate(11 2) rotate(90)"
@@ -53,22 +55,22 @@ test "the example turns with its furniture, is saved, and is back after three mo
 }
 
 test "the corner moves only as far as the paper requires, and each turn is one step for Undo" {
-  tab = open_example()
+  tab = open_example_with_hall()
   type_size(tab, "6", "2.5")
-  expect carpet(tab) == Block(2, 2, 12, 5).squares()
+  expect sketched_squares(tab) == Block(2, 2, 12, 5).squares()
   tab.click("Turn it")
-  expect carpet(tab) == Block(2, 0, 5, 12).squares()
+  expect sketched_squares(tab) == Block(2, 0, 5, 12).squares()
   expect shown(tab, ".sketch .dimension") == "2.5 m | 6 m"
   tab.click("Turn it")
-  expect carpet(tab) == Block(2, 0, 12, 5).squares()
+  expect sketched_squares(tab) == Block(2, 0, 12, 5).squares()
   for _ in 0..2 { tab.click("Undo") }
-  expect carpet(tab) == Block(2, 2, 12, 5).squares()
+  expect sketched_squares(tab) == Block(2, 2, 12, 5).squares()
   tab.click("Redo")
-  expect carpet(tab) == Block(2, 0, 5, 12).squares()
+  expect sketched_squares(tab) == Block(2, 0, 5, 12).squares()
 }
 
 test "a sketch that's too long is refused in the units on show, which adds no step" {
-  tab = open_example()
+  tab = open_example_with_hall()
   type_size(tab, "6.5", "3")
   before = saved_project(tab)
   expect refusal(tab) == ""
@@ -84,12 +86,12 @@ test "a sketch that's too long is refused in the units on show, which adds no st
 }
 
 test "on one-foot squares it may be 20 ft long" {
-  tab = open_example()
+  tab = open_example_with_hall()
   tab.click("One-foot squares")
   type_size(tab, "20", "8", unit: "ft")
-  expect carpet(tab) == Block(3, 3, 20, 8).squares()
+  expect sketched_squares(tab) == Block(3, 3, 20, 8).squares()
   tab.click("Turn it")
-  expect carpet(tab) == Block(3, 0, 8, 20).squares()
+  expect sketched_squares(tab) == Block(3, 0, 8, 20).squares()
   expect shown(tab, ".sketch .dimension, .size span") == "8 ft | 20 ft | 160 squares, 1 ft a side"
 
   type_size(tab, "21", "8", unit: "ft")
@@ -99,12 +101,13 @@ test "on one-foot squares it may be 20 ft long" {
 }
 
 test "a sketch in pieces turns as one, and empty paper can't be turned" {
-  tab = open_example()
+  tab = open_example_with_hall()
   resketch(tab, "Add floor", (0, 0), (0, 0))
-  tab.focus("Turn it")
+  leave_paper(tab)
   tab.click("Turn it")
   expect headline(tab) == "Your bedroom is in pieces"
-  expect carpet(tab) == [Square(8, 0)] + Block(0, 4, 7, 4).squares() + Block(0, 8, 5, 3).squares()
+  expect sketched_squares(tab)
+    == [Square(8, 0)] + Block(0, 4, 7, 4).squares() + Block(0, 8, 5, 3).squares()
   tab.click("Clear")
   expect tab.is_disabled("Turn it")
 }
@@ -112,7 +115,7 @@ test "a sketch in pieces turns as one, and empty paper can't be turned" {
 test "a sketch that's too small turns too, and its furniture goes on waiting" {
   tab = open_with("### #..", open_floor(7, 4))
   for step in ["Bed", "Turn it"] { tab.click(step) }
-  expect carpet(tab) == [Square(1, 1), Square(2, 1), Square(2, 2), Square(2, 3)]
+  expect sketched_squares(tab) == [Square(1, 1), Square(2, 1), Square(2, 2), Square(2, 3)]
   expect headline(tab) == "Sketch your bedroom first"
   expect shown(tab, ".waiting") == "Waiting for floor: Bed"
 }
@@ -126,7 +129,7 @@ test "a turn that changes nothing adds no step, but one that only moves the furn
 }
 
 test "a guess stays, a place goes on waiting for one, and the places don't turn" {
-  tab = open_example()
+  tab = open_example_with_hall()
   tab.click("One-foot squares")
   type_size(tab, "10", "12", unit: "ft")
   add_by_size(tab, "30", "24", unit: "ft")
@@ -166,9 +169,7 @@ test "a turn leaves every answer as it was, and Undo brings along what's gained 
 test "the gym's best packing stays where it stood through each turn, and a reload" {
   set_time_limit(120s)
   tab = open_gym_of_46()
-
-  // The example isn't saved until something in it changes.
-  tab.click("Cat")
+  save_example(tab)
   before = as_sets(saved_copies(tab))
   for _ in 0..3 {
     tab.click("Turn it")
@@ -190,19 +191,16 @@ test "the copies are drawn on the same squares after a turn, though the logbook 
 test "turns while the bedroom is in pieces cost no copies, though the hall is extended" {
   tab = open_hall_of_51()
   resketch(tab, "Add floor", (0, 0), (0, 0))
-  tab.focus("Turn it")
+  leave_paper(tab)
   for _ in 0..each(1..4) { tab.click("Turn it") }
   reshape(tab, :add, (26, 0), (27, 0))
-  stray = carpet(tab).first_where(it => not it.neighbors().any(next => carpet(tab).has(next)))
+  stray = sketched_squares(tab)
+      .first_where(it => not it.neighbors().any(next => sketched_squares(tab).has(next)))
     else panic("it's in pieces")
   resketch(tab, "Cut away", (stray.x, stray.y), (stray.x, stray.y))
 
   // No time has passed, so no search has run.
   expect tab.is_visible("Exactly 51 bedrooms fit")
-}
-
-fn add_gym(tab: BrowserTab) {
-  for step in ["Add a place", "Add School gym", "Just show me"] { tab.click(step) }
 }
 
 test "a removed gym gets its best packing back, whichever way up the bedroom is by then" {
@@ -211,7 +209,7 @@ test "a removed gym gets its best packing back, whichever way up the bedroom is 
   answer = shown(tab, ".answer")
   tab.click("Remove School gym")
   for _ in 0..each(1..4) { tab.click("Turn it") }
-  add_gym(tab)
+  add_from_catalog(tab, "School gym")
   expect shown(tab, ".answer") == answer
 }
 
@@ -230,7 +228,7 @@ test "the gym's best packing comes back, however the bedroom came to be the othe
   match Detour.all[each(0..4)] {
     :wider_bedroom => {
       resketch(tab, "Add floor", (8, 3), (8, 3))
-      tab.focus("Turn it")
+      leave_paper(tab)
       tab.click("Turn it")
       tab.reload()
       resketch(tab, "Cut away", (9, 6), (9, 6))
@@ -264,15 +262,12 @@ test "a mirror image is a different room, and is packed afresh" {
 }
 
 test "a packing that an earlier build saved comes back, whichever way up it left the bedroom" {
-  var project = project_of("##### ####. #....", open_floor(27, 19))
+  var project = project_of_51()
   for _ in 0..each(0..4) {
     project = project.with_bedroom_turned() else panic("it's short enough")
   }
 
-  tab = open_blank_tab()
-  tab.store(:local, "project", json.encode(project))
-  tab.store(:local, "packings", logbook_of_51)
-  tab.visit("/")
+  tab = open_project(project, logbook_of_51)
   expect headline(tab) == "Exactly 51 bedrooms fit" and saved_copies(tab).size == 51
 }
 
@@ -291,13 +286,13 @@ test "a turn in a tab that hasn't heard of a gain doesn't lower it" {
   set_time_limit(120s)
   tab = open_tab("/")
   expect count(tab) == 44
-  tab.click("Cat")
+  save_example(tab)
   busy = open_out_of_earshot(tab)
   expect try_harder(tab) == 46
 
   busy.click("Turn it")
   pass_on_saves(busy, tab, is_project_first: each(false, true))
-  expect count(tab) == 46 and carpet(tab) == carpet(busy)
+  expect count(tab) == 46 and sketched_squares(tab) == sketched_squares(busy)
   tab.reload()
   expect count(tab) == 46
 }
@@ -306,7 +301,7 @@ test "a gain that another tab saves just after a turn is taken up, though that t
   set_time_limit(120s)
   tab = open_tab("/")
   expect count(tab) == 44
-  tab.click("Cat")
+  save_example(tab)
   late = open_out_of_earshot(tab)
   tab.click("Turn it")
   expect try_harder(late) == 46

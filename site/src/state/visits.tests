@@ -3,7 +3,15 @@
 // A search would soon make up a loss on floors this small. So the logbook is read straight after
 // each step, before any search has run.
 import json
-import test_tabs { BrowserTab, css, open_blank_tab, open_tab, role, wait }
+import test_tabs { BrowserTab, css, open_tab, role, wait }
+import ../helpers/acting {
+  add_by_size, leave_paper, reshape, resketch, sketch, try_harder, type_size,
+}
+import ../helpers/opening { open_out_of_earshot, open_project, project_of }
+import ../helpers/reading { numbers_in }
+import ../helpers/saves {
+  fill_logbook, filler, pass_on_saves, saved_book, saved_project, saved_text,
+}
 import ../rules/building { Work }
 import ../rules/catalog { rectangle }
 import ../rules/grid { Block, Grid, Square }
@@ -14,11 +22,7 @@ import ../rules/placement { Placement }
 import ../rules/plan { Plan }
 import ../rules/project { Place }
 import ../rules/room { Room }
-import ../visitor {
-  numbers_in, open_out_of_earshot, pass_on_saves, project_of, reshape, resketch, saved_project,
-  saved_text, type_size,
-}
-import ./results { fill_logbook, filler, puzzle_name, saved_book }
+import ./results { puzzle_name }
 
 with test_tabs
 
@@ -90,10 +94,7 @@ fn Visit.new() -> Visit {
     rounds: 2,
   })
 
-  tab = open_blank_tab()
-  tab.store(:local, "project", json.encode(project))
-  tab.store(:local, "packings", json.encode(Logbook { entries }))
-  tab.visit("/")
+  tab = open_project(project, json.encode(Logbook { entries }))
   var visit = Visit { tabs: [tab], last_whole: project.bedroom.squares }
   visit.pause(:wait_it_out)
   visit
@@ -119,17 +120,12 @@ fn Visit.take_step(edit self, step: Step) {
     }
     :remove(position) => if choose(tab, position) is some(name) { tab.click("Remove {name}") }
     :add_place => {
-      tab.click("Add a place")
-      tab.type("Length (m)", "5")
-      tab.type("Width (m)", "3.5")
-      tab.click("Add")
+      add_by_size(tab, "5", "3.5")
       if tab.is_visible("Just show me") { tab.click("Just show me") }
     }
     :sketch(sketch) => {
       resketch(tab, sketch.tool, sketch.from, sketch.to)
-
-      // A click that took the focus from the paper would need Chromium, which is slow.
-      tab.focus(sketch.tool)
+      leave_paper(tab)
     }
     :type_size(is_wide) => type_size(tab, if is_wide { "2" } else { "1.5" }, "1.5")
     :turn => if tab.is_enabled("Turn it") { tab.click("Turn it") }
@@ -438,7 +434,7 @@ fn Visit.cut_where(edit self, is_wanted: fn(Int) -> Bool) {
   square = squares.last_where(it => is_wanted(it.neighbors().count(next => squares.has(next))))
     else panic("the sketch has such a square")
   resketch(tab, "Cut away", (square.x, square.y), (square.x, square.y))
-  tab.focus("Cut away")
+  leave_paper(tab)
   @check()
 }
 
@@ -468,6 +464,7 @@ test "no change in a tab that hasn't heard of a gain costs a place that gain" {
     [:switch_squares],
   )
 
+  // Both tabs start from a project that the page has saved itself.
   var visit = Visit()
   visit.take_step(:furnish)
   visit.pause(:reload)

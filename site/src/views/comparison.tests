@@ -1,7 +1,8 @@
 import test_tabs { css }
+import ../helpers/opening { open_project, project_of }
+import ../helpers/reading { headline }
 import ../rules/catalog { rectangle }
 import ../rules/pictures { open_floor }
-import ../visitor { headline, open_project, project_of }
 
 with test_tabs
 

@@ -1,7 +1,9 @@
 // Reads the picture of any bedroom, floor and packing back, square by square and wall by wall.
 import json
 import random { Rng }
-import test_tabs { BrowserTab, css, open_blank_tab, wait }
+import test_tabs { BrowserTab, css }
+import ../helpers/opening { open_project }
+import ../helpers/reading { Side, drawn_squares, drawn_walls, numbers_in, squares_of_copy }
 import ../rules/bedroom { Bedroom, least_squares, paper_of }
 import ../rules/floor { Floor }
 import ../rules/grid { Block, Grid, Square }
@@ -11,7 +13,6 @@ import ../rules/placement { Placement, Turn }
 import ../rules/plan { Plan }
 import ../rules/project { Project }
 import ../state/results { puzzle_name }
-import ../visitor { Side, drawn_squares, drawn_walls, numbers_in, squares_of_copy }
 
 with test_tabs
 
@@ -59,13 +60,7 @@ fn open_packed(bedroom: Bedroom, floor: Floor, copies: [Placement]) -> BrowserTa
   var project = Project { bedroom }
   project.add("Hall", :custom, Plan(floor))
   entry = Entry { puzzle: puzzle_name(bedroom.room(), Plan(floor)), copies, rounds: 2 }
-
-  tab = open_blank_tab()
-  tab.store(:local, "project", json.encode(project))
-  tab.store(:local, "packings", json.encode(Logbook { entries: [entry] }))
-  tab.visit("/")
-  wait(1s)
-  tab
+  open_project(project, json.encode(Logbook { entries: [entry] }))
 }
 
 fn in_order(squares: [Square]) -> List<Square> { squares.sorted_by(it => (it.y, it.x)) }

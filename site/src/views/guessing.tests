@@ -1,17 +1,17 @@
 import test_tabs { BrowserTab, css, open_tab, role }
+import ../helpers/acting { add_by_size, reshape, sketch }
+import ../helpers/opening { open_project, open_small_hall, project_of }
+import ../helpers/reading { Side, drawn_squares, drawn_walls, headline, shown }
+import ../helpers/saves { saved_project }
 import ../rules/building { Work }
 import ../rules/grid { Square }
-import ../rules/pictures { floor_of, open_floor }
-import ../visitor {
-  Side, drawn_squares, drawn_walls, headline, open_project, open_with, project_of, reshape,
-  saved_project, shown, sketch,
-}
+import ../rules/pictures { floor_of }
 
 with test_tabs
 
 // The court is 48 squares by 22, which is 12 bedrooms by 11.
 fn add_tennis_court() -> BrowserTab {
-  tab = open_with("#### ####", open_floor(8, 2))
+  tab = open_small_hall()
   tab.click("Add a place")
   tab.click("Add Tennis court")
   tab
@@ -55,10 +55,7 @@ test "a waiting guess doesn't take the focus from someone who's sketching" {
 // It's 20 m by 10 m, which is 40 squares by 20.
 fn add_hall() -> BrowserTab {
   tab = open_tab("/")
-  tab.click("Add a place")
-  tab.type("Length (m)", "20")
-  tab.type("Width (m)", "10")
-  tab.click("Add")
+  add_by_size(tab, "20", "10")
   tab
 }
 

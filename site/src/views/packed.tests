@@ -1,6 +1,7 @@
 import test_tabs { css, wait }
+import ../helpers/opening { open_with }
+import ../helpers/reading { drawn_squares, headline, squares_of_copy }
 import ../rules/pictures { floor_of, open_floor }
-import ../visitor { drawn_squares, headline, open_with, squares_of_copy }
 
 with test_tabs
 

@@ -1,16 +1,17 @@
 import test_tabs { BrowserTab, css, role }
+import ../helpers/acting { add_by_size }
+import ../helpers/opening { open_project, open_small_hall, open_with, project_of }
+import ../helpers/reading { shown }
+import ../helpers/saves { saved_project }
 import ../rules/catalog { rectangle }
 import ../rules/pictures { open_floor }
-import ../visitor { add_by_size, open_project, open_with, project_of, saved_project, shown }
 
 with test_tabs
 
 const examples = `Write a size like 3.5 m, 350 cm, 12 ft, 144 in, 11' 6" or just 6.`
 
-fn open_hall() -> BrowserTab { open_with("#### ####", open_floor(8, 2)) }
-
 test "a place from the catalog has its real size, and a second one gets a number" {
-  tab = open_hall()
+  tab = open_small_hall()
   for _ in 0..2 {
     tab.click("Add a place")
     tab.click("Add Olympic pool")
@@ -21,7 +22,7 @@ test "a place from the catalog has its real size, and a second one gets a number
 }
 
 test "a size in feet goes to the nearest square" {
-  tab = open_hall()
+  tab = open_small_hall()
   tab.click("Feet")
   tab.click("Add a place")
   tab.type("Name", " Barn ")
@@ -32,7 +33,7 @@ test "a size in feet goes to the nearest square" {
 }
 
 test "a size that's missing or out of range is refused" {
-  tab = open_hall()
+  tab = open_small_hall()
   add_by_size(tab, "10", each("", "0", "-4", "120.5", "99999999999999999999999"))
   expect tab.texts(role(:alert))
     == ["Give a length and a width, each from 0.5 m to 120 m. {examples}"]
@@ -69,7 +70,7 @@ test "a size can have its own units, and its field says if it's drawn as somethi
 }
 
 test "so it does on half-meter squares, in the units on show" {
-  tab = open_hall()
+  tab = open_small_hall()
   expect note_and_squares(tab, "7,5", "m") == ("", 15)
   expect note_and_squares(tab, "3.25", "m") == ("Drawn as 3.5 m", 7)
   expect note_and_squares(tab, "12 ft", "m") == ("Drawn as 3.5 m", 7)
@@ -93,7 +94,7 @@ test "a refusal keeps what was typed, and changes nothing" {
 }
 
 test "the last place can be removed, and brought back" {
-  tab = open_hall()
+  tab = open_small_hall()
   tab.click("Remove Hall")
   expect shown(tab, "#stage .empty").starts_with("Add an apartment")
   tab.click("Undo")

@@ -1,6 +1,9 @@
 // Pressing twice. The second press goes to the same point of the screen, whatever is there by then.
-import json
 import test_tabs { BrowserTab, css, open_blank_tab, wait }
+import ../helpers/acting { add_by_size }
+import ../helpers/opening { load_work, project_of }
+import ../helpers/reading { headline, shown }
+import ../helpers/saves { saved_project }
 import ../rules/bedroom { Bedroom }
 import ../rules/building { Work }
 import ../rules/catalog { rectangle }
@@ -8,7 +11,6 @@ import ../rules/grid { Block, Square }
 import ../rules/pictures { floor_of, open_floor }
 import ../rules/project { Project }
 import ../rules/stroke { Stroke }
-import ../visitor { add_by_size, headline, project_of, saved_project, shown }
 
 with test_tabs
 
@@ -26,10 +28,8 @@ data Point { x: F64, y: F64 }
 fn Device.open(self, project: Project = Project.example(), browser: Str = "tab") -> BrowserTab {
   tab = open_blank_tab(browser: browser)
   if @is_touched { tab.add_touch_screen() }
-  tab.store(:local, "project", json.encode(project))
   tab.resize(@width, @height)
-  tab.visit("/")
-  wait(1s)
+  load_work(tab, project)
   tab
 }
 
@@ -126,6 +126,7 @@ fn Device.ready_for(self, control: Control, browser: Str) -> BrowserTab {
     for field in ["Length (m)", "Width (m)"] { tab.type(field, "2") }
   }
 
+  // This scrolls it into view, so that it can be pressed by its position.
   tab.focus(control.target)
   tab
 }

@@ -1,13 +1,15 @@
 import json
 import test_tabs { BrowserTab, css, open_tab, role }
+import ../helpers/acting { drag_by_keys }
+import ../helpers/opening { open_project, open_small_hall, project_of }
+import ../helpers/reading { headline, shown }
 import ../rules/catalog { rectangle }
 import ../rules/pictures { open_floor }
-import ../visitor { drag_by_keys, headline, open_project, open_with, project_of, shown }
 
 with test_tabs
 
-fn open_hall() -> BrowserTab {
-  tab = open_with("#### ####", open_floor(8, 2))
+fn open_reshape_paper() -> BrowserTab {
+  tab = open_small_hall()
   tab.click("Reshape")
   tab
 }
@@ -22,7 +24,7 @@ fn drag(tab: BrowserTab, from: (Int, Int), to: (Int, Int)) {
 }
 
 test "an extension is packed too, in a window of any shape" {
-  tab = open_hall()
+  tab = open_reshape_paper()
   tab.resize(1500, each(600, 1200))
   drag(tab, (11, 1), (8, 0))
   expect headline(tab) == "Exactly 3 bedrooms fit"
@@ -30,7 +32,7 @@ test "an extension is packed too, in a window of any shape" {
 }
 
 test "a new wall is drawn, and keeps a bedroom out" {
-  tab = open_hall()
+  tab = open_reshape_paper()
   tab.click("Wall off")
   drag(tab, (0, 0), (2, 1))
   tab.click("Pack")
@@ -39,7 +41,7 @@ test "a new wall is drawn, and keeps a bedroom out" {
 }
 
 test "a place with no floor left still adds up" {
-  tab = open_hall()
+  tab = open_reshape_paper()
   tab.click("Demolish")
   drag(tab, (-1, -1), (9, 3))
   tab.click("Pack")
@@ -51,7 +53,7 @@ test "a place with no floor left still adds up" {
 }
 
 test "a tool can be clicked straight after the keys were used on the paper" {
-  tab = open_hall()
+  tab = open_reshape_paper()
   tab.press_in("Outline of Hall", "left")
   tab.point_at("Wall off", 20.0, 13.0)
   tab.pointer_down()

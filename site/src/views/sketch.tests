@@ -1,6 +1,8 @@
 import test_tabs { BrowserTab, css, open_tab }
+import ../helpers/acting { point_at_square, sketch }
+import ../helpers/opening { open_with }
+import ../helpers/reading { headline, shown }
 import ../rules/pictures { open_floor }
-import ../visitor { headline, open_with, point_at_square, shown, sketch }
 
 with test_tabs
 

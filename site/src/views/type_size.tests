@@ -1,24 +1,23 @@
 import test_tabs { BrowserTab, css, open_tab, role }
+import ../helpers/acting { add_by_size, add_from_catalog, type_size }
+import ../helpers/opening { open_project, open_with, project_of }
+import ../helpers/reading { headline, shown, sketched_squares }
+import ../helpers/saves { saved_copies, saved_project }
 import ../rules/bedroom { Bedroom }
 import ../rules/grid { Block, Grid }
 import ../rules/pictures { open_floor }
 import ../rules/project { Project }
 import ../rules/units { units_of }
-import ../state/reshaping { saved_copies }
-import ../visitor {
-  add_by_size, drawn_squares, headline, open_project, open_with, project_of, saved_project, shown,
-  type_size,
-}
 
 with test_tabs
 
-fn carpet(tab: BrowserTab) -> Text? { tab.attribute(css(".sketch .carpet"), "d") }
+fn carpet_path(tab: BrowserTab) -> Text? { tab.attribute(css(".sketch .carpet"), "d") }
 
 // The example bedroom, without the places that take a while to pack.
-fn open_example() -> BrowserTab { open_project(Project { bedroom: Bedroom.example() }) }
+fn open_example_alone() -> BrowserTab { open_project(Project { bedroom: Bedroom.example() }) }
 
 fn open_ten_by_twelve() -> BrowserTab {
-  tab = open_example()
+  tab = open_example_alone()
   tab.click("One-foot squares")
   type_size(tab, "10", "12", unit: "ft")
   tab
@@ -51,7 +50,7 @@ test "it fits a court of 94 by 50 ft 39 times, and a tennis court has its real s
   tab.click("Melt")
   expect headline(tab) == "Melted, it holds 39.1 bedrooms"
 
-  for step in ["Add a place", "Add Tennis court", "Just show me"] { tab.click(step) }
+  add_from_catalog(tab, "Tennis court")
   expect shown(tab, ".picture .dimension, .term:last-child b") == "78 ft | 36 ft | 2,808 squares"
 }
 
@@ -76,7 +75,7 @@ test "half-meter squares round them both, and only Undo brings back the feet and
 }
 
 test "a rectangle that's too small or too large is refused, with the limits" {
-  tab = open_example()
+  tab = open_example_alone()
   tab.click("One-foot squares")
   before = saved_project(tab)
   for (length, width) in [("24", "10"), ("10", "21"), ("3", "7"), ("10", "abc")] {
@@ -97,36 +96,36 @@ test "the largest rectangle fills the paper, and the smallest is whole" {
   tab = open_with("### ### ###", open_floor(7, 1))
   tab.click("One-foot squares")
   type_size(tab, "23", "20", unit: "ft")
-  expect carpet(tab) == "M0 0h23v20h-23z"
+  expect carpet_path(tab) == "M0 0h23v20h-23z"
   type_size(tab, "2", "11", unit: "ft")
-  expect carpet(tab) == "M0 0h2v11h-2z" and headline(tab) == "Exactly 1 bedroom fits"
+  expect carpet_path(tab) == "M0 0h2v11h-2z" and headline(tab) == "Exactly 1 bedroom fits"
 }
 
 test "the corner stays unless the paper is too short, and each size is one step for Undo" {
-  tab = open_example()
+  tab = open_example_alone()
   type_size(tab, "3.5", "4.5")
-  expect carpet(tab) == "M4 2h7v9h-7z"
+  expect carpet_path(tab) == "M4 2h7v9h-7z"
   expect saved_project(tab).bedroom.furniture == Bedroom.example().furniture
   type_size(tab, "6", "4.5")
-  expect carpet(tab) == "M2 2h12v9h-12z"
+  expect carpet_path(tab) == "M2 2h12v9h-12z"
 
   // The same size again is no step.
   type_size(tab, "6", "4.5")
   tab.click("Undo")
-  expect carpet(tab) == "M4 2h7v9h-7z"
+  expect carpet_path(tab) == "M4 2h7v9h-7z"
   tab.click("Undo")
   expect saved_project(tab).bedroom == Bedroom.example() and tab.is_disabled("Undo")
 }
 
 test "on empty paper it's centered, and the furniture comes back" {
-  tab = open_example()
+  tab = open_example_alone()
   tab.click("Clear")
   tab.click("Type its size")
   tab.type("Length (m)", "10'")
   tab.type("Width (m)", "4")
   expect tab.texts(css("#note-length")) == ["Drawn as 3 m"]
   tab.press("enter")
-  expect drawn_squares(tab, ".sketch .carpet") == Block(4, 2, 6, 8).squares()
+  expect sketched_squares(tab) == Block(4, 2, 6, 8).squares()
   expect tab.count(css(".sketchpad [data-item]")) == 7 and tab.is_focused("Type its size")
 }
 
