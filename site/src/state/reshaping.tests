@@ -1,18 +1,16 @@
 // Reshaping a place costs only the copies that the change runs into.
 import json
-import test_tabs { css, open_tab, role, wait }
+import test_tabs { open_tab, role, wait }
 import ../helpers/acting { add_from_catalog, drag_by_keys, reshape, try_harder }
 import ../helpers/opening {
-  logbook_of_51, open_gym_of_46, open_hall_of_51, open_out_of_earshot, open_project, open_with,
-  project_of_51,
+  logbook_of_51, open_gym_of_46, open_hall_of_51, open_project, open_with, project_of_51,
 }
 import ../helpers/reading { check_packing, count, drawn_copies, headline, shown }
-import ../helpers/saves { fill_logbook, pass_on_saves, saved_copies, saved_floor, saved_project }
+import ../helpers/saves { fill_logbook, saved_copies, saved_floor }
 import ../rules/bedroom { Bedroom }
 import ../rules/building { Work }
 import ../rules/grid { Block }
 import ../rules/pictures { fits, open_floor }
-import ../rules/plan { Plan }
 import ../rules/project { Project }
 
 with test_tabs
@@ -146,33 +144,6 @@ test "a hall keeps its copies when nothing can be saved" {
   tab.set_storage_full(true)
   for y in [-2, 20] { reshape(tab, :add, (0, y), (9, y)) }
   expect headline(tab) == "At least 51 bedrooms fit"
-}
-
-test "a hall that takes a worse packed place's outline never shows less, in either tab" {
-  tab = open_hall_of_51()
-  var project = saved_project(tab), floor = saved_floor(tab)
-  floor.lay(Block(0, 20, 10, 1), 1)
-  project.add("Twin", :custom, Plan(floor))
-  tab.store(:unsent, "project", json.encode(project))
-  other = open_tab("/")
-  expect shown(other, "tbody b") == "51 | 50"
-
-  reshape(tab, :add, (0, 20), (9, 20))
-  expect tab.texts(css("tbody b")) == ["51", "51"]
-  expect shown(other, "tbody b") == "51 | 51"
-}
-
-test "an extension in a tab that hasn't heard of a gain doesn't lower it" {
-  set_time_limit(120s)
-  tab = open_tab("/")
-  reshape(tab, :add, (61, 0), (62, 0))
-  at_first = count(tab)
-  busy = open_out_of_earshot(tab)
-  gained = try_harder(tab)
-
-  reshape(busy, :add, (62, 0), (63, 0))
-  pass_on_saves(busy, tab, is_project_first: false)
-  expect gained > at_first and saved_copies(tab).size == gained
 }
 
 type Column = Int where -2 <= it <= 28

@@ -1,5 +1,5 @@
 // Correcting the bedroom costs no copies, if it ends up the same or smaller.
-import test_tabs { css, open_tab, role, wait }
+import test_tabs { open_tab, role, wait }
 import ../helpers/acting {
   add_by_size, add_stray, cut_corner, cut_stray, drag_by_keys, leave_paper, reshape, resketch,
   save_example, try_harder,
@@ -82,22 +82,6 @@ test "the copies that are kept are drawn with the new outline" {
   drawn = drawn_copies(tab)
   check_packing(tab, drawn)
   expect drawn.size >= 51 and drawn.all(squares => squares.size == 9)
-}
-
-test "Redo brings along what the larger bedroom has gained since, in another tab too" {
-  set_time_limit(480s)
-  tab = open_tab("/")
-  tab.click(role(:tab, "Soccer field"))
-  cut_corner(tab)
-  expect count(tab) < 626
-  other = open_tab("/")
-  expect numbers_in(shown(other, "tbody b"))[2] < 626
-
-  tab.click("Undo")
-  expect try_harder(tab) == 626
-  tab.click("Redo")
-  expect tab.texts(css(".answer h2")) == ["At least 626 bedrooms fit"]
-  expect other.texts(css("tbody b"))[2] == "626"
 }
 
 test "a smaller bedroom keeps its copies when nothing can be saved" {

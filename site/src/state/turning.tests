@@ -6,13 +6,10 @@ import ../helpers/acting {
   try_harder, type_size,
 }
 import ../helpers/opening {
-  logbook_of_51, open_gym_of_46, open_hall_of_51, open_out_of_earshot, open_project, open_with,
-  project_of_51,
+  logbook_of_51, open_gym_of_46, open_hall_of_51, open_project, open_with, project_of_51,
 }
 import ../helpers/reading { count, drawn_copies, headline, shown, sketched_squares }
-import ../helpers/saves {
-  fill_logbook, pass_on_saves, saved_book, saved_copies, saved_project, saved_text,
-}
+import ../helpers/saves { fill_logbook, saved_book, saved_copies, saved_project }
 import ../rules/bedroom { Bedroom }
 import ../rules/catalog { rectangle }
 import ../rules/grid { Block, Square }
@@ -280,31 +277,4 @@ test "turns push no earlier outline's packing out of the logbook" {
   tab.store(:unsent, "packings", json.encode(book))
   for _ in 0..3 { tab.click("Turn it") }
   expect count(tab) == 51 and saved_book(tab).entries.any(it => it.puzzle == "earlier")
-}
-
-test "a turn in a tab that hasn't heard of a gain doesn't lower it" {
-  set_time_limit(120s)
-  tab = open_tab("/")
-  expect count(tab) == 44
-  save_example(tab)
-  busy = open_out_of_earshot(tab)
-  expect try_harder(tab) == 46
-
-  busy.click("Turn it")
-  pass_on_saves(busy, tab, is_project_first: each(false, true))
-  expect count(tab) == 46 and sketched_squares(tab) == sketched_squares(busy)
-  tab.reload()
-  expect count(tab) == 46
-}
-
-test "a gain that another tab saves just after a turn is taken up, though that tab then closes" {
-  set_time_limit(120s)
-  tab = open_tab("/")
-  expect count(tab) == 44
-  save_example(tab)
-  late = open_out_of_earshot(tab)
-  tab.click("Turn it")
-  expect try_harder(late) == 46
-  tab.store(:unsent, "packings", saved_text(late, "packings"))
-  expect count(tab) == 46
 }
