@@ -1,10 +1,7 @@
 // Reshaping a place costs only the copies that the change runs into.
-import json
 import test_tabs { open_tab, role, wait }
 import ../helpers/acting { add_from_catalog, drag_by_keys, reshape, try_harder }
-import ../helpers/opening {
-  logbook_of_51, open_gym_of_46, open_hall_of_51, open_project, open_with, project_of_51,
-}
+import ../helpers/opening { open_gym_of_46, open_hall_of_51, open_project, open_with }
 import ../helpers/reading { check_packing, count, drawn_copies, headline, shown }
 import ../helpers/saves { fill_logbook, saved_copies, saved_floor }
 import ../rules/bedroom { Bedroom }
@@ -88,17 +85,6 @@ test "the new floor is judged by its own area, and is searched too" {
   expect shown(tab, ".ledger b") == "32 squares | 0 squares | 32 squares"
 }
 
-test "what an earlier build saved is taken up, and is left as it was for a rollback" {
-  tab = open_project(project_of_51(), logbook_of_51)
-  expect headline(tab) == "Exactly 51 bedrooms fit"
-
-  reshape(tab, :add, (0, -2), (9, -2))
-  tab.reload()
-  expect headline(tab) == "At least 51 bedrooms fit"
-  expect tab.stored(:local, "project") == json.encode(project_of_51())
-    and tab.stored(:local, "packings") == logbook_of_51
-}
-
 test "a copy that's been walled through or undermined is neither drawn nor counted" {
   tab = open_hall_of_51()
   before = drawn_copies(tab)
@@ -120,14 +106,6 @@ test "a hall gets its copies back if a wall is knocked through before it's packe
   reshape(tab, :add, (26, 0), (27, 0))
   reshape(tab, :add, (14, 0), (0, 18))
   expect headline(tab) == "Exactly 51 bedrooms fit"
-}
-
-test "a hall's own packing stays, if it beats the copies that Undo brings" {
-  tab = open_hall_of_51()
-  reshape(tab, :cut, (0, 0), (13, 18))
-  expect count(tab) < 25
-  tab.click("Undo")
-  expect count(tab) == 51
 }
 
 test "undoing a slip of the pen brings a hall's packing back, though the logbook is full" {

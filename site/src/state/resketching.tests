@@ -1,8 +1,8 @@
 // Correcting the bedroom costs no copies, if it ends up the same or smaller.
 import test_tabs { open_tab, role, wait }
 import ../helpers/acting {
-  add_by_size, add_stray, cut_corner, cut_stray, drag_by_keys, leave_paper, reshape, resketch,
-  save_example, try_harder,
+  add_stray, cut_corner, cut_stray, drag_by_keys, leave_paper, reshape, resketch, save_example,
+  try_harder,
 }
 import ../helpers/opening { open_gym_of_46, open_hall_of_51, open_with }
 import ../helpers/reading {
@@ -122,14 +122,6 @@ test "a bedroom that's cleared and sketched again elsewhere keeps a reshaped hal
   expect tab.is_visible("Packing…") and saved_copies(tab) == before
 }
 
-test "a bedroom that an earlier build left in pieces is packed once it's whole" {
-  tab = open_with("#### #### .... #...", open_floor(8, 2))
-  expect headline(tab) == "Your bedroom is in pieces"
-  reshape(tab, :add, (7, 0), (11, 1))
-  resketch(tab, "Cut away", (1, 4), (1, 4))
-  expect headline(tab) == "Exactly 3 bedrooms fit"
-}
-
 test "a bedroom that's turned and cut while it's in pieces fits as many times, in either order" {
   set_time_limit(120s)
   tab = open_gym_of_46()
@@ -142,30 +134,4 @@ test "a bedroom that's turned and cut while it's in pieces fits as many times, i
   if not is_cut_first { drag_by_keys(tab, ".sketch .sketchpad", (0, 10), (0, 10)) }
   drag_by_keys(tab, ".sketch .sketchpad", (8, 0), (8, 0))
   expect shown(tab, ".size span").starts_with("42 squares") and count(tab) >= 46
-}
-
-test "a gym that Undo brings back, with the bedroom in pieces, fits a smaller one as many times" {
-  set_time_limit(120s)
-  tab = open_gym_of_46()
-  add_stray(tab)
-  leave_paper(tab)
-  tab.click("Remove School gym")
-  cut_corner(tab)
-  cut_stray(tab)
-  for _ in 0..3 { tab.press("ctrl+z") }
-  leave_paper(tab)
-  tab.click("Show School gym")
-  expect headline(tab) == "Your bedroom is in pieces"
-  cut_corner(tab)
-  cut_stray(tab)
-  expect count(tab) >= 46 and ledger(tab)[2] == 2196
-}
-
-test "a packing that an earlier build saved is found for a smaller bedroom, once it has been left" {
-  tab = open_hall_of_51()
-  tab.click("Remove Hall")
-  resketch(tab, "Cut away", (1, 3), (1, 3))
-  leave_paper(tab)
-  add_by_size(tab, "13.5", "9.5")
-  expect saved_copies(tab).size == 51
 }

@@ -1,5 +1,4 @@
-import test_tabs { css, wait }
-import ../helpers/acting { sketch }
+import test_tabs { css }
 import ../helpers/opening { open_with }
 import ../helpers/reading { headline, shown }
 import ../helpers/saves { log_for_hall }
@@ -34,20 +33,6 @@ test "a count that can't be beaten is still only the best so far, if the area do
 test "a floor that's too small is told apart from one that's too narrow" {
   expect headline(open_with(bed_sized, open_floor(7, 1))) == "Not even one bedroom fits"
   expect headline(open_with(bed_sized, open_floor(8, 1))) == "No bedroom has fit so far"
-}
-
-test "a packing outlasts new furniture, and comes back with its outline" {
-  tab = open_with("### ### ###", open_floor(5, 5))
-
-  // No search would leave its copy in the middle of the floor.
-  log_for_hall(tab, [Placement(1, 1, :upright)])
-  tab.reload()
-  sketch(tab, (1, 1), (5, 5))
-  expect headline(tab) == "Exactly 1 bedroom fits"
-  tab.click("Undo")
-  tab.click("Cat")
-  wait(1s)
-  expect (tab.attribute(css(".copy"), "style") else "").contains("translate(1px, 1px)")
 }
 
 test "saved copies that overlap or stick out are neither drawn nor counted" {

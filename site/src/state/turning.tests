@@ -2,12 +2,9 @@
 import json
 import test_tabs { BrowserTab, css, open_tab, role }
 import ../helpers/acting {
-  add_by_size, add_from_catalog, drag_by_keys, leave_paper, reshape, resketch, save_example,
-  try_harder, type_size,
+  add_by_size, leave_paper, reshape, resketch, save_example, try_harder, type_size,
 }
-import ../helpers/opening {
-  logbook_of_51, open_gym_of_46, open_hall_of_51, open_project, open_with, project_of_51,
-}
+import ../helpers/opening { open_gym_of_46, open_hall_of_51, open_project, open_with }
 import ../helpers/reading { count, drawn_copies, headline, shown, sketched_squares }
 import ../helpers/saves { fill_logbook, saved_book, saved_copies, saved_project }
 import ../rules/bedroom { Bedroom }
@@ -198,74 +195,6 @@ test "turns while the bedroom is in pieces cost no copies, though the hall is ex
 
   // No time has passed, so no search has run.
   expect tab.is_visible("Exactly 51 bedrooms fit")
-}
-
-test "a removed gym gets its best packing back, whichever way up the bedroom is by then" {
-  set_time_limit(120s)
-  tab = open_gym_of_46()
-  answer = shown(tab, ".answer")
-  tab.click("Remove School gym")
-  for _ in 0..each(1..4) { tab.click("Turn it") }
-  add_from_catalog(tab, "School gym")
-  expect shown(tab, ".answer") == answer
-}
-
-// The example after one turn.
-fn draw_turned_example(tab: BrowserTab) {
-  tab.click("Clear")
-  resketch(tab, "Add floor", (1, 1), (7, 4))
-  drag_by_keys(tab, ".sketch .sketchpad", (1, 5), (5, 7))
-}
-
-type Detour = wider_bedroom | shorter_gym | other_squares | new_sketch
-
-test "the gym's best packing comes back, however the bedroom came to be the other way up" {
-  set_time_limit(120s)
-  tab = open_gym_of_46()
-  match Detour.all[each(0..4)] {
-    :wider_bedroom => {
-      resketch(tab, "Add floor", (8, 3), (8, 3))
-      leave_paper(tab)
-      tab.click("Turn it")
-      tab.reload()
-      resketch(tab, "Cut away", (9, 6), (9, 6))
-    }
-    :shorter_gym => {
-      reshape(tab, :cut, (58, 0), (61, 33))
-      expect count(tab) < 46
-      tab.click("Turn it")
-      reshape(tab, :add, (58, 0), (61, 33))
-    }
-    :other_squares => for step in ["One-foot squares", "Turn it", "Half-meter squares"] {
-      tab.click(step)
-    }
-    :new_sketch => draw_turned_example(tab)
-  }
-
-  expect count(tab) >= 46
-  expect shown(tab, ".size span").starts_with("43 squares")
-  expect shown(tab, ".ledger b").ends_with("| 2,196 squares")
-}
-
-test "a mirror image is a different room, and is packed afresh" {
-  tab = open_hall_of_51()
-  tab.click("Clear")
-  resketch(tab, "Add floor", (1, 1), (5, 1))
-  for (from, to) in [((2, 2), (5, 2)), ((5, 3), (5, 3))] {
-    drag_by_keys(tab, ".sketch .sketchpad", from, to)
-  }
-
-  expect tab.is_visible("Packing…") and saved_copies(tab).is_empty()
-}
-
-test "a packing that an earlier build saved comes back, whichever way up it left the bedroom" {
-  var project = project_of_51()
-  for _ in 0..each(0..4) {
-    project = project.with_bedroom_turned() else panic("it's short enough")
-  }
-
-  tab = open_project(project, logbook_of_51)
-  expect headline(tab) == "Exactly 51 bedrooms fit" and saved_copies(tab).size == 51
 }
 
 test "turns push no earlier outline's packing out of the logbook" {

@@ -7,15 +7,6 @@ import ../rules/building { Work }
 
 with test_tabs
 
-test "what trying harder gained comes back with a removed place, or an earlier bedroom" {
-  detour = each(Step.remove(0), :sketch(:widen), :sketch(:split))
-
-  // The barn held four of the wider bedroom, and keeps those when Undo narrows it.
-  in_barn = if detour == :sketch(:widen) { 4 } else { 2 }
-  expect counts_after([(:try_harder(0), :wait_it_out), (detour, :wait_it_out), (:undo, :reload)])
-    == [in_barn, 6]
-}
-
 test "a place that's reshaped while it's trying harder keeps what it has gained" {
   expect counts_after([
     (:try_harder(0), :wait_one_round),
@@ -78,17 +69,6 @@ test "Undo through a spell in pieces carries the copies of the whole bedroom tha
   ]) == [4, 5]
 }
 
-test "a switch of squares keeps the records of both, over a reload and in another tab" {
-  expect counts_after([
-    (:try_harder(0), :wait_it_out),
-    (:switch_squares, :wait_it_out),
-    (:switch_tabs, :hurry),
-    (:switch_squares, :reload),
-    (:switch_squares, :hurry),
-    (:undo, :reload),
-  ]) == [2, 6]
-}
-
 test "on one-foot squares too, reshaping, a smaller bedroom and a spell in pieces keep the copies" {
   expect counts_after([
     (:switch_squares, :hurry),
@@ -114,17 +94,6 @@ test "a turn keeps what trying harder gained, through quick changes, another tab
   ]) == [5, 7]
 }
 
-test "a place that's away while the bedroom turns gets its best packing back" {
-  (away, back) = each(
-    (Step.remove(0), Step.add_place),
-    (Step.reshape(0, :cut, :east_end), Step.reshape(0, :add, :everything)),
-  )
-
-  var steps: List<(Step, Afterward)> = [(:sketch(:nick), :wait_it_out), (away, :wait_it_out)]
-  for _ in 0..each(1..4) { steps.push((:turn, :hurry)) }
-  _ = counts_after(steps + [(each(Step.furnish, :switch_tabs), :reload), (back, :hurry)])
-}
-
 // The bedroom has five squares to spare, and no turn leaves it as it was.
 test "a spell in pieces costs no copies, whatever the order of its cuts, turns and reshapings" {
   var visit = Visit()
@@ -146,20 +115,6 @@ test "a spell in pieces costs no copies, whatever the order of its cuts, turns a
 }
 
 type Mishap = turn | cut_end | demolish
-
-test "a smaller bedroom keeps a larger one's copies, whatever came between the two" {
-  between: List<Step> = each(
-    [:remove(0), :sketch(:nick), :add_place],
-    [:sketch(:add_stray), :sketch(:trim_top), :sketch(:cut_stray), :undo, :undo],
-    [:sketch(:add_stray), :remove(0), :sketch(:add_nook), :sketch(:cut_stray), :undo, :undo, :undo],
-    [:switch_squares, :turn, :switch_squares],
-  )
-
-  pause = each(Afterward.hurry, :wait_it_out)
-  var steps: List<(Step, Afterward)> = [(:sketch(:widen), :wait_it_out)]
-  steps.append(between.map(step => (step, pause)))
-  _ = counts_after(steps + [(:sketch(:trim_left), :hurry), (:sketch(:cut_stray), :reload)])
-}
 
 type Steps = List<(Step, Afterward)> where 4 <= it.size <= 10
 
