@@ -90,3 +90,8 @@ pub fn numbers_in(text: Str) -> List<Int> {
   spaced = text.bytes.map(byte => if byte.is_digit() or byte == '-' { byte } else { ' ' })
   spaced.utf8_lossy().words().list().filter_map(word => word.to_int())
 }
+
+// For comparing copies whose squares may be listed in another order.
+pub fn as_sets(copies: [List<Square>]) -> List<Set<Square>> {
+  copies.map(squares => Set.of(squares))
+}

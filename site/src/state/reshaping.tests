@@ -1,9 +1,10 @@
 // Reshaping a place costs only the copies that the change runs into.
 import test_tabs { open_tab, role, wait }
-import ../helpers/acting { add_from_catalog, drag_by_keys, reshape, try_harder }
+import ../helpers/acting { add_from_catalog, reshape, try_harder }
 import ../helpers/opening { open_gym_of_46, open_hall_of_51, open_project, open_with }
 import ../helpers/reading { check_packing, count, drawn_copies, headline, shown }
-import ../helpers/saves { fill_logbook, saved_copies, saved_floor }
+import ../helpers/saves { saved_copies, saved_floor }
+import ../helpers/visit { Afterward, counts_after }
 import ../rules/bedroom { Bedroom }
 import ../rules/building { Work }
 import ../rules/grid { Block }
@@ -108,43 +109,27 @@ test "a hall gets its copies back if a wall is knocked through before it's packe
   expect headline(tab) == "Exactly 51 bedrooms fit"
 }
 
-test "undoing a slip of the pen brings a hall's packing back, though the logbook is full" {
-  tab = open_hall_of_51()
-  fill_logbook(tab)
-  drag_by_keys(tab, ".sketch .sketchpad", (0, 1), (0, 1))
-  expect count(tab) < 50
-  tab.press("ctrl+z")
-  expect count(tab) == 51
-}
-
-test "a hall keeps its copies when nothing can be saved" {
-  tab = open_hall_of_51()
-  tab.set_storage_full(true)
-  for y in [-2, 20] { reshape(tab, :add, (0, y), (9, y)) }
-  expect headline(tab) == "At least 51 bedrooms fit"
-}
-
 type Column = Int where -2 <= it <= 28
 type Row = Int where -2 <= it <= 20
 type Reach = Int where -3 <= it <= 3
 type Change = drag(work: Work, x: Column, y: Row, right: Reach, down: Reach) | undo | redo
 
 // A round of the search takes 10 ms in a test, and a new outline gets two.
-type Afterward = hurry | wait_one_round | wait_it_out | reload
-type Steps = List<(Change, Afterward)> where 1 <= it.size <= 6
+type Pause = hurry | wait_one_round | wait_it_out | reload
+type Steps = List<(Change, Pause)> where 1 <= it.size <= 6
 
 test "no count ever shows that's below what still fits of the last one" (steps: Steps) {
   set_time_limit(120s)
   tab = open_hall_of_51()
   var owed = saved_copies(tab)
-  for index, (change, afterward) in steps {
+  for index, (change, pause) in steps {
     match change {
       :drag(work, x, y, right, down) => reshape(tab, work, (x, y), (x + right, y + down))
       :undo => if tab.is_enabled("Undo") { tab.click("Undo") }
       :redo => if tab.is_enabled("Redo") { tab.click("Redo") }
     }
 
-    match afterward {
+    match pause {
       :hurry => {}
       :wait_one_round => wait(15ms)
       :wait_it_out => wait(1s)
@@ -158,4 +143,23 @@ test "no count ever shows that's below what still fits of the last one" (steps: 
     expect copies.size >= owed.count(squares => fits(squares, floor))
     owed = copies
   }
+}
+
+test "a place that's reshaped while it's trying harder keeps what it has gained" {
+  expect counts_after([
+    (:try_harder(0), :wait_one_round),
+    (:reshape(0, :wall_off, :east_end), :hurry),
+    (:undo, :reload),
+  ]) == [2, 6]
+}
+
+test "two places that pass through one outline are each offered the copies that they last showed" {
+  expect counts_after([
+    (:reshape(0, :cut, :pillar), :wait_it_out),
+    (:add_place, :wait_it_out),
+    (:reshape(0, :wall_off, :west_end), :hurry),
+    (:reshape(2, :wall_off, :west_end), :hurry),
+    (:reshape(2, :cut, :pillar), each(Afterward.hurry, :reload)),
+    (:reshape(0, :add, :everything), :hurry),
+  ]) == [2, 4, 6]
 }

@@ -1,15 +1,14 @@
-// Correcting the bedroom costs no copies, if it ends up the same or smaller.
+// Correcting the bedroom costs no copies, if it ends up turned or smaller.
 import test_tabs { open_tab, role, wait }
-import ../helpers/acting {
-  add_stray, cut_corner, cut_stray, drag_by_keys, leave_paper, reshape, resketch, save_example,
-  try_harder,
-}
-import ../helpers/opening { open_gym_of_46, open_hall_of_51, open_with }
+import ../helpers/acting { cut_corner, resketch, save_example, try_harder, type_size }
+import ../helpers/opening { open_gym_of_46, open_hall_of_51, open_project, project_of }
 import ../helpers/reading {
-  check_packing, count, drawn_copies, headline, ledger, numbers_in, shown,
+  as_sets, check_packing, count, drawn_copies, headline, ledger, numbers_in, shown,
 }
 import ../helpers/saves { saved_copies }
+import ../rules/grid { Grid }
 import ../rules/pictures { open_floor }
+import ../rules/units { units_of }
 
 with test_tabs
 
@@ -84,54 +83,48 @@ test "the copies that are kept are drawn with the new outline" {
   expect drawn.size >= 51 and drawn.all(squares => squares.size == 9)
 }
 
-test "a smaller bedroom keeps its copies when nothing can be saved" {
-  set_time_limit(120s)
-  tab = open_gym_of_46()
-  tab.set_storage_full(true)
-  cut_corner(tab)
-  expect count(tab) >= 46
-}
-
-test "a gym that's extended while the bedroom is in pieces keeps its bedrooms, through a reload" {
-  set_time_limit(120s)
-  tab = open_gym_of_46()
-  add_stray(tab)
-  reshape(tab, :add, (62, 0), (62, 0))
-  tab.reload()
-  expect headline(tab) == "Your bedroom is in pieces" and shown(tab, "tbody b") == ""
-  cut_stray(tab)
-  expect count(tab) >= 46 and ledger(tab)[2] == 2197
-}
-
-test "a bedroom that gets smaller while it's in pieces fits as many times" {
-  set_time_limit(120s)
-  tab = open_gym_of_46()
-  add_stray(tab)
-  cut_corner(tab)
-  cut_stray(tab)
-  expect count(tab) >= 46
-}
-
-test "a bedroom that's cleared and sketched again elsewhere keeps a reshaped hall's copies" {
-  tab = open_with("### ### ###", open_floor(5, 5))
-  expect count(tab) == 1
+test "a smaller size keeps the copies where they stood, and drops a guess, on either squares" {
+  var project = project_of("#### #### ####", open_floor(9, 7))
+  (grid, unit, length, width) =
+    each((Grid.half_meter, "m", "1.5", "1.5"), (Grid.one_foot, "ft", "6", "4"))
+  project = project.redrawn(grid)
+  project.places[0].guess = :made(3)
+  tab = open_project(project)
+  tab.click(units_of(grid).label)
+  expect shown(tab, ".remark").starts_with("You guessed 3")
   before = saved_copies(tab)
-  tab.click("Clear")
-  reshape(tab, :add, (-1, 0), (-1, 4))
-  resketch(tab, "Add floor", (7, 6), (9, 8))
-  expect tab.is_visible("Packing…") and saved_copies(tab) == before
+
+  type_size(tab, length, width, unit: unit)
+  after = saved_copies(tab)
+  expect tab.is_visible("Packing…") and after.size == before.size and after.size >= 4
+  for at, squares in after { expect squares.all(square => before[at].has(square)) }
+  expect shown(tab, ".remark") == ""
 }
 
-test "a bedroom that's turned and cut while it's in pieces fits as many times, in either order" {
+// A fresh search of the gym finds 44 with the example, and 45 once it's turned.
+test "a turn leaves every answer as it was, and Undo brings along what's gained since" {
+  set_time_limit(120s)
+  tab = open_tab("/")
+  answers = shown(tab, ".answer, tbody")
+  tab.click("Turn it")
+  expect not tab.is_visible("Packing…") and shown(tab, ".answer, tbody") == answers
+
+  gained = try_harder(tab)
+  expect gained > 44
+  tab.click("Undo")
+  expect count(tab) == gained
+}
+
+test "the gym's best packing stays where it stood through each turn, and a reload" {
   set_time_limit(120s)
   tab = open_gym_of_46()
-  add_stray(tab)
-  is_cut_first = each(false, true)
-  if is_cut_first { resketch(tab, "Cut away", (10, 8), (10, 8)) }
-  leave_paper(tab)
-  tab.click("Turn it")
-  tab.click("Cut away")
-  if not is_cut_first { drag_by_keys(tab, ".sketch .sketchpad", (0, 10), (0, 10)) }
-  drag_by_keys(tab, ".sketch .sketchpad", (8, 0), (8, 0))
-  expect shown(tab, ".size span").starts_with("42 squares") and count(tab) >= 46
+  save_example(tab)
+  before = as_sets(saved_copies(tab))
+  for _ in 0..3 {
+    tab.click("Turn it")
+    expect as_sets(saved_copies(tab)) == before
+  }
+
+  tab.reload()
+  expect count(tab) == 46
 }

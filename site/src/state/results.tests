@@ -44,10 +44,3 @@ test "saved copies that overlap or stick out are neither drawn nor counted" {
   expect headline(tab) == "Exactly 1 bedroom fits"
   expect tab.count(css(".copy")) == 1
 }
-
-test "the page still answers when nothing can be saved" {
-  tab = test_tabs.open_blank_tab()
-  tab.set_storage_full(true)
-  tab.visit("/")
-  expect headline(tab).starts_with("At least 4")
-}

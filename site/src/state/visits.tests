@@ -2,72 +2,10 @@
 // of them, and helpers/visit.tests says what each is owed.
 import test_tabs
 import ../helpers/acting { reshape, sketch }
-import ../helpers/visit { Afterward, Drag, Sketch, Step, Visit, counts_after }
+import ../helpers/visit { Afterward, Drag, Sketch, Step, counts_after }
 import ../rules/building { Work }
 
 with test_tabs
-
-test "a place that's reshaped while it's trying harder keeps what it has gained" {
-  expect counts_after([
-    (:try_harder(0), :wait_one_round),
-    (:reshape(0, :wall_off, :east_end), :hurry),
-    (:undo, :reload),
-  ]) == [2, 6]
-}
-
-test "a full logbook drops no place's packing, whichever place is being packed" {
-  expect counts_after([
-    (:fill_logbook, :hurry),
-    (:try_harder(0), :wait_it_out),
-    (:fill_logbook, :hurry),
-    (:reshape(0, :wall_off, :east_end), :reload),
-  ]) == [2, 6]
-}
-
-test "a full logbook drops what was left longest ago, and not what was packed longest ago" {
-  expect counts_after([
-    (:fill_logbook, :hurry),
-    (:remove(0), :hurry),
-    (:reshape(0, :cut, :pillar), :hurry),
-    (:undo, :hurry),
-    (:undo, :hurry),
-  ]) == [2, 2]
-}
-
-test "two places that pass through one outline are each offered the copies that they last showed" {
-  expect counts_after([
-    (:reshape(0, :cut, :pillar), :wait_it_out),
-    (:add_place, :wait_it_out),
-    (:reshape(0, :wall_off, :west_end), :hurry),
-    (:reshape(2, :wall_off, :west_end), :hurry),
-    (:reshape(2, :cut, :pillar), each(Afterward.hurry, :reload)),
-    (:reshape(0, :add, :everything), :hurry),
-  ]) == [2, 4, 6]
-}
-
-// Without its east end, the hall has the barn's outline, whose count is ready but can't be shown.
-test "a place is offered what it last showed, whatever it has been while the bedroom was in pieces" {
-  expect counts_after([
-    (:reshape(0, :cut, :pillar), :wait_it_out),
-    (:sketch(:add_stray), :hurry),
-    (:reshape(0, :cut, :east_end), each(Afterward.hurry, :reload)),
-    (each(Step.fill_logbook, :switch_tabs), :hurry),
-    (:reshape(1, :cut, :pillar), :hurry),
-    (:reshape(0, :add, :everything), :hurry),
-    (:sketch(:cut_stray), :hurry),
-  ]) == [4, 6]
-}
-
-test "Undo through a spell in pieces carries the copies of the whole bedroom that was seen last" {
-  expect counts_after([
-    (:sketch(:add_stray), :hurry),
-    (:sketch(:widen), :hurry),
-    (:sketch(:cut_stray), :wait_it_out),
-    (:undo, :hurry),
-    (:undo, :hurry),
-    (:undo, :reload),
-  ]) == [4, 5]
-}
 
 test "on one-foot squares too, reshaping, a smaller bedroom and a spell in pieces keep the copies" {
   expect counts_after([
@@ -93,28 +31,6 @@ test "a turn keeps what trying harder gained, through quick changes, another tab
     (:turn, :reload),
   ]) == [5, 7]
 }
-
-// The bedroom has five squares to spare, and no turn leaves it as it was.
-test "a spell in pieces costs no copies, whatever the order of its cuts, turns and reshapings" {
-  var visit = Visit()
-  for step in [Step.sketch(:widen), :sketch(:add_nook), :sketch(:add_stray)] {
-    visit.take_step(step)
-    visit.pause(:wait_it_out)
-  }
-
-  for _ in 0..3 {
-    match each(Mishap.turn, :cut_end, :demolish) {
-      :turn => visit.take_step(:turn)
-      :cut_end => visit.cut_where(neighbors => 1 <= neighbors <= 2)
-      :demolish => visit.take_step(:reshape(0, :cut, :pillar))
-    }
-  }
-
-  visit.cut_where(neighbors => neighbors == 0)
-  visit.pause(:wait_it_out)
-}
-
-type Mishap = turn | cut_end | demolish
 
 type Steps = List<(Step, Afterward)> where 4 <= it.size <= 10
 

@@ -1,13 +1,12 @@
 import test_tabs { BrowserTab, css, open_tab, role }
 import ../helpers/acting { add_by_size, add_from_catalog, type_size }
-import ../helpers/opening { open_project, open_with, project_of }
+import ../helpers/opening { open_project, open_with }
 import ../helpers/reading { headline, shown, sketched_squares }
-import ../helpers/saves { saved_copies, saved_project }
+import ../helpers/saves { saved_project }
 import ../rules/bedroom { Bedroom }
-import ../rules/grid { Block, Grid }
+import ../rules/grid { Block }
 import ../rules/pictures { open_floor }
 import ../rules/project { Project }
-import ../rules/units { units_of }
 
 with test_tabs
 
@@ -127,22 +126,4 @@ test "on empty paper it's centered, and the furniture comes back" {
   tab.press("enter")
   expect sketched_squares(tab) == Block(4, 2, 6, 8).squares()
   expect tab.count(css(".sketchpad [data-item]")) == 7 and tab.is_focused("Type its size")
-}
-
-test "a smaller size keeps the copies where they stood, and drops a guess, on either squares" {
-  var project = project_of("#### #### ####", open_floor(9, 7))
-  (grid, unit, length, width) =
-    each((Grid.half_meter, "m", "1.5", "1.5"), (Grid.one_foot, "ft", "6", "4"))
-  project = project.redrawn(grid)
-  project.places[0].guess = :made(3)
-  tab = open_project(project)
-  tab.click(units_of(grid).label)
-  expect shown(tab, ".remark").starts_with("You guessed 3")
-  before = saved_copies(tab)
-
-  type_size(tab, length, width, unit: unit)
-  after = saved_copies(tab)
-  expect tab.is_visible("Packing…") and after.size == before.size and after.size >= 4
-  for at, squares in after { expect squares.all(square => before[at].has(square)) }
-  expect shown(tab, ".remark") == ""
 }

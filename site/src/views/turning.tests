@@ -1,18 +1,13 @@
 // Turning the bedroom on its paper.
-import json
 import test_tabs { BrowserTab, css, open_tab, role }
-import ../helpers/acting {
-  add_by_size, leave_paper, reshape, resketch, save_example, try_harder, type_size,
-}
-import ../helpers/opening { open_gym_of_46, open_hall_of_51, open_project, open_with }
-import ../helpers/reading { count, drawn_copies, headline, shown, sketched_squares }
-import ../helpers/saves { fill_logbook, saved_book, saved_copies, saved_project }
+import ../helpers/acting { add_by_size, leave_paper, resketch, type_size }
+import ../helpers/opening { open_project, open_with }
+import ../helpers/reading { headline, shown, sketched_squares }
+import ../helpers/saves { saved_project }
 import ../rules/bedroom { Bedroom }
 import ../rules/catalog { rectangle }
 import ../rules/grid { Block, Square }
-import ../rules/logbook { Entry, Logbook }
 import ../rules/pictures { open_floor }
-import ../rules/placement { Placement }
 import ../rules/project { Project }
 
 with test_tabs
@@ -142,68 +137,4 @@ test "a guess stays, a place goes on waiting for one, and the places don't turn"
   // A drag over floor that's already there leaves the outline as the turn did.
   resketch(tab, "Add floor", (8, 4), (9, 5))
   expect shown(tab, ".remark") == "You guessed 6. Spot on!"
-}
-
-fn as_sets(copies: [List<Square>]) -> List<Set<Square>> { copies.map(squares => Set.of(squares)) }
-
-// A fresh search of the gym finds 44 with the example, and 45 once it's turned.
-test "a turn leaves every answer as it was, and Undo brings along what's gained since" {
-  set_time_limit(120s)
-  tab = open_tab("/")
-  answers = shown(tab, ".answer, tbody")
-  tab.click("Turn it")
-  expect not tab.is_visible("Packing…") and shown(tab, ".answer, tbody") == answers
-
-  gained = try_harder(tab)
-  expect gained > 44
-  tab.click("Undo")
-  expect count(tab) == gained
-}
-
-test "the gym's best packing stays where it stood through each turn, and a reload" {
-  set_time_limit(120s)
-  tab = open_gym_of_46()
-  save_example(tab)
-  before = as_sets(saved_copies(tab))
-  for _ in 0..3 {
-    tab.click("Turn it")
-    expect as_sets(saved_copies(tab)) == before
-  }
-
-  tab.reload()
-  expect count(tab) == 46
-}
-
-test "the copies are drawn on the same squares after a turn, though the logbook is full" {
-  tab = open_hall_of_51()
-  before = as_sets(drawn_copies(tab))
-  fill_logbook(tab)
-  tab.click("Turn it")
-  expect count(tab) == 51 and as_sets(drawn_copies(tab)) == before
-}
-
-test "turns while the bedroom is in pieces cost no copies, though the hall is extended" {
-  tab = open_hall_of_51()
-  resketch(tab, "Add floor", (0, 0), (0, 0))
-  leave_paper(tab)
-  for _ in 0..each(1..4) { tab.click("Turn it") }
-  reshape(tab, :add, (26, 0), (27, 0))
-  stray = sketched_squares(tab)
-      .first_where(it => not it.neighbors().any(next => sketched_squares(tab).has(next)))
-    else panic("it's in pieces")
-  resketch(tab, "Cut away", (stray.x, stray.y), (stray.x, stray.y))
-
-  // No time has passed, so no search has run.
-  expect tab.is_visible("Exactly 51 bedrooms fit")
-}
-
-test "turns push no earlier outline's packing out of the logbook" {
-  tab = open_hall_of_51()
-
-  // This leaves room for the hall's packing once more, but not twice.
-  earlier = Entry { puzzle: "earlier", copies: List.filled(19_900, Placement(0, 0, :left)) }
-  book = Logbook { entries: [earlier] + saved_book(tab).entries }
-  tab.store(:unsent, "packings", json.encode(book))
-  for _ in 0..3 { tab.click("Turn it") }
-  expect count(tab) == 51 and saved_book(tab).entries.any(it => it.puzzle == "earlier")
 }

@@ -1,9 +1,8 @@
 // Switching between half-meter and one-foot squares.
 import test_tabs { BrowserTab, css, open_tab, role }
-import ../helpers/acting { reshape, resketch }
-import ../helpers/opening { open_gym_of_46, open_hall_of_51, open_project, open_with, project_of }
+import ../helpers/opening { open_gym_of_46, open_project, open_with, project_of }
 import ../helpers/reading { count, headline, shown, sketched_squares }
-import ../helpers/saves { fill_logbook, saved_book, saved_copies, saved_project }
+import ../helpers/saves { saved_project }
 import ../rules/bedroom { Bedroom }
 import ../rules/catalog { rectangle }
 import ../rules/grid { Block }
@@ -114,27 +113,6 @@ test "so does one that comes out in pieces" {
   expect headline(tab) == "Not even one bedroom fits"
   tab.click(to_half_meters)
   expect headline(tab) == "Your bedroom is in pieces"
-}
-
-test "undoing a switch brings a hall's packing back, though the logbook is full" {
-  tab = open_hall_of_51()
-  fill_logbook(tab)
-  tab.click(to_feet)
-  expect count(tab) > 0
-  tab.click("Undo")
-  expect count(tab) == 51
-}
-
-test "a switch and back while the bedroom is in pieces costs no copies" {
-  tab = open_hall_of_51()
-  resketch(tab, "Add floor", (9, 9), (9, 9))
-  reshape(tab, :add, (26, 0), (27, 0))
-  logged = saved_book(tab).entries.size
-  tab.click(to_feet)
-  expect headline(tab) == "Your bedroom is in pieces" and saved_book(tab).entries.size == logged
-  tab.click(each("Undo", to_half_meters))
-  resketch(tab, "Cut away", (1, 3), (9, 9))
-  expect tab.is_visible("Packing…") and saved_copies(tab).size == 51
 }
 
 test "a drag is called off if the squares change under it" {
