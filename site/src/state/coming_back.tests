@@ -155,3 +155,16 @@ test "a smaller bedroom keeps a larger one's copies, whatever came between the t
   steps.append(between.map(step => (step, pause)))
   _ = counts_after(steps + [(:sketch(:trim_left), :hurry), (:sketch(:cut_stray), :reload)])
 }
+
+test "a removed gym's packing comes back for a smaller bedroom that's drawn afresh, after a reload" {
+  set_time_limit(120s)
+  tab = open_gym_of_46()
+  for step in ["Remove School gym", "Clear"] { tab.click(step) }
+  for (from, to) in [((0, 0), (3, 1)), ((0, 2), (5, 2)), ((0, 3), (6, 6))] {
+    drag_by_keys(tab, ".sketch .sketchpad", from, to)
+  }
+
+  tab.reload()
+  add_from_catalog(tab, "School gym")
+  expect shown(tab, ".size span").starts_with("42 squares") and count(tab) >= 46
+}

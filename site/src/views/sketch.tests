@@ -1,7 +1,8 @@
 import test_tabs { BrowserTab, css, open_tab }
-import ../helpers/acting { point_at_square, sketch }
+import ../helpers/acting { drag_by_keys, leave_paper, point_at_square, resketch, sketch }
 import ../helpers/opening { open_with }
-import ../helpers/reading { headline, shown }
+import ../helpers/reading { count, headline, ledger, shown, sketched_squares }
+import ../rules/grid { Block }
 import ../rules/pictures { open_floor }
 
 with test_tabs
@@ -110,4 +111,27 @@ test "furniture that doesn't fit waits until it does" {
   tab.click("Bed")
   expect shown(tab, ".waiting") == ""
   expect tab.attribute(css(".sketchpad [data-item]"), "data-item") == "desk"
+}
+
+test "with Shift, an arrow moves ten squares, or as far as the paper's edge" {
+  tab = open_small()
+  tab.click("Clear")
+  for key in ["space", "shift+right", "shift+up", "enter"] { tab.press_in("Bedroom sketch", key) }
+  expect sketched_squares(tab) == Block(7, 0, 7, 7).squares()
+}
+
+test "a sketch that's a square short is too small, and one that's made up by a stray is in pieces" {
+  tab = open_small()
+  for step in ["One-foot squares", "Clear"] { tab.click(step) }
+  drag_by_keys(tab, ".sketch .sketchpad", (1, 1), (7, 3))
+  expect headline(tab) == "Sketch your bedroom first"
+  drag_by_keys(tab, ".sketch .sketchpad", (20, 10), (20, 10))
+  expect headline(tab) == "Your bedroom is in pieces"
+
+  for (tool, square) in [("Cut away", (20, 10)), ("Add floor", (8, 1))] {
+    leave_paper(tab)
+    resketch(tab, tool, square, square)
+  }
+
+  expect area(tab) == "22 ft²" and ledger(tab)[0] == 22 * count(tab) and count(tab) > 0
 }
