@@ -5,7 +5,9 @@ import os
 import sys
 
 sys.dont_write_bytecode = True
-from support.checks import MIDDLE_OF_SQUARE, run, settle, start_with, start_with_twelve_largest
+from support.checks import (
+    MIDDLE_OF_SQUARE, TWELVE_LARGEST, WHOLE_SITE, fill_in_size, rectangle, run, settle, start_with,
+)
 from support.chromium import serve
 
 
@@ -15,18 +17,8 @@ def cut_away(tab, square):
     tab.drag(point, point)
 
 
-def type_size(tab, length, width):
-    tab.click("Type its size")
-    tab.wait_until("document.querySelector('dialog input')")
-    for number, text in enumerate([length, width]):
-        tab.evaluate(f"document.querySelectorAll('dialog input')[{number}].focus()")
-        tab.call("Input.insertText", text=text)
-    tab.click("Draw it")
-
-
 def the_largest_floor_is_packed_drawn_and_saved(tab, site):
-    whole_site = {"block": {"x": -10, "y": -10, "width": 260, "height": 260}, "space": 0}
-    start_with(tab, [(x, y) for y in range(2) for x in range(4)], [whole_site])
+    start_with(tab, rectangle(4, 2), [WHOLE_SITE])
     for is_first_visit in [True, False]:
         tab.visit(site)
         assert settle(tab) == [260 * 260 // 8]
@@ -37,7 +29,7 @@ def the_largest_floor_is_packed_drawn_and_saved(tab, site):
 
 def twelve_of_the_largest_floors_keep_their_copies_of_a_smaller_bedroom(tab, site):
     """They have four times the copies that the logbook keeps for outlines that aren't in use."""
-    start_with_twelve_largest(tab)
+    start_with(tab, rectangle(5, 2), TWELVE_LARGEST)
     tab.visit(site)
     before = settle(tab)
 
@@ -55,15 +47,14 @@ def twelve_of_the_largest_floors_keep_their_copies_of_a_smaller_bedroom(tab, sit
 
 
 def the_largest_floor_is_switched_to_feet_and_packed_with_the_smallest_bedroom(tab, site):
-    whole_site = {"block": {"x": -10, "y": -10, "width": 260, "height": 260}, "space": 0}
-    start_with(tab, [(x, y) for y in range(2) for x in range(4)], [whole_site])
+    start_with(tab, rectangle(4, 2), [WHOLE_SITE])
     tab.visit(site)
     assert settle(tab) == [8450]
 
     # The bedroom comes out as 7 by 3 ft, which is one square short.
     tab.click("One-foot squares")
     tab.wait_until("document.querySelector('.answer h2').textContent.startsWith('Sketch')")
-    type_size(tab, "11'", "24 in")
+    fill_in_size(tab, "Type its size", "11'", "24 in", "Draw it")
     [count] = settle(tab)
     assert 38 * 213 <= count <= 427 * 427 // 22, count
     figures = [f"{n:,} squares" for n in [22 * count, 427 * 427 - 22 * count, 427 * 427]]
@@ -77,8 +68,8 @@ def the_largest_floor_is_switched_to_feet_and_packed_with_the_smallest_bedroom(t
 
 def a_large_hollow_bedroom_is_packed_in_feet(tab, site):
     """It has no tight pattern, and looking for one square by square would take minutes."""
-    ring = [(x, y) for y in range(12) for x in range(14) if not (3 <= x < 11 and 3 <= y < 9)]
-    start_with(tab, ring, [{"block": {"x": 0, "y": 0, "width": 30, "height": 12}, "space": 0}])
+    ring = [(x, y) for x, y in rectangle(14, 12) if not (3 <= x < 11 and 3 <= y < 9)]
+    start_with(tab, ring, [(0, 0, 30, 12)])
     tab.visit(site)
     assert settle(tab) == [2]
     tab.click("One-foot squares")

@@ -4,12 +4,12 @@ import os
 import sys
 
 sys.dont_write_bytecode = True
-from support.checks import run, settle, start_with_twelve_largest
+from support.checks import TWELVE_LARGEST, rectangle, run, settle, start_with
 from support.chromium import serve
 
 
 def twelve_of_the_largest_floors_keep_their_counts_through_a_turn(tab, site):
-    start_with_twelve_largest(tab)
+    start_with(tab, rectangle(5, 2), TWELVE_LARGEST)
     tab.visit(site)
     before = settle(tab)
     tab.click("Turn it")

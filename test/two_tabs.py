@@ -7,7 +7,7 @@ import sys
 import time
 
 sys.dont_write_bytecode = True
-from support.checks import run, settle
+from support.checks import fill_in_size, run, settle
 from support.chromium import serve
 
 WATCH_SOCCER_FIELD = """
@@ -19,23 +19,14 @@ new MutationObserver(() => highestShown = Math.max(highestShown, soccerCount()))
 """
 
 
-def add_place(tab, length, width):
-    tab.click("Add a place")
-    tab.wait_until("document.querySelector('dialog input')")
-    for number, text in [(1, length), (2, width)]:
-        tab.evaluate(f"document.querySelectorAll('dialog input')[{number}].focus()")
-        tab.call("Input.insertText", text=str(text))
-    tab.click("Add")
-    tab.click("Just show me")
-
-
-def a_turn_keeps_the_highest_count_that_either_tab_has_shown(first, site):
+def a_turn_keeps_the_highest_count_that_either_tab_has_shown(first, site, pause):
     tabs = [first, second] = [first, first.open_another()]
     for tab in tabs:
         tab.run_before_each_page(WATCH_SOCCER_FIELD)
     first.visit(site)
     for width in range(112, 121):
-        add_place(first, 120, width)
+        fill_in_size(first, "Add a place", 120, width, "Add")
+        first.click("Just show me")
     settle(first)
     second.visit(site)
     second.click("Show Soccer field")
@@ -58,5 +49,5 @@ def a_turn_keeps_the_highest_count_that_either_tab_has_shown(first, site):
 
 
 with serve(os.environ["SITE"]) as address:
-    for pause in map(float, sys.argv[1:] or ["0.5"]):
-        run(a_turn_keeps_the_highest_count_that_either_tab_has_shown, address)
+    for seconds in sys.argv[1:] or ["0.5"]:
+        run(a_turn_keeps_the_highest_count_that_either_tab_has_shown, address, float(seconds))

@@ -21,6 +21,11 @@ MIDDLE_OF_SQUARE = """(x, y, grid = "#stage .surface") => {
   return [point.x, point.y]
 }"""
 
+WHOLE_SITE = (-10, -10, 260, 260)
+
+# Each of these nearly fills the site.
+TWELVE_LARGEST = [(-10, -10, 260, 249 + n) for n in range(12)]
+
 
 def settle(tab):
     """Waits until every place has its count, and returns those from the smallest floor up."""
@@ -29,21 +34,28 @@ def settle(tab):
     return [int(count.replace(",", "")) for count in tab.texts("tbody b")]
 
 
-def start_with(tab, bedroom, patches):
-    """Saves a project of one place, as a build from before one-foot squares would have."""
-    project = {
-        "bedroom": {"squares": [{"x": x, "y": y} for x, y in bedroom]},
-        "places": [{"id": 1, "name": "Field", "kind": "custom", "plan": {"patches": patches}}],
-    }
-    tab.run_before_each_page(f"localStorage.project ??= {json.dumps(json.dumps(project))}")
+def fill_in_size(tab, opener, length, width, button):
+    """Opens a dialog whose last two fields are a length and a width, and submits it."""
+    tab.click(opener)
+    tab.wait_until("document.querySelector('dialog input')")
+    for position, size in [(-2, length), (-1, width)]:
+        tab.evaluate(f"[...document.querySelectorAll('dialog input')].at({position}).focus()")
+        tab.call("Input.insertText", text=str(size))
+    tab.click(button)
 
 
-def start_with_twelve_largest(tab):
-    """Saves twelve floors that each nearly fill the site, and a bedroom of 2.5 by 1 m."""
-    blocks = [{"x": -10, "y": -10, "width": 260, "height": 249 + n} for n in range(12)]
+def rectangle(width, height):
+    return [(x, y) for y in range(height) for x in range(width)]
+
+
+def start_with(tab, bedroom, floors):
+    """Saves a project, as a build from before one-foot squares would have.
+
+    The bedroom is a list of squares, and each place's floor is (x, y, width, height)."""
+    blocks = [dict(zip(["x", "y", "width", "height"], floor)) for floor in floors]
     plans = [{"patches": [{"block": block, "space": 0}]} for block in blocks]
     project = {
-        "bedroom": {"squares": [{"x": x, "y": y} for y in range(2) for x in range(5)]},
+        "bedroom": {"squares": [{"x": x, "y": y} for x, y in bedroom]},
         "places": [
             {"id": n, "name": f"Field {n}", "kind": "custom", "plan": plan}
             for n, plan in enumerate(plans)
@@ -52,10 +64,10 @@ def start_with_twelve_largest(tab):
     tab.run_before_each_page(f"localStorage.project ??= {json.dumps(json.dumps(project))}")
 
 
-def run(check, site):
+def run(check, *arguments):
     start = time.monotonic()
     with new_profile() as profile, open_tab(profile) as tab:
         tab.run_before_each_page(WATCH_WORKERS)
-        check(tab, site)
+        check(tab, *arguments)
         assert tab.errors == [], tab.errors
     print(f"ok in {time.monotonic() - start:.1f} s: {check.__name__.replace('_', ' ')}")
