@@ -1,7 +1,7 @@
 // Reads back what the page says and draws.
 import test_tabs { BrowserTab, css, wait }
 import ../rules/grid { Block, Square }
-import ../rules/pictures { fits }
+import ../rules/pictures { by_rows, fits }
 import ./saves { saved_floor }
 
 // The text of what matches, once any search is over.
@@ -28,7 +28,7 @@ pub fn drawn_squares(tab: BrowserTab, selector: Str) -> List<Square> {
   }
 
   expect understood == path
-  squares.sorted_by(square => (square.y, square.x))
+  by_rows(squares)
 }
 
 pub fn sketched_squares(tab: BrowserTab) -> List<Square> { drawn_squares(tab, ".sketch .carpet") }

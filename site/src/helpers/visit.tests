@@ -10,7 +10,7 @@ import ../rules/catalog { rectangle }
 import ../rules/grid { Block, Grid, Square }
 import ../rules/logbook { Entry, Logbook }
 import ../rules/packing { footprint }
-import ../rules/pictures { fits, open_floor }
+import ../rules/pictures { by_rows, fits, open_floor }
 import ../rules/placement { Placement }
 import ../rules/plan { Plan }
 import ../rules/project { Place }
@@ -184,7 +184,7 @@ pub fn Visit.check(edit self) {
     return
   }
 
-  @follow_sketch(project.bedroom.squares.sorted_by(it => (it.y, it.x)))
+  @follow_sketch(by_rows(project.bedroom.squares))
   for place in project.places {
     floor = place.plan.floor()
     copies = book.look_up(puzzle_name(room, place.plan)).copies.map(at => footprint(room, at))

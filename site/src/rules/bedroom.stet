@@ -1,22 +1,16 @@
 // The sketch of the remembered room. It may be unfinished, so `room` can fail.
 import ./floor { Floor }
 import ./furniture { Item, Piece }
-import ./grid { Block, Grid, Square, meter }
+import ./grid { Block, Grid, Square, in_reading_order, meter }
 import ./overlay { Overlay, comes_back }
 import ./placement { Placement, Turn }
-import ./room { Flaw, Room }
+import ./room { Flaw, Room, least_squares }
 import ./stroke { Stroke }
 
 // The paper is 7 m by 6 m, to the nearest square.
 pub table paper_of(grid: Grid) -> Block {
   :half_meter => Block(0, 0, 14, 12)
   :one_foot   => Block(0, 0, 23, 20)
-}
-
-// A bedroom has at least 2 m², which is the floor of a single bed.
-pub table least_squares(grid: Grid) -> Int {
-  :half_meter => 8
-  :one_foot   => 22
 }
 
 // `waiting` has the items that belong in the room, but have nowhere to stand just now.
@@ -54,6 +48,11 @@ pub fn Bedroom.room(self) -> Room {
 
 pub fn Bedroom.whole_room(self) -> Room? {
   some(@room()) catch _ { none }
+}
+
+pub fn Bedroom.flaw(self) -> Flaw? {
+  _ = @room() catch found { return found }
+  none
 }
 
 pub fn Bedroom.bounds(self) -> Block { Block.around(@squares) }
@@ -103,7 +102,7 @@ pub fn Bedroom.make_rectangle(edit self, width: Int, height: Int) {
 }
 
 // Whether the later sketch's rows, from the top, are the earlier one's columns, read upward.
-pub spec fn is_turned_right(earlier: Bedroom, later: Bedroom) -> Bool {
+spec fn is_turned_right(earlier: Bedroom, later: Bedroom) -> Bool {
   (from, to) = (earlier.bounds(), later.bounds())
   later.squares.size == earlier.squares.size and every square in later.squares {
     any other in earlier.squares {
@@ -143,7 +142,7 @@ pub fn Bedroom.turned(self) -> Bedroom? {
   turning = @turning()
 
   // The other edits leave the squares in reading order, and a new order would count as a change.
-  squares = @squares.map(square => turning.carry(square)).sorted_by(it => (it.y, it.x))
+  squares = in_reading_order(@squares.map(square => turning.carry(square)))
   proof box_turns_too(@squares, turning, squares)
   Bedroom { ..self, squares, furniture: @furniture.map(piece => piece.carried(turning, @grid)) }
 }

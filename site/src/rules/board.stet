@@ -65,10 +65,7 @@ fn stamp_of(room: Room, turn: Turn, frame: Block) -> Stamp {
 fn distinct_turns(room: Room) -> List<Turn> {
   var outlines = List<Room>(), turns = List<Turn>()
   for turn in Turn.all {
-    outline = Room(footprint(room, Placement(0, 0, turn))) catch _ {
-      panic("a turned room is still a room")
-    }
-
+    outline = room.turned(turn)
     if outlines.has(outline) { continue }
     outlines.push(outline)
     turns.push(turn)

@@ -31,6 +31,13 @@ pub fn Square.neighbors(self) -> List<Square> {
   [@moved(1, 0), @moved(0, 1), @moved(-1, 0), @moved(0, -1)]
 }
 
+// Row by row from the top, and each row from the left.
+pub fn in_reading_order(squares: [Square]) -> List<Square> {
+  claim is_permutation(result, squares)
+
+  squares.sorted_by(it => (it.y, it.x))
+}
+
 pub spec fn Square.is_above(self, next: Square) -> Bool { next.x == @x and next.y == @y + 1 }
 pub spec fn Square.is_left_of(self, next: Square) -> Bool { next.x == @x + 1 and next.y == @y }
 

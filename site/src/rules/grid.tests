@@ -11,3 +11,6 @@ test "two blocks share just the squares that are in both" {
   expect other.overlaps(fixed) == not shared.is_empty()
   expect fixed.holds(other) == (shared.size == 4)
 }
+
+expect in_reading_order([Square(0, 1), Square(2, 0), Square(-1, 1), Square(1, 0)])
+  == [Square(1, 0), Square(2, 0), Square(-1, 1), Square(0, 1)]

@@ -1,6 +1,6 @@
 // Turns loose squares into the few rectangles and lines that it takes to save or draw them.
 import ./floor { Floor }
-import ./grid { Block, Square }
+import ./grid { Block, Square, in_reading_order }
 
 pub spec fn is_in_any(square: Square, blocks: [Block]) -> Bool {
   any block in blocks { block.covers(square) }
@@ -11,7 +11,7 @@ pub fn runs_of(squares: [Square]) -> List<Block> {
   claim every run in result { run.height == 1 and run.width >= 1 }
   claim every square: Square { is_in_any(square, result) == squares.has(square) }
 
-  in_order = squares.sorted_by(it => (it.y, it.x))
+  in_order = in_reading_order(squares)
   var runs = List<Block>()
   for at, square in in_order {
     invariant every run in runs { run.height == 1 and run.width >= 1 }

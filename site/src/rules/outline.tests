@@ -1,11 +1,11 @@
-import ./pictures { floor_of }
+import ./pictures { by_rows, floor_of }
 
 expect blocks_of(floor_of("##. ##. ###").spaces.keys()) == [Block(0, 0, 2, 2), Block(0, 2, 3, 1)]
 
 test "blocks hold each square once, and nothing else" (spots: Set<u8>) {
   squares = spots.keys().sorted().map(spot => Square(spot % 4, spot / 4))
   held = blocks_of(squares.reversed()).flat_map(block => block.squares())
-  expect held.sorted_by(it => (it.y, it.x)) == squares
+  expect by_rows(held) == squares
 }
 
 test "walls go round the floor and between its spaces" {

@@ -30,3 +30,6 @@ pub fn fits(squares: [Square], floor: Floor) -> Bool {
   spaces = Set.of(squares.map(square => floor.spaces.get(square)))
   spaces.size == 1 and not spaces.has(none)
 }
+
+// The tests' own reading order, so that they don't share a slip in `in_reading_order`.
+pub fn by_rows(squares: [Square]) -> List<Square> { squares.sorted_by(it => (it.y, it.x)) }

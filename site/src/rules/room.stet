@@ -1,9 +1,15 @@
 // The outline of the remembered room, once it's fit to be copied.
-import ./grid { Block, Square }
+import ./grid { Block, Grid, Square, in_reading_order }
 import ./placement { Placement, Turn, is_in_reach }
 
+// A bedroom has at least 2 m², which is the floor of a single bed.
+pub table least_squares(grid: Grid) -> Int {
+  :half_meter => 8
+  :one_foot   => 22
+}
+
 // No room has fewer squares than this, even of the larger size.
-const least_area = 8
+const least_area = least_squares(:half_meter)
 
 pub type Flaw = too_small | in_pieces
 
@@ -30,7 +36,7 @@ pub fn Room.new(sketched: [Square]) -> Room fails Flaw {
   }
 
   bounds = Block.around(sketched)
-  in_order = sketched.sorted_by(it => (it.y, it.x))
+  in_order = in_reading_order(sketched)
   var squares = List<Square>()
   for at, original in in_order {
     invariant every done in in_order[..at] { squares.any(it => is_moved(done, bounds, it)) }

@@ -37,8 +37,9 @@ pub live grid = @bedroom.grid
 pub live places = @saved.value.places
 pub live chosen = @places.first_where(place => place.id == @chosen_id.value) else @places.first()
 
-// This is none while the sketch isn't a whole room.
+// While the sketch isn't a whole room, this is none, and `flaw` says why.
 pub live room: Room? = @bedroom.whole_room()
+pub live flaw = if @room is none { @bedroom.flaw() } else { none }
 
 pub live yardstick = @saved.value.yardstick()
 

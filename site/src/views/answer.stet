@@ -1,8 +1,8 @@
 // How many bedrooms fit, and how sure the page is of that.
 import icons { Icon }
-import ../rules/bedroom { least_squares }
 import ../rules/guess { Guess, remark }
 import ../rules/packing { Packing }
+import ../rules/room { least_squares }
 import ../rules/verdict { headline, melted_headline, reason, verdict_on, waste }
 import ../state/desk
 import ../state/results { Outcome }
@@ -32,16 +32,18 @@ pub view MeltedAnswer(outcome: Outcome) {
 
 // Says what the page is waiting for.
 pub view NoAnswer() {
-  if desk.room is not none {
-    <h2>"Packing…"</h2>
-  } else if desk.bedroom.squares.size < least_squares(desk.grid) {
-    <h2>"Sketch your bedroom first"</h2>
-    <p class="reason">
-      "It needs at least {least_squares(desk.grid)} squares of floor, which is just enough for a bed."
-    </p>
-  } else {
-    <h2>"Your bedroom is in pieces"</h2>
-    <p class="reason">"Join them with more floor, or cut away the strays."</p>
+  match desk.flaw {
+    none => <h2>"Packing…"</h2>
+    some(:too_small) => {
+      <h2>"Sketch your bedroom first"</h2>
+      <p class="reason">
+        "It needs at least {least_squares(desk.grid)} squares of floor, which is just enough for a bed."
+      </p>
+    }
+    some(:in_pieces) => {
+      <h2>"Your bedroom is in pieces"</h2>
+      <p class="reason">"Join them with more floor, or cut away the strays."</p>
+    }
   }
 }
 

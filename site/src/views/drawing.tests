@@ -4,14 +4,16 @@ import random { Rng }
 import test_tabs { BrowserTab, css }
 import ../helpers/opening { open_project }
 import ../helpers/reading { Side, drawn_squares, drawn_walls, numbers_in, squares_of_copy }
-import ../rules/bedroom { Bedroom, least_squares, paper_of }
+import ../rules/bedroom { Bedroom, paper_of }
 import ../rules/floor { Floor }
 import ../rules/grid { Block, Grid, Square }
 import ../rules/logbook { Entry, Logbook }
 import ../rules/packing { Packing, footprint }
+import ../rules/pictures { by_rows }
 import ../rules/placement { Placement, Turn }
 import ../rules/plan { Plan }
 import ../rules/project { Project }
+import ../rules/room { least_squares }
 import ../state/results { puzzle_name }
 
 with test_tabs
@@ -63,8 +65,6 @@ fn open_packed(bedroom: Bedroom, floor: Floor, copies: [Placement]) -> BrowserTa
   open_project(project, json.encode(Logbook { entries: [entry] }))
 }
 
-fn in_order(squares: [Square]) -> List<Square> { squares.sorted_by(it => (it.y, it.x)) }
-
 fn sides_between_spaces(floor: Floor) -> Set<Side> {
   var sides = Set<Side>()
   for before in Block(-5, -5, 30, 30).squares() {
@@ -87,11 +87,11 @@ fn check_picture(seed: u32, grid: Grid) {
   var rng = random.new(seed)
   (bedroom, floor, proposed) =
     (any_bedroom(grid, edit rng), any_floor(edit rng), any_copies(edit rng))
-  (room, all_squares) = (bedroom.room(), in_order(floor.spaces.keys()))
+  (room, all_squares) = (bedroom.room(), by_rows(floor.spaces.keys()))
   tab = open_packed(bedroom, floor, proposed)
 
   for picture in [".sketch", "#bedroom"] {
-    expect drawn_squares(tab, "{picture} .carpet") == in_order(bedroom.squares)
+    expect drawn_squares(tab, "{picture} .carpet") == by_rows(bedroom.squares)
     expect drawn_walls(tab, "{picture} .room-walls")
       == sides_between_spaces(Floor.open(bedroom.squares))
   }
@@ -101,18 +101,18 @@ fn check_picture(seed: u32, grid: Grid) {
   expect drawn_squares(tab, ".picture .surface") == all_squares
 
   copies =
-    List.filled_by(tab.count(css(".copy")), index => in_order(squares_of_copy(tab, index + 1)))
-  expect copies == Packing(room, floor, proposed).copies.map(at => in_order(footprint(room, at)))
+    List.filled_by(tab.count(css(".copy")), index => by_rows(squares_of_copy(tab, index + 1)))
+  expect copies == Packing(room, floor, proposed).copies.map(at => by_rows(footprint(room, at)))
   expect not copies.any(it => walls.keys().any(side => it.has(side.before) and it.has(side.after)))
 
   (covered, hatched) = (copies.flat_map(squares => squares), drawn_squares(tab, ".leftover"))
-  expect in_order(covered + hatched) == all_squares
+  expect by_rows(covered + hatched) == all_squares
   expect numbers_in(tab.texts(css(".ledger b, tbody b")).join(" "))
     == [covered.size, hatched.size, all_squares.size, copies.size]
 
   tab.click("Melt")
   (pool, spare) = (drawn_squares(tab, ".pool .squares"), drawn_squares(tab, ".spare .squares"))
-  expect pool.size == covered.size and in_order(pool + spare) == all_squares
+  expect pool.size == covered.size and by_rows(pool + spare) == all_squares
   expect pool.all(lower => spare.all(upper => upper.y <= lower.y))
 
   tab.click("Reshape")

@@ -1,7 +1,7 @@
 import test_tabs { css, wait }
 import ../helpers/opening { open_with }
 import ../helpers/reading { drawn_squares, headline, squares_of_copy }
-import ../rules/pictures { floor_of, open_floor }
+import ../rules/pictures { by_rows, floor_of, open_floor }
 
 with test_tabs
 
@@ -19,7 +19,7 @@ test "the drawn copies and the hatching cover the floor once, and no copy crosse
     drawn.append(squares)
   }
 
-  expect drawn.sorted_by(square => (square.y, square.x)) == floor.spaces.keys()
+  expect by_rows(drawn) == floor.spaces.keys()
 }
 
 test "with reduced motion, nothing pours" {

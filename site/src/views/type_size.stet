@@ -1,6 +1,6 @@
 // The dialog for making the bedroom a rectangle of a typed size.
 import widgets/dialog { Dialog }
-import ../rules/bedroom { least_squares }
+import ../rules/room { least_squares }
 import ../state/desk
 import ./size_field { Refusal, SizeField, squares_in }
 
