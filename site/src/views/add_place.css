@@ -2,10 +2,10 @@
 
 header { display: flex; align-items: center; justify-content: space-between }
 
-.offers { display: grid; grid-template-columns: repeat(3, 1fr); gap: 0.5rem }
-.offers button { display: grid; gap: 0.25rem; align-content: start; padding: 0.6rem; border-radius: var(--radius); background: var(--desk); text-align: center }
-.offers button:hover { background: var(--selected) }
-.offers svg { width: 100%; height: auto }
+.place-cards { display: grid; grid-template-columns: repeat(3, 1fr); gap: 0.5rem }
+.place-cards button { display: grid; gap: 0.25rem; align-content: start; padding: 0.6rem; border-radius: var(--radius); background: var(--desk); text-align: center }
+.place-cards button:hover { background: var(--selected) }
+.place-cards svg { width: 100%; height: auto }
 
 .outline { fill: none; stroke: var(--ink); stroke-width: calc(3 * var(--line)); stroke-linecap: square }
 

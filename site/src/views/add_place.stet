@@ -11,16 +11,19 @@ import ./markings { Markings }
 import ./paths
 import ./size_field { Refusal, SizeField, squares_in }
 
-data Offer { key kind: Kind, plan: Plan, walls: Text }
+// One of the catalog's places, as the dialog shows it.
+data Card { key kind: Kind, plan: Plan, walls: Text }
 
-// These are worked out when the page is built, so that the dialog opens at once.
-const offers = Kind.all.filter(kind => kind != :custom).map(kind => {
+// These are worked out when the page is built, so that the dialog opens at once. The build warns
+// that it's slow, and that stays: the other ways are to make each visitor wait for the ball fields,
+// or to embed a file of outlines that could drift from the catalog.
+const cards = Kind.all.filter(kind => kind != :custom).map(kind => {
   plan = kind.plan(:half_meter)
-  Offer { kind, plan, walls: paths.of_walls(plan.floor()) }
+  Card { kind, plan, walls: paths.of_walls(plan.floor()) }
 })
 
 // The plan in feet takes too long to work out in the build, and isn't needed for the picture.
-fn Offer.plan_on(self, grid: Grid) -> Plan {
+fn Card.plan_on(self, grid: Grid) -> Plan {
   if grid == :half_meter { @plan } else { @kind.plan(grid) }
 }
 
@@ -35,15 +38,15 @@ pub view AddPlace(on.close, on.add) {
       <h2>"What shall we measure?"</h2>
       <button class="ghost" on.click={on.close()}>"Cancel"</button>
     </header>
-    <div class="offers">
-      for offer in offers {
+    <div class="place-cards">
+      for card in cards {
         <button
           class="plain"
-          aria-label="Add {offer.kind.label}"
-          on.click={add(offer.kind.label, offer.kind, offer.plan_on(desk.grid))}
+          aria-label="Add {card.kind.label}"
+          on.click={add(card.kind.label, card.kind, card.plan_on(desk.grid))}
         >
-          <Thumbnail offer={offer}/>
-          {offer.kind.label}
+          <Thumbnail card={card}/>
+          {card.kind.label}
         </button>
       }
     </div>
@@ -51,12 +54,12 @@ pub view AddPlace(on.close, on.add) {
   </Dialog>
 }
 
-view Thumbnail(offer: Offer) {
+view Thumbnail(card: Card) {
   <svg viewBox="0 0 320 170" aria-hidden="true">
-    <OnGrid frame={Frame(offer.plan.bounds(), width: 320.0, height: 170.0, margin: 8.0)}>
-      <Surface plan={offer.plan} kind={offer.kind}/>
-      <Markings kind={offer.kind} grid={:half_meter}/>
-      <path class="outline" d={offer.walls}/>
+    <OnGrid frame={Frame(card.plan.bounds(), width: 320.0, height: 170.0, margin: 8.0)}>
+      <Surface plan={card.plan} kind={card.kind}/>
+      <Markings kind={card.kind} grid={:half_meter}/>
+      <path class="outline" d={card.walls}/>
     </OnGrid>
   </svg>
 }

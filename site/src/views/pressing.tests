@@ -107,7 +107,7 @@ test "a double click on Cancel leaves a place its floor and its guess" {
 table Control | opener: Str?    | target: Str {
   draw_it     | "Type its size" | "Draw it"
   keep_size   | "Type its size" | "Cancel"
-  add_offer   | "Add a place"   | "Add Studio apartment"
+  add_card    | "Add a place"   | "Add Studio apartment"
   add_typed   | "Add a place"   | "Add"
   add_nothing | "Add a place"   | "Cancel"
   show_place  | none            | "Show Barn"
@@ -162,7 +162,7 @@ test "a double click on a dialog's button leaves the focus where one click does"
   tab.double_click(control.target)
   wait(1s)
   opener = control.opener else panic("it's in a dialog")
-  expect tab.is_focused(if control is :add_offer | :add_typed { "Your guess" } else { opener })
+  expect tab.is_focused(if control is :add_card | :add_typed { "Your guess" } else { opener })
 }
 
 test "a double click beside a dialog only closes it, and a later click there draws" {
