@@ -13,6 +13,8 @@ pub table paper_of(grid: Grid) -> Block {
   :one_foot   => Block(0, 0, 23, 20)
 }
 
+pub const widest_paper = paper_of(:one_foot)
+
 // `waiting` has the items that belong in the room, but have nowhere to stand just now.
 pub data Bedroom {
   squares: List<Square> = [],

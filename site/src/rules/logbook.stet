@@ -1,11 +1,11 @@
 // The best packings that have been found, so that a reload or a change of mind doesn't lose them.
 // An entry is only a proposal, and is checked by `Packing` like any other.
 import json { Json }
+import ./bedroom { widest_paper }
 import ./grid { Block }
 import ./packing { Packing }
 import ./placement { Placement }
 import ./room { Room }
-import ./trim { widest_paper }
 
 // The browser's storage is small, so this limits what's kept for outlines that are no longer drawn.
 const history_limit = 20_000
@@ -36,7 +36,7 @@ pub data Entry {
   // While places wait for this count, these are the copies that each of them last showed. To save
   // space, `copies` isn't repeated here, though it may be one of them.
   earlier_packings: List<List<Placement>> = [],
-  // Earlier builds wrote none.
+  // Older builds wrote none.
   label: Label? = none,
 }
 
@@ -95,7 +95,7 @@ pub fn Logbook.write(
   }
 
   @put(best)
-  @trim(in_use + [entry.puzzle], limit)
+  @drop_oldest(in_use + [entry.puzzle], limit)
 }
 
 // Makes these the latest entries, in the order that they had, since they were in use until now. If
@@ -119,7 +119,7 @@ fn Logbook.put(edit self, entry: Entry) {
   @entries.push(entry)
 }
 
-fn Logbook.trim(edit self, in_use: [Text], limit: Int) {
+fn Logbook.drop_oldest(edit self, in_use: [Text], limit: Int) {
   claim every puzzle in in_use { @look_up(puzzle) == (old self).look_up(puzzle) }
 
   for edit other in @entries {

@@ -15,7 +15,8 @@ pub data Project {
   bedroom: Bedroom,
   places: List<Place> = [],
   next_id: Int = 1,
-  // While the bedroom isn't a whole room, this is how it was when it last was one.
+  // What `last_whole` gives while the bedroom isn't whole. Nothing else reads it, and it keeps this
+  // name because it's saved under it.
   when_whole: Bedroom? = none,
 }
   // The places are on the bedroom's grid.
@@ -51,13 +52,14 @@ pub fn Project.add(
   @next_id - 1
 }
 
-pub fn Project.last_whole(self) -> Bedroom? {
+// The bedroom as it was when it was last a whole room, which it may be now.
+fn Project.last_whole(self) -> Bedroom? {
   if @bedroom.whole_room() is none { @when_whole } else { @bedroom }
 }
 
 // The bedroom whose copies the places keep. One from before a switch of squares can't measure them,
 // but it will again if they're switched back.
-pub fn Project.yardstick(self) -> Bedroom? {
+pub fn Project.last_whole_on_grid(self) -> Bedroom? {
   bedroom = try @last_whole()
   if bedroom.grid == @bedroom.grid { bedroom } else { none }
 }

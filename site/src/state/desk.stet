@@ -14,13 +14,13 @@ const example = Project.example()
 
 var history = History<Project>.new(max_steps: 200)
 
-// Earlier builds saved here. It's only read, and stands in until this one has saved.
-live saved_earlier = storage.slot("project", example)
+// Older builds saved here. It's only read, and stands in until this one has saved.
+live older_builds_project = storage.slot("project", example)
 
 // Only `:unsent` outlasts a killed browser.
 live saved = storage.slot(
   "project",
-  @saved_earlier.value,
+  @older_builds_project.value,
   area: :unsent,
   on.outside_change: follow_other_tab(),
 )
@@ -41,7 +41,7 @@ pub live chosen = @places.first_where(place => place.id == @chosen_id.value) els
 pub live room: Room? = @bedroom.whole_room()
 pub live flaw = if @room is none { @bedroom.flaw() } else { none }
 
-pub live yardstick = @saved.value.yardstick()
+pub live last_whole_on_grid = @saved.value.last_whole_on_grid()
 
 pub live is_full = @places.size >= most_places
 pub live can_undo = @history.can_undo()

@@ -7,13 +7,13 @@ import worker
 import ../rules/bedroom { Bedroom }
 import ../rules/grid { Square }
 import ../rules/logbook { Entry, Label, Logbook }
+import ../rules/nesting { Nesting }
 import ../rules/packing { Packing }
 import ../rules/placement { Placement, Turn }
 import ../rules/plan { Plan }
 import ../rules/project { Place, Project }
 import ../rules/room { Room }
 import ../rules/search
-import ../rules/trim { Trim }
 import ./desk
 
 const first_rounds = 2
@@ -65,11 +65,11 @@ fn Outcome.inherit(edit self, copies: [Placement]) {
 }
 
 // These two are kept as the project is, in desk.stet.
-live earlier_logbook = storage.slot("packings", Logbook {})
+live older_builds_logbook = storage.slot("packings", Logbook {})
 
 live logbook = storage.slot(
   "packings",
-  @earlier_logbook.value,
+  @older_builds_logbook.value,
   area: :unsent,
   on.outside_change: follow_logbook(),
 )
@@ -83,8 +83,8 @@ fn puzzles_for(bedroom: Room?, places: [Place]) -> Map<Int, Puzzle> {
 }
 
 // A sketch that isn't whole leaves each place its puzzle, which is then neither searched nor shown.
-live last_room = desk.yardstick?.whole_room()
-live puzzles = puzzles_for(@last_room, desk.places)
+live last_whole_room = desk.last_whole_on_grid?.whole_room()
+live puzzles = puzzles_for(@last_whole_room, desk.places)
 
 live names_in_use = @puzzles.map((_, puzzle) => puzzle.name)
 
@@ -111,24 +111,24 @@ pub fn try_harder(place_id: Int) {
   }
 }
 
-fn trim_between(earlier: Bedroom?, later: Bedroom?) -> Trim? {
-  Trim.between(try earlier, try later)
+fn nesting_between(earlier: Bedroom?, later: Bedroom?) -> Nesting? {
+  Nesting.between(try earlier, try later)
 }
 
 // Has to be called while the page still has the project that this one replaces.
 pub fn carry_copies_to(project: Project) {
   claim every place in project.places { carry_copies_of(place: place) called }
 
-  bedroom = project.yardstick()
+  bedroom = project.last_whole_on_grid()
   names_to_come = puzzles_for(bedroom?.whole_room(), project.places).map((_, puzzle) => puzzle.name)
-  trim = trim_between(desk.yardstick, bedroom)
+  nesting = nesting_between(desk.last_whole_on_grid, bedroom)
 
   // Until the project is saved, the outlines on both sides of the change are in use. Otherwise one
   // place's copies could push another's out of the logbook.
   in_use = @names_in_use + copy names_to_come
   @outcomes.retain((name, _) => in_use.has(name))
-  for place in project.places { carry_copies_of(place, trim, in_use) }
-  set_aside_all_but(names_to_come, are_spare: trim?.only_turns() else false)
+  for place in project.places { carry_copies_of(place, nesting, in_use) }
+  set_aside_all_but(names_to_come, are_spare: nesting?.only_turns() else false)
 }
 
 // Undo may be about to ask for the outlines that are being left behind. So they have to be the last
@@ -137,7 +137,7 @@ fn set_aside_all_but(names_to_come: [Text], are_spare: Bool = false) {
   leaving = @puzzles.values().filter(puzzle => not names_to_come.has(puzzle.name))
   if leaving.is_empty() { return }
   @logbook.change(it => {
-    // An earlier build may have written these, and once they're left only a label can find them.
+    // An older build may have written these, and once they're left only a label can find them.
     for puzzle in leaving { it.relabel(puzzle.name, puzzle.label) }
     it.set_aside(leaving.map(puzzle => puzzle.name), are_spare)
   })
@@ -145,10 +145,10 @@ fn set_aside_all_but(names_to_come: [Text], are_spare: Bool = false) {
 
 // If a place is about to get a different outline, or a smaller or turned bedroom, this starts that
 // puzzle off with the copies that still fit, unless it has a better packing already.
-fn carry_copies_of(place: Place, bedroom_change: Trim?, in_use: [Text]) {
-  trim = bedroom_change else return
+fn carry_copies_of(place: Place, bedroom_change: Nesting?, in_use: [Text]) {
+  nesting = bedroom_change else return
   before = @puzzles.get(place.id) else return
-  puzzle = Puzzle(trim.after, place.plan)
+  puzzle = Puzzle(nesting.after, place.plan)
   if puzzle.name == before.name { return }
 
   var outcome = take_up(puzzle)
@@ -164,15 +164,15 @@ fn carry_copies_of(place: Place, bedroom_change: Trim?, in_use: [Text]) {
 
   // Another place may be waiting on this outline already.
   outcome.earlier_packings =
-    Set.of(outcome.earlier_packings + last_shown.map(copies => trim.carry(copies))).keys()
+    Set.of(outcome.earlier_packings + last_shown.map(copies => nesting.carry(copies))).keys()
 
   // Another tab may have logged a different packing of the same count.
   for copies in Set.of([current.packing.copies] + last_shown + [logged.copies]) {
-    outcome.inherit(trim.carry(copies))
+    outcome.inherit(nesting.carry(copies))
   }
 
   // The same room on the same floor has had these rounds already, whichever way up it was.
-  if trim.takes_nothing() and puzzle.plan == before.plan {
+  if nesting.is_same_room() and puzzle.plan == before.plan {
     outcome.rounds = max(outcome.rounds, current.rounds)
     outcome.tries = max(outcome.tries, current.tries)
   }
@@ -184,14 +184,14 @@ fn carry_copies_of(place: Place, bedroom_change: Trim?, in_use: [Text]) {
 // been too busy to hear of this tab's latest gains, and may have saved over them.
 pub fn carry_gains_from(previous: Project) {
   @logbook.read_again()
-  trim = trim_between(previous.yardstick(), desk.yardstick)
+  nesting = nesting_between(previous.last_whole_on_grid(), desk.last_whole_on_grid)
   var offers = List<Offer>()
-  for id, before in puzzles_for(previous.yardstick()?.whole_room(), previous.places) {
+  for id, before in puzzles_for(previous.last_whole_on_grid()?.whole_room(), previous.places) {
     copies = @outcomes.get(before.name)?.packing.copies else continue
 
     // An entry that was dropped for space stays dropped.
     if @logbook.value.has(before.name) { offers.push(Offer { puzzle: before, copies }) }
-    if trim is some(change) and @puzzles.get(id) is some(puzzle) {
+    if nesting is some(change) and @puzzles.get(id) is some(puzzle) {
       offers.push(Offer { puzzle, copies: change.carry(copies) })
     }
   }
@@ -217,7 +217,7 @@ fn recall() {
 }
 
 fn offers_for(puzzle: Puzzle) -> List<Offer> {
-  // An earlier build's entries have no labels, but the same room's can be found by their names.
+  // An older build's entries have no labels, but the same room's can be found by their names.
   turns = Map.of([Turn.right, :about, :left], turn => {
     room = puzzle.room.turned(turn)
     (name_of(room.squares, puzzle.plan), room)
@@ -232,9 +232,9 @@ fn offers_for(puzzle: Puzzle) -> List<Offer> {
       none => copy turns.get(entry.puzzle)
     }
 
-    trim = try Trim.of_rooms(try room, puzzle.room)
-    (rounds, tries) = if trim.takes_nothing() { (entry.rounds, entry.tries) } else { (0, 0) }
-    Offer { puzzle, copies: trim.carry(entry.copies), rounds, tries }
+    nesting = try Nesting.of_rooms(try room, puzzle.room)
+    (rounds, tries) = if nesting.is_same_room() { (entry.rounds, entry.tries) } else { (0, 0) }
+    Offer { puzzle, copies: nesting.carry(entry.copies), rounds, tries }
   })
 }
 

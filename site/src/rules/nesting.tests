@@ -8,23 +8,24 @@ const plain = sketch_of(Block(3, 2, 5, 4))
 
 test "each square that's left of a copy stays just where it stood" {
   smaller = sketch_of(Block(each(3, 5), each(2, 3), 3, 3))
-  trim = Trim.between(plain, smaller) else panic("it has only lost squares")
+  nesting = Nesting.between(plain, smaller) else panic("it has only lost squares")
   stood = Placement(20, 30, each(Turn.upright, :right, :about, :left))
-  expect trim.carry([stood]).map(placement => footprint(trim.after, placement))
+  expect nesting.carry([stood]).map(placement => footprint(nesting.after, placement))
     == [smaller.squares.map(square => stood.carry(square.moved(-3, -2)))]
 }
 
 // One of the columns of each is new, and only the first would fit inside if it were moved.
-expect Trim.between(plain, sketch_of(Block(2, 2, 3, 3))) is not none
-expect Trim.between(plain, sketch_of(Block(2, 2, 6, 2))) is none
+expect Nesting.between(plain, sketch_of(Block(2, 2, 3, 3))) is not none
+expect Nesting.between(plain, sketch_of(Block(2, 2, 6, 2))) is none
 
 // These squares have the same numbers, but they aren't the same floor.
-expect Trim.between(Bedroom { squares: Block(0, 0, 9, 9).squares(), grid: :one_foot }, plain)
+expect Nesting.between(Bedroom { squares: Block(0, 0, 9, 9).squares(), grid: :one_foot }, plain)
   is none
 
 test "a saved copy that can't be carried is left out" {
-  trim = Trim.between(plain, sketch_of(Block(4, 2, 4, 4))) else panic("it has only lost squares")
-  expect trim.carry([Placement(10_000, 0, :upright), Placement(0, 0, :upright)])
+  nesting =
+    Nesting.between(plain, sketch_of(Block(4, 2, 4, 4))) else panic("it has only lost squares")
+  expect nesting.carry([Placement(10_000, 0, :upright), Placement(0, 0, :upright)])
     == [Placement(1, 0, :upright)]
 }
 
@@ -39,18 +40,19 @@ test "a copy of a turned room lies on just the squares that it did, square for s
     later = later.turned() else panic("it's short enough to turn")
   }
 
-  trim = Trim.between(hooked, later) else panic("it has only turned")
+  nesting = Nesting.between(hooked, later) else panic("it has only turned")
   stood = Placement(20, 30, Turn.all[each(0..4)])
-  [carried] = trim.carry([stood]) else panic("it's in reach")
-  expect squares.map(square => carried.carry(square)) == footprint(trim.before, stood)
+  [carried] = nesting.carry([stood]) else panic("it's in reach")
+  expect squares.map(square => carried.carry(square)) == footprint(nesting.before, stood)
 }
 
 // A mirror image is no turn.
-expect Trim.between(hooked, pictured("...## ##### #####")) is none
+expect Nesting.between(hooked, pictured("...## ##### #####")) is none
 
 test "a copy of a room that's both turned and smaller lies inside the one that it was" {
-  trim = Trim.between(hooked, pictured("### ##. ##. ##. ##.")) else panic("it fits inside")
+  nesting = Nesting.between(hooked, pictured("### ##. ##. ##. ##.")) else panic("it fits inside")
   stood = Placement(20, 30, Turn.all[each(0..4)])
-  [carried] = trim.carry([stood]) else panic("it's in reach")
-  expect footprint(trim.after, carried).all(square => footprint(trim.before, stood).has(square))
+  [carried] = nesting.carry([stood]) else panic("it's in reach")
+  expect footprint(nesting.after, carried)
+    .all(square => footprint(nesting.before, stood).has(square))
 }

@@ -1,16 +1,14 @@
-// A change of bedroom after which it fits inside the one before, as it does after any cuts and
-// turns. Each copy can then stay put.
-import ./bedroom { Bedroom, paper_of }
+// How a bedroom lies inside the one before it, as it does after any cuts, turns and moves. Each
+// copy can then stay put.
+import ./bedroom { Bedroom, widest_paper }
 import ./packing { Packing, all_fit, fits_inside }
 import ./placement { Placement, Turn }
 import ./plan { widest_site }
 import ./room { Room }
 
-pub const widest_paper = paper_of(:one_foot)
-
 // A room's squares are counted from its own corner, which a cut from the left or the top moves.
-// `inside` is how the new room lies in the room as it was. A trim may take nothing at all.
-pub type Trim { pub readonly before: Room, pub readonly after: Room, inside: Placement }
+// `inside` is how the new room lies in the room as it was. It may fill all of it.
+pub type Nesting { pub readonly before: Room, pub readonly after: Room, inside: Placement }
   claim every square in @after.squares { @before.squares.has(@inside.carry(square)) }
   claim every square in @after.squares { widest_paper.covers(square) }
   claim every square in @before.squares { widest_paper.covers(square) }
@@ -20,11 +18,12 @@ spec fn lies_in(part: Room, placement: Placement, room: Room) -> Bool {
 }
 
 // Returns none unless both are whole and on one grid, and the second fits inside the first.
-pub fn Trim.between(earlier: Bedroom, later: Bedroom) -> Trim? {
+pub fn Nesting.between(earlier: Bedroom, later: Bedroom) -> Nesting? {
   claim if earlier.room() returns before {
     if later.room() returns after {
       match result {
-        some(trim) => earlier.grid == later.grid and trim.before == before and trim.after == after
+        some(nesting) =>
+          earlier.grid == later.grid and nesting.before == before and nesting.after == after
         none => earlier.grid != later.grid
           or every placement: Placement { not lies_in(after, placement, before) }
       }
@@ -35,20 +34,20 @@ pub fn Trim.between(earlier: Bedroom, later: Bedroom) -> Trim? {
   before = earlier.room() catch _ { return none }
   after = later.room() catch _ { return none }
   if not later.squares.all(square => earlier.squares.has(square)) {
-    return Trim.of_rooms(before, after)
+    return Nesting.of_rooms(before, after)
   }
 
   // Where the paper shows which squares were cut, each copy loses just those.
   (from, to) = (earlier.bounds(), later.bounds())
-  Trim { before, after, inside: Placement(to.x - from.x, to.y - from.y, :upright) }
+  Nesting { before, after, inside: Placement(to.x - from.x, to.y - from.y, :upright) }
 }
 
 fn is_on_paper(room: Room) -> Bool { room.squares.all(square => widest_paper.has(square)) }
 
 // Returns none unless both can be drawn on a paper, and the second fits inside the first.
-pub fn Trim.of_rooms(before: Room, after: Room) -> Trim? {
+pub fn Nesting.of_rooms(before: Room, after: Room) -> Nesting? {
   claim match result {
-    some(trim) => trim.before == before and trim.after == after
+    some(nesting) => nesting.before == before and nesting.after == after
     none => not is_on_paper(before)
       or not is_on_paper(after)
       or every placement: Placement { not lies_in(after, placement, before) }
@@ -64,7 +63,7 @@ pub fn Trim.of_rooms(before: Room, after: Room) -> Trim? {
       if turns[..at].has(placement.turn) { not lies_in(after, placement, before) }
     }
 
-    if lay_inside(after, turn, before) is some(inside) { return Trim { before, after, inside } }
+    if lay_inside(after, turn, before) is some(inside) { return Nesting { before, after, inside } }
   }
 
   none
@@ -96,11 +95,11 @@ fn lay_inside(part: Room, turn: Turn, room: Room) -> Placement? {
   none
 }
 
-pub fn Trim.takes_nothing(self) -> Bool { @after.area() == @before.area() }
-pub fn Trim.only_turns(self) -> Bool { @takes_nothing() and @after != @before }
+pub fn Nesting.is_same_room(self) -> Bool { @after.area() == @before.area() }
+pub fn Nesting.only_turns(self) -> Bool { @is_same_room() and @after != @before }
 
-// Copies of the room after the trim, each standing where one of these did before it.
-pub fn Trim.carry(self, copies: [Placement]) -> List<Placement> {
+// Copies of the new room, each standing where one of these copies of the old one did.
+pub fn Nesting.carry(self, copies: [Placement]) -> List<Placement> {
   claim if copies.all(placement => placement.of_part(@inside) is not none) {
     result.size == copies.size
       and every at in 0..copies.size { copies[at].of_part(@inside) == result[at] }
@@ -109,12 +108,12 @@ pub fn Trim.carry(self, copies: [Placement]) -> List<Placement> {
   copies.filter_map(placement => placement.of_part(@inside))
 }
 
-// Turn it always gives a trim, so the lemma below covers it.
-pub proof fn a_turn_is_a_trim(earlier: Bedroom) {
+// Turn it always gives a nesting, so the lemma below covers it.
+pub proof fn a_turn_is_a_nesting(earlier: Bedroom) {
   claim if earlier.turned() returns some(later) {
     if earlier.room() returns _ {
       if later.room() returns _ {
-        if Trim.between(earlier, later) returns found { found is not none }
+        if Nesting.between(earlier, later) returns found { found is not none }
       }
     }
   }
@@ -130,18 +129,18 @@ pub proof fn a_turn_is_a_trim(earlier: Bedroom) {
 
 // Turning the bedroom or making it smaller never makes fewer of it fit. Every copy is carried, and
 // they all still fit, so `Packing.keep_better` ends up with at least as many.
-pub proof fn never_fits_fewer(trim: Trim, packing: Packing) {
-  require packing.room == trim.before
+pub proof fn never_fits_fewer(nesting: Nesting, packing: Packing) {
+  require packing.room == nesting.before
   require every square, _ in packing.floor.spaces { widest_site.covers(square) }
 
-  claim if trim.carry(packing.copies) returns carried {
-    carried.size == packing.copies.size and all_fit(trim.after, carried, packing.floor)
+  claim if nesting.carry(packing.copies) returns carried {
+    carried.size == packing.copies.size and all_fit(nesting.after, carried, packing.floor)
   }
 
   // Each copy has a square on the site, so none is anywhere near out of reach.
   prove every placement in packing.copies {
-    widest_site.covers(placement.carry(trim.inside.carry(trim.after.squares[0])))
+    widest_site.covers(placement.carry(nesting.inside.carry(nesting.after.squares[0])))
   }
 
-  if trim.carry(packing.copies) returns carried { fits_inside(packing, trim.after, carried) }
+  if nesting.carry(packing.copies) returns carried { fits_inside(packing, nesting.after, carried) }
 }
