@@ -7,7 +7,7 @@ import ../rules/logbook { Entry, Logbook }
 import ../rules/packing { footprint }
 import ../rules/placement { Placement }
 import ../rules/project { Project }
-import ../state/results { puzzle_name }
+import ../rules/puzzle { puzzle_name }
 
 // What the page would read under this key.
 pub fn saved_text(tab: BrowserTab, key: Str) -> Text {

@@ -14,8 +14,8 @@ import ../rules/pictures { by_rows, fits, open_floor }
 import ../rules/placement { Placement }
 import ../rules/plan { Plan }
 import ../rules/project { Place }
+import ../rules/puzzle { puzzle_name }
 import ../rules/room { Room }
-import ../state/results { puzzle_name }
 import ./acting { add_by_size, leave_paper, reshape, resketch, sketch, try_harder, type_size }
 import ./opening { open_project, project_of }
 import ./reading { numbers_in }

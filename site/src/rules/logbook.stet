@@ -5,6 +5,7 @@ import ./bedroom { widest_paper }
 import ./grid { Block }
 import ./packing { Packing }
 import ./placement { Placement }
+import ./puzzle { Puzzle }
 import ./room { Room }
 
 // The browser's storage is small, so this limits what's kept for outlines that are no longer drawn.
@@ -14,10 +15,10 @@ const history_limit = 20_000
 // of entries, so each row of the room is one number, with a bit for each square.
 pub data Label { rows: List<u32>, floor: Text }
 
-pub fn Label.new(room: Room, floor: Str) -> Label {
-  var rows = List.filled(Block.around(room.squares).height, u32(0))
-  for square in room.squares { rows[square.y] |= u32(1) << square.x }
-  Label { rows, floor }
+pub fn Label.new(puzzle: Puzzle) -> Label {
+  var rows = List.filled(Block.around(puzzle.room.squares).height, u32(0))
+  for square in puzzle.room.squares { rows[square.y] |= u32(1) << square.x }
+  Label { rows, floor: puzzle.floor_name }
 }
 
 // Returns none if the label is damaged, or if its room has fewer squares than that.

@@ -1,4 +1,5 @@
 import json
+import ./catalog { rectangle }
 import ./pictures { open_floor, plain_room, room_of }
 
 // Copies side by side, of which the hall holds three.
@@ -97,7 +98,7 @@ test "it keeps the best of each puzzle in use, and of the latest others that the
 
 test "a label gives its room back, up to the size of the paper" {
   room = each(room_of("..#.. ##### #..## ...#."), plain_room(23, 20))
-  label = Label(room, "gym")
+  label = Label(Puzzle(room, rectangle(12, 2)))
   expect label.room(least_area: room.area()) == room
   expect label.room(least_area: room.area() + 1) is none
 }

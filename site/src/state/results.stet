@@ -1,68 +1,16 @@
 // Searches each place in the background, and keeps the best packing that has been found for it.
-import codec
-import json { Json }
-import sha256
 import storage
 import worker
 import ../rules/bedroom { Bedroom }
-import ../rules/grid { Square }
 import ../rules/logbook { Entry, Label, Logbook }
 import ../rules/nesting { Nesting }
+import ../rules/outcome { Outcome }
 import ../rules/packing { Packing }
 import ../rules/placement { Placement, Turn }
-import ../rules/plan { Plan }
 import ../rules/project { Place, Project }
-import ../rules/room { Room }
+import ../rules/puzzle { Puzzle, puzzle_name, puzzles_for }
 import ../rules/search
 import ./desk
-
-const first_rounds = 2
-const harder_rounds = 20
-
-// Its name comes from the two outlines alone, so a result can't be shown for the wrong ones, and
-// moving the furniture doesn't lose it.
-data Puzzle { name: Text, room: Room, plan: Plan, label: Label }
-
-data Outlines { room: List<Square>, plan: Plan }
-Outlines is Json
-
-fn name_of(room: [Square], plan: Plan) -> Text {
-  codec.hex(sha256.sha256(json.encode(Outlines { room, plan }))[..12])
-}
-
-fn Puzzle.new(take room: Room, take plan: Plan) -> Puzzle {
-  label = Label(room, floor: name_of([], plan))
-  Puzzle { name: name_of(room.squares, plan), room, plan, label }
-}
-
-pub data Outcome {
-  packing: Frozen<Packing>,
-  rounds: Int,
-  tries: Int,
-  rounds_wanted: Int = first_rounds,
-  // How many copies it had when the person last asked for a harder try.
-  count_before: Int? = none,
-  // What each place showed before it came to this puzzle, whether or not it fits here.
-  earlier_packings: List<List<Placement>>,
-}
-
-pub fn Outcome.is_searching(self) -> Bool { @rounds < @rounds_wanted and not @packing.is_maximum() }
-
-// It isn't shown until the first rounds are over, so that the copies only fly in once.
-fn Outcome.is_ready(self) -> Bool { @rounds >= first_rounds or not @is_searching() }
-
-fn Outcome.keep_better(edit self, copies: [Placement]) {
-  if copies.size <= @packing.copies.size { return }
-  @packing.edit_value(packing => packing.keep_better(copies))
-}
-
-// Tries copies from elsewhere. A harder try that's already over gets no credit for them.
-fn Outcome.inherit(edit self, copies: [Placement]) {
-  count = @packing.copies.size
-  @keep_better(copies)
-  if @is_searching() { return }
-  @count_before = @count_before.map(before => before + @packing.copies.size - count)
-}
 
 // These two are kept as the project is, in desk.stet.
 live older_builds_logbook = storage.slot("packings", Logbook {})
@@ -75,12 +23,6 @@ live logbook = storage.slot(
 )
 
 var outcomes = Map<Text, Outcome>()
-
-// Each place's puzzle, by the place's id.
-fn puzzles_for(bedroom: Room?, places: [Place]) -> Map<Int, Puzzle> {
-  room = bedroom else return Map()
-  Map.of(places, place => (place.id, Puzzle(room, place.plan)))
-}
 
 // A sketch that isn't whole leaves each place its puzzle, which is then neither searched nor shown.
 live last_whole_room = desk.last_whole_on_grid?.whole_room()
@@ -105,10 +47,7 @@ pub fn outcome_for(place_id: Int) -> Outcome? {
 
 pub fn try_harder(place_id: Int) {
   puzzle = @puzzles.get(place_id) else return
-  if edit @outcomes.get(puzzle.name) is some(outcome) {
-    outcome.rounds_wanted = outcome.rounds + harder_rounds
-    outcome.count_before = outcome.packing.copies.size
-  }
+  if edit @outcomes.get(puzzle.name) is some(outcome) { outcome.try_harder() }
 }
 
 fn nesting_between(earlier: Bedroom?, later: Bedroom?) -> Nesting? {
@@ -138,7 +77,7 @@ fn set_aside_all_but(names_to_come: [Text], are_spare: Bool = false) {
   if leaving.is_empty() { return }
   @logbook.change(it => {
     // An older build may have written these, and once they're left only a label can find them.
-    for puzzle in leaving { it.relabel(puzzle.name, puzzle.label) }
+    for puzzle in leaving { it.relabel(puzzle.name, Label(puzzle)) }
     it.set_aside(leaving.map(puzzle => puzzle.name), are_spare)
   })
 }
@@ -220,14 +159,14 @@ fn offers_for(puzzle: Puzzle) -> List<Offer> {
   // An older build's entries have no labels, but the same room's can be found by their names.
   turns = Map.of([Turn.right, :about, :left], turn => {
     room = puzzle.room.turned(turn)
-    (name_of(room.squares, puzzle.plan), room)
+    (puzzle_name(room, puzzle.plan), room)
   })
 
   count = logged_count(puzzle)
   @logbook.value.entries.filter_map(entry => {
     if entry.copies.size <= count { return none }
     room = match entry.label {
-      some(label) if label.floor == puzzle.label.floor => label.room(least_area: puzzle.room.area())
+      some(label) if label.floor == puzzle.floor_name => label.room(least_area: puzzle.room.area())
       some(_) => none
       none => copy turns.get(entry.puzzle)
     }
@@ -326,7 +265,7 @@ fn record(puzzle: Puzzle, take outcome: Outcome, in_use: [Text]) {
     rounds: u32(outcome.rounds),
     tries: u32(outcome.tries),
     earlier_packings: outcome.earlier_packings.filter(copies => copies != outcome.packing.copies),
-    label: puzzle.label,
+    label: Label(puzzle),
   }
 
   packing = copy outcome.packing

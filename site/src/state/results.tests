@@ -9,8 +9,6 @@ with test_tabs
 
 const bed_sized = "#### ####"
 
-pub fn puzzle_name(room: Room, plan: Plan) -> Text { Puzzle(room, plan).name }
-
 test "a count is called the maximum when the area proves it" {
   tab = open_with(bed_sized, open_floor(9, 4))
   expect headline(tab) == "Exactly 4 bedrooms fit"

@@ -1,11 +1,11 @@
 // How many bedrooms fit, and how sure the page is of that.
 import icons { Icon }
 import ../rules/guess { Guess, remark }
+import ../rules/outcome { Outcome }
 import ../rules/packing { Packing }
 import ../rules/room { least_squares }
 import ../rules/verdict { headline, melted_headline, reason, verdict_on, waste }
 import ../state/desk
-import ../state/results { Outcome }
 
 pub view Answer(outcome: Outcome, guess: Guess) {
   <h2>{headline(outcome.packing.value)}</h2>

@@ -13,8 +13,8 @@ import ../rules/pictures { by_rows }
 import ../rules/placement { Placement, Turn }
 import ../rules/plan { Plan }
 import ../rules/project { Project }
+import ../rules/puzzle { puzzle_name }
 import ../rules/room { least_squares }
-import ../state/results { puzzle_name }
 
 with test_tabs
 

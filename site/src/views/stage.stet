@@ -1,9 +1,10 @@
 // One place, with its picture and its answer.
 import extra/zoomable { Zoom, Zoomable }
 import ../rules/guess { Guess }
+import ../rules/outcome { Outcome }
 import ../rules/project { Place }
 import ../state/desk
-import ../state/results { Outcome }
+import ../state/results
 import ./answer { Answer, MeltedAnswer, NoAnswer, TryHarder }
 import ./ground { PlacePicture }
 import ./guessing { GuessForm }
