@@ -3,6 +3,7 @@
 import json { Json }
 import ./bedroom { widest_paper }
 import ./grid { Block }
+import ./outcome { Outcome }
 import ./packing { Packing }
 import ./placement { Placement }
 import ./puzzle { Puzzle }
@@ -21,11 +22,13 @@ pub fn Label.new(puzzle: Puzzle) -> Label {
   Label { rows, floor: puzzle.floor_name }
 }
 
-// Returns none if the label is damaged, or if its room has fewer squares than that.
-pub fn Label.room(self, least_area: Int = 0) -> Room? {
+// This is far quicker than building the room.
+pub fn Label.area(self) -> Int { @rows.sum(row => row.count_ones()) }
+
+// Returns none if the label is damaged.
+pub fn Label.room(self) -> Room? {
   block = Block { ..widest_paper, height: @rows.size }.within(widest_paper)
   squares = block.squares().filter(it => (@rows[it.y] >> it.x) & 1 == 1)
-  if squares.size < least_area { return none }
   some(Room(squares)) catch _ { none }
 }
 
@@ -43,12 +46,38 @@ pub data Entry {
 
 pub Entry is Json { removed = ["earlier_copies"] }
 
-// The entries run from the one that was written or set aside longest ago to the latest.
+fn Entry.new(puzzle: Puzzle, outcome: Outcome) -> Entry {
+  claim result.puzzle == puzzle.name and result.copies == outcome.packing.copies
+
+  Entry {
+    puzzle: puzzle.name,
+    copies: outcome.packing.copies,
+    rounds: u32(outcome.rounds),
+    tries: u32(outcome.tries),
+    earlier_packings: outcome.earlier_packings.filter(copies => copies != outcome.packing.copies),
+    label: Label(puzzle),
+  }
+}
+
+// The entries are in the order in which they're dropped for space. One that's written goes last.
 pub data Logbook { entries: List<Entry> = [] }
 pub Logbook is Json
 
 pub fn Logbook.look_up(self, puzzle: Str) -> Entry {
   @entries.first_where(entry => entry.puzzle == puzzle) else Entry { puzzle }
+}
+
+pub fn Logbook.count_for(self, puzzle: Puzzle) -> Int { @look_up(puzzle.name).copies.size }
+
+// The search as it was logged, less any copies that don't fit.
+pub fn Logbook.outcome_for(self, puzzle: Puzzle) -> Outcome {
+  entry = @look_up(puzzle.name)
+  Outcome {
+    packing: Frozen.of(Packing(puzzle.room, puzzle.plan.floor(), entry.copies)),
+    rounds: entry.rounds,
+    tries: entry.tries,
+    earlier_packings: entry.earlier_packings + [entry.copies],
+  }
 }
 
 pub fn Logbook.has(self, puzzle: Str) -> Bool { @entries.any(entry => entry.puzzle == puzzle) }
@@ -66,49 +95,51 @@ pub fn Logbook.relabel(edit self, puzzle: Str, label: Label) {
 // The space that an entry takes, in copies. Its name and its counts are worth about five.
 fn Entry.weight(self) -> Int { @copies.size + 5 }
 
-// Logs `packing`, unless more of the copies that are logged already fit its floor. The oldest
-// entries make way if they have to, but never this one, or one whose puzzle is `in_use`.
+// Logs the outcome, but keeps the copies that are logged already if more of them fit its floor. The
+// first entries make way if they have to, but never this one, or one whose puzzle is `in_use`.
 pub fn Logbook.write(
   edit self,
-  entry: Entry,
-  packing: Packing,
+  puzzle: Puzzle,
+  outcome: Outcome,
   in_use: [Text],
   limit: Int = history_limit,
 ) {
-  proved require entry.copies == packing.copies
-
   // A reload gets the better of the two counts.
-  spec logged = (old self).look_up(entry.puzzle).copies
-  claim packing.count_fitting(@look_up(entry.puzzle).copies)
-    == max(packing.count_fitting(logged), packing.copies.size)
-  claim @look_up(entry.puzzle) == entry
-    or @look_up(entry.puzzle) == Entry { ..entry, copies: logged }
+  spec logged = (old self).look_up(puzzle.name).copies
+  claim outcome.packing.count_fitting(@look_up(puzzle.name).copies)
+    == max(outcome.packing.count_fitting(logged), outcome.packing.copies.size)
+  claim @look_up(puzzle.name) == Entry(puzzle, outcome)
+    or @look_up(puzzle.name) == Entry { ..Entry(puzzle, outcome), copies: logged }
 
   // No other place loses anything by it.
-  claim every puzzle in in_use {
-    puzzle == entry.puzzle or @look_up(puzzle) == (old self).look_up(puzzle)
+  claim every name in in_use {
+    name == puzzle.name or @look_up(name) == (old self).look_up(name)
   }
 
-  var best = entry
-  rival = @look_up(entry.puzzle).copies
-  if rival.size > best.copies.size and packing.count_fitting(rival) > best.copies.size {
+  var best = Entry(puzzle, outcome)
+  rival = @look_up(puzzle.name).copies
+  if rival.size > best.copies.size and outcome.packing.count_fitting(rival) > best.copies.size {
     best.copies = rival
   }
 
   @put(best)
-  @drop_oldest(in_use + [entry.puzzle], limit)
+  @drop_oldest(in_use + [puzzle.name], limit)
 }
 
-// Makes these the latest entries, in the order that they had, since they were in use until now. If
-// other entries have all of their copies, they're spare, and become the first to go instead.
-pub fn Logbook.set_aside(edit self, puzzles: [Text], are_spare: Bool = false) {
+// Makes these the last entries to be dropped, in the order that they had.
+pub fn Logbook.move_to_back(edit self, puzzles: [Text]) {
   claim every puzzle: Text { @look_up(puzzle) == (old self).look_up(puzzle) }
 
-  (others, leaving) = (
-    @entries.filter(it => not puzzles.has(it.puzzle)),
-    @entries.filter(it => puzzles.has(it.puzzle)),
-  )
-  @entries = if are_spare { leaving + others } else { others + leaving }
+  @entries = @entries.filter(it => not puzzles.has(it.puzzle))
+    + @entries.filter(it => puzzles.has(it.puzzle))
+}
+
+// Makes these the first entries to be dropped, in the order that they had.
+pub fn Logbook.move_to_front(edit self, puzzles: [Text]) {
+  claim every puzzle: Text { @look_up(puzzle) == (old self).look_up(puzzle) }
+
+  @entries = @entries.filter(it => puzzles.has(it.puzzle))
+    + @entries.filter(it => not puzzles.has(it.puzzle))
 }
 
 fn Logbook.put(edit self, entry: Entry) {

@@ -7,12 +7,19 @@ fn row_of(count: Int, from: Int = 0) -> List<Placement> {
   List.filled_by(count, index => Placement(from + 4 * index, 0, :upright))
 }
 
-fn hall_with(count: Int) -> Packing { Packing(plain_room(4, 2), open_floor(12, 2), row_of(count)) }
+// The hall's puzzle, under a name that's easy to read.
+fn named(name: Str) -> Puzzle {
+  Puzzle { ..Puzzle(plain_room(4, 2), rectangle(12, 2)), name }
+}
+
+fn hall_with(count: Int) -> Outcome {
+  Outcome { packing: Frozen.of(Packing(plain_room(4, 2), open_floor(12, 2), row_of(count))) }
+}
 
 test "when it's full, the oldest entry that isn't in use goes" {
   var logbook = Logbook {}
   for puzzle in ["field", "gym", "pool", "gym", "rink"] {
-    logbook.write(Entry { puzzle, copies: row_of(1) }, hall_with(1), ["field"], limit: 6)
+    logbook.write(named(puzzle), hall_with(1), ["field"], limit: 6)
   }
 
   expect logbook.entries.map(entry => entry.puzzle) == ["field", "gym", "rink"]
@@ -22,24 +29,28 @@ test "when it's full, the oldest entry that isn't in use goes" {
 test "an entry that's set aside outlasts those that were written after it" {
   var logbook = Logbook {}
   for puzzle in ["field", "gym"] {
-    logbook.write(Entry { puzzle, copies: row_of(1) }, hall_with(1), ["field"], limit: 6)
+    logbook.write(named(puzzle), hall_with(1), ["field"], limit: 6)
   }
 
-  logbook.set_aside(["field", "never packed"])
-  logbook.write(Entry { puzzle: "rink", copies: row_of(1) }, hall_with(1), [], limit: 6)
+  logbook.move_to_back(["field", "never packed"])
+  logbook.write(named("rink"), hall_with(1), [], limit: 6)
   expect logbook.entries.map(entry => entry.puzzle) == ["field", "rink"]
 }
 
 test "entries that are set aside together keep their order" {
   var logbook = Logbook { entries: ["field", "gym", "pool"].map(puzzle => Entry { puzzle }) }
-  logbook.set_aside(["gym", "field"])
+  logbook.move_to_back(["gym", "field"])
   expect logbook.entries.map(entry => entry.puzzle) == ["pool", "field", "gym"]
+  logbook.move_to_front(["gym", "field"])
+  expect logbook.entries.map(entry => entry.puzzle) == ["field", "gym", "pool"]
 }
 
 test "earlier copies take up space only while their outline is in use" {
   var logbook = Logbook {}
   for puzzle in ["gym", "pool"] {
-    logbook.write(Entry { puzzle, earlier_packings: [row_of(1)] }, hall_with(0), [puzzle])
+    logbook.write(named(puzzle), Outcome { ..hall_with(0), earlier_packings: [row_of(1)] }, [
+      puzzle,
+    ])
   }
 
   expect logbook.entries.map(entry => entry.earlier_packings.size) == [0, 1]
@@ -52,7 +63,7 @@ test "an entry from before `earlier_packings` keeps its copies" {
 
 fn after_writing_two(logged: [Placement]) -> List<Placement> {
   var logbook = Logbook { entries: [Entry { puzzle: "hall", copies: logged }] }
-  logbook.write(Entry { puzzle: "hall", copies: row_of(2) }, hall_with(2), [], limit: 0)
+  logbook.write(named("hall"), hall_with(2), [], limit: 0)
   logbook.look_up("hall").copies
 }
 
@@ -76,12 +87,7 @@ test "it keeps the best of each puzzle in use, and of the latest others that the
   var logbook = Logbook {}, model = List<(Name, Int)>()
   for (name, count, in_use) in writes {
     names: List<Text> = in_use.keys().map(it => "{it.name}")
-    logbook.write(
-      Entry { puzzle: name.name, copies: row_of(count) },
-      hall_with(count),
-      names,
-      limit,
-    )
+    logbook.write(named(name.name), hall_with(count), names, limit)
 
     best = max(count, model.first_where(it => it.0 == name)?.1 else 0)
     var latest_first: List<(Name, Int)> = [(name, best)], spent = 0
@@ -99,8 +105,8 @@ test "it keeps the best of each puzzle in use, and of the latest others that the
 test "a label gives its room back, up to the size of the paper" {
   room = each(room_of("..#.. ##### #..## ...#."), plain_room(23, 20))
   label = Label(Puzzle(room, rectangle(12, 2)))
-  expect label.room(least_area: room.area()) == room
-  expect label.room(least_area: room.area() + 1) is none
+  expect label.room() == room
+  expect label.area() == room.area()
 }
 
 test "no damaged label gives a room that's larger than the paper" (rows: List<u32>) {

@@ -2,7 +2,7 @@
 import storage
 import worker
 import ../rules/bedroom { Bedroom }
-import ../rules/logbook { Entry, Label, Logbook }
+import ../rules/logbook { Label, Logbook }
 import ../rules/nesting { Nesting }
 import ../rules/outcome { Outcome }
 import ../rules/packing { Packing }
@@ -78,7 +78,8 @@ fn set_aside_all_but(names_to_come: [Text], are_spare: Bool = false) {
   @logbook.change(it => {
     // An older build may have written these, and once they're left only a label can find them.
     for puzzle in leaving { it.relabel(puzzle.name, Label(puzzle)) }
-    it.set_aside(leaving.map(puzzle => puzzle.name), are_spare)
+    names = leaving.map(puzzle => puzzle.name)
+    if are_spare { it.move_to_front(names) } else { it.move_to_back(names) }
   })
 }
 
@@ -162,12 +163,13 @@ fn offers_for(puzzle: Puzzle) -> List<Offer> {
     (puzzle_name(room, puzzle.plan), room)
   })
 
-  count = logged_count(puzzle)
+  count = @logbook.value.count_for(puzzle)
   @logbook.value.entries.filter_map(entry => {
     if entry.copies.size <= count { return none }
     room = match entry.label {
-      some(label) if label.floor == puzzle.floor_name => label.room(least_area: puzzle.room.area())
-      some(_) => none
+      some(label) if label.floor != puzzle.floor_name => none
+      some(label) if label.area() < puzzle.room.area() => none
+      some(label) => label.room()
       none => copy turns.get(entry.puzzle)
     }
 
@@ -177,14 +179,12 @@ fn offers_for(puzzle: Puzzle) -> List<Offer> {
   })
 }
 
-fn logged_count(puzzle: Puzzle) -> Int { @logbook.value.look_up(puzzle.name).copies.size }
-
 // Saves the copies as the puzzle's own, if more of them fit than it has in the logbook.
 fn consider(offer: Offer) {
-  if offer.copies.size <= logged_count(offer.puzzle) { return }
+  if offer.copies.size <= @logbook.value.count_for(offer.puzzle) { return }
   var outcome = take_up(offer.puzzle)
   outcome.inherit(offer.copies)
-  if outcome.packing.copies.size <= logged_count(offer.puzzle) { return }
+  if outcome.packing.copies.size <= @logbook.value.count_for(offer.puzzle) { return }
 
   outcome.earlier_packings.push(offer.copies)
   outcome.rounds = max(outcome.rounds, offer.rounds)
@@ -214,16 +214,7 @@ fn run_round(puzzle: Puzzle, best: [Placement], round: Int) -> search.Proposal {
 // Takes up a puzzle from wherever this tab left it, or else the logbook.
 fn take_up(puzzle: Puzzle) -> Outcome {
   @logbook.read_again()
-  if @outcomes.get(puzzle.name) is some(outcome) { return outcome }
-
-  entry = @logbook.value.look_up(puzzle.name)
-  packing = Frozen.of(Packing(puzzle.room, puzzle.plan.floor(), entry.copies))
-  Outcome {
-    packing,
-    rounds: entry.rounds,
-    tries: entry.tries,
-    earlier_packings: entry.earlier_packings + [entry.copies],
-  }
+  @outcomes.get(puzzle.name) else @logbook.value.outcome_for(puzzle)
 }
 
 fn follow_logbook() {
@@ -236,7 +227,7 @@ fn follow_logbook() {
   // The browser has no lock, so a tab that saved at the same moment may have written over a gain.
   for puzzle in @puzzles.values() {
     outcome = copy @outcomes.get(puzzle.name) else continue
-    if logged_count(puzzle) < outcome.packing.copies.size {
+    if @logbook.value.count_for(puzzle) < outcome.packing.copies.size {
       record(puzzle, outcome, copy @names_in_use)
     }
   }
@@ -259,16 +250,6 @@ fn finish_round(puzzle: Puzzle, proposal: search.Proposal) {
 
 fn record(puzzle: Puzzle, take outcome: Outcome, in_use: [Text]) {
   if can_show(outcome) { outcome.earlier_packings.clear() }
-  entry = Entry {
-    puzzle: puzzle.name,
-    copies: outcome.packing.copies,
-    rounds: u32(outcome.rounds),
-    tries: u32(outcome.tries),
-    earlier_packings: outcome.earlier_packings.filter(copies => copies != outcome.packing.copies),
-    label: Label(puzzle),
-  }
-
-  packing = copy outcome.packing
   @outcomes[puzzle.name] = outcome
-  @logbook.change(it => it.write(entry, packing.value, in_use))
+  @logbook.change(it => it.write(puzzle, outcome, in_use))
 }
