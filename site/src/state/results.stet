@@ -4,9 +4,10 @@ import worker
 import ../rules/bedroom { Bedroom }
 import ../rules/logbook { Label, Logbook }
 import ../rules/nesting { Nesting }
+import ../rules/offer { Offer, offers_in }
 import ../rules/outcome { Outcome }
 import ../rules/packing { Packing }
-import ../rules/placement { Placement, Turn }
+import ../rules/placement { Placement }
 import ../rules/project { Place, Project }
 import ../rules/puzzle { Puzzle, puzzle_name, puzzles_for }
 import ../rules/search
@@ -91,9 +92,13 @@ fn carry_copies_of(place: Place, bedroom_change: Nesting?, in_use: [Text]) {
   puzzle = Puzzle(nesting.after, place.plan)
   if puzzle.name == before.name { return }
 
-  var outcome = take_up(puzzle)
-  current = take_up(before)
-  logged = copy @logbook.value.look_up(before.name)
+  @logbook.read_again()
+  record(puzzle, outcome_with(offer_from(before, nesting, puzzle)), in_use)
+}
+
+// All that a place brings from one puzzle to its next.
+fn offer_from(before: Puzzle, nesting: Nesting, puzzle: Puzzle) -> Offer {
+  (current, logged) = (best_known(before), @logbook.value.look_up(before.name))
 
   // Of several changes with no count between them, one may give back the floor that another took.
   var last_shown = List<List<Placement>>()
@@ -102,22 +107,19 @@ fn carry_copies_of(place: Place, bedroom_change: Nesting?, in_use: [Text]) {
     last_shown.append(current.earlier_packings + logged.earlier_packings)
   }
 
-  // Another place may be waiting on this outline already.
-  outcome.earlier_packings =
-    Set.of(outcome.earlier_packings + last_shown.map(copies => nesting.carry(copies))).keys()
-
   // Another tab may have logged a different packing of the same count.
-  for copies in Set.of([current.packing.copies] + last_shown + [logged.copies]) {
-    outcome.inherit(nesting.carry(copies))
-  }
+  packings = Set.of([current.packing.copies] + last_shown + [logged.copies]).keys()
 
   // The same room on the same floor has had these rounds already, whichever way up it was.
-  if nesting.is_same_room() and puzzle.plan == before.plan {
-    outcome.rounds = max(outcome.rounds, current.rounds)
-    outcome.tries = max(outcome.tries, current.tries)
+  is_same_puzzle = nesting.is_same_room() and puzzle.plan == before.plan
+  (rounds, tries) = if is_same_puzzle { (current.rounds, current.tries) } else { (0, 0) }
+  Offer {
+    puzzle,
+    packings: packings.map(copies => nesting.carry(copies)),
+    earlier_packings: last_shown.map(copies => nesting.carry(copies)),
+    rounds,
+    tries,
   }
-
-  record(puzzle, outcome, in_use)
 }
 
 // Another tab has replaced this project. It carried the copies that it knew of, but it may have
@@ -130,13 +132,13 @@ pub fn carry_gains_from(previous: Project) {
     copies = @outcomes.get(before.name)?.packing.copies else continue
 
     // An entry that was dropped for space stays dropped.
-    if @logbook.value.has(before.name) { offers.push(Offer { puzzle: before, copies }) }
+    if @logbook.value.has(before.name) { offers.push(Offer(before, copies)) }
     if nesting is some(change) and @puzzles.get(id) is some(puzzle) {
-      offers.push(Offer { puzzle, copies: change.carry(copies) })
+      offers.push(Offer(puzzle, change.carry(copies)))
     }
   }
 
-  for offer in offers { consider(offer) }
+  for offer in offers { take_if_better(offer) }
 }
 
 task recall_for_new_outlines {
@@ -145,59 +147,36 @@ task recall_for_new_outlines {
   recall()
 }
 
-// Copies of a puzzle's room that come from outside its entry, and the search that they spare it.
-data Offer { puzzle: Puzzle, copies: List<Placement>, rounds: Int = 0, tries: Int = 0 }
-
 // Offers each place what the logbook has for its floor and any room that the bedroom fits inside.
 // That includes the same room, another way up.
 fn recall() {
   // They're all found first, since saving one may drop another's entry.
-  offers = @puzzles.values().flat_map(puzzle => offers_for(puzzle))
-  for offer in offers.sorted_by(it => -it.copies.size) { consider(offer) }
-}
-
-fn offers_for(puzzle: Puzzle) -> List<Offer> {
-  // An older build's entries have no labels, but the same room's can be found by their names.
-  turns = Map.of([Turn.right, :about, :left], turn => {
-    room = puzzle.room.turned(turn)
-    (puzzle_name(room, puzzle.plan), room)
-  })
-
-  count = @logbook.value.count_for(puzzle)
-  @logbook.value.entries.filter_map(entry => {
-    if entry.copies.size <= count { return none }
-    room = match entry.label {
-      some(label) if label.floor != puzzle.floor_name => none
-      some(label) if label.area() < puzzle.room.area() => none
-      some(label) => label.room()
-      none => copy turns.get(entry.puzzle)
-    }
-
-    nesting = try Nesting.of_rooms(try room, puzzle.room)
-    (rounds, tries) = if nesting.is_same_room() { (entry.rounds, entry.tries) } else { (0, 0) }
-    Offer { puzzle, copies: nesting.carry(entry.copies), rounds, tries }
-  })
+  offers = @puzzles.values().flat_map(puzzle => offers_in(@logbook.value, puzzle))
+  for offer in offers.sorted_by(it => -it.most_copies()) { take_if_better(offer) }
 }
 
 // Saves the copies as the puzzle's own, if more of them fit than it has in the logbook.
-fn consider(offer: Offer) {
-  if offer.copies.size <= @logbook.value.count_for(offer.puzzle) { return }
-  var outcome = take_up(offer.puzzle)
-  outcome.inherit(offer.copies)
-  if outcome.packing.copies.size <= @logbook.value.count_for(offer.puzzle) { return }
-
-  outcome.earlier_packings.push(offer.copies)
-  outcome.rounds = max(outcome.rounds, offer.rounds)
-  outcome.tries = max(outcome.tries, offer.tries)
-  record(offer.puzzle, outcome, copy @names_in_use)
+fn take_if_better(offer: Offer) {
+  if offer.most_copies() <= @logbook.value.count_for(offer.puzzle) { return }
+  @logbook.read_again()
+  outcome = outcome_with(offer)
+  if outcome.packing.copies.size > @logbook.value.count_for(offer.puzzle) {
+    record(offer.puzzle, outcome, copy @names_in_use)
+  }
 }
+
+fn outcome_with(offer: Offer) -> Outcome { offer.added_to(best_known(offer.puzzle)) }
 
 task keep_searching {
   restart on @next_puzzle
 
   puzzle = copy @next_puzzle else return
   @outcomes.retain((name, _) => @names_in_use.has(name))
-  if not @outcomes.has(puzzle.name) { @outcomes[puzzle.name] = take_up(puzzle) }
+  if not @outcomes.has(puzzle.name) {
+    @logbook.read_again()
+    @outcomes[puzzle.name] = best_known(puzzle)
+  }
+
   while needs_search(puzzle.name) {
     (best, round) = (copy @outcomes[puzzle.name].packing.copies, @outcomes[puzzle.name].rounds)
     proposal = await worker.run(() => run_round(puzzle, best, round))
@@ -211,9 +190,8 @@ fn run_round(puzzle: Puzzle, best: [Placement], round: Int) -> search.Proposal {
   search.propose(Packing(puzzle.room, puzzle.plan.floor(), best), round)
 }
 
-// Takes up a puzzle from wherever this tab left it, or else the logbook.
-fn take_up(puzzle: Puzzle) -> Outcome {
-  @logbook.read_again()
+// The puzzle as this tab left it, or else as the logbook has it.
+fn best_known(puzzle: Puzzle) -> Outcome {
   @outcomes.get(puzzle.name) else @logbook.value.outcome_for(puzzle)
 }
 
