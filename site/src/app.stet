@@ -3,7 +3,11 @@ import icons { Icon }
 import widgets/shortcuts { Command }
 import widgets/tooltips { Tooltips }
 import ./rules/units { Units }
+
+// A file starts after its imports, so with desk first, the logbook is opened before the project.
 import ./state/desk
+import ./state/archive
+import ./state/carrying
 import ./state/presses { Press }
 import ./state/results
 import ./views/comparison { Comparison }
@@ -17,11 +21,11 @@ claim never uses Storage.set except [
   desk.choose,
   desk.measure_in,
   results.record,
-  results.set_aside_all_but,
+  archive.file_away,
 ]
 
 claim never uses desk.store except [desk.change_to]
-claim before desk.store(project) { results.carry_copies_to(project) returned _ }
+claim before desk.store(project) { carrying.carry_copies_to(project) returned _ }
 
 type Step = back | forward
 

@@ -8,7 +8,7 @@ import ../rules/plan { Plan }
 import ../rules/project { Place, Project, most_places }
 import ../rules/room { Room }
 import ../rules/units { Units, units_of }
-import ./results
+import ./carrying
 
 const example = Project.example()
 
@@ -56,7 +56,7 @@ fn change_to(wanted: Project) {
   claim store(wanted.following(old @saved.value)) called
 
   project = wanted.following(@saved.value)
-  results.carry_copies_to(project)
+  carrying.carry_copies_to(project)
   store(project)
 }
 
@@ -69,7 +69,7 @@ fn store(project: Project) {
 // Undo would erase what another tab has done, so a change from there ends the history.
 fn follow_other_tab() {
   @history.clear()
-  results.carry_gains_from(replace(edit @last_seen, copy @saved.value))
+  carrying.carry_gains_from(replace(edit @last_seen, copy @saved.value))
 }
 
 // Saves the project as one step that can be undone.

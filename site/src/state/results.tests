@@ -3,7 +3,10 @@ import ../helpers/acting { add_by_size, add_from_catalog, reshape, type_size }
 import ../helpers/opening { open_gym_of_46, open_project, open_with }
 import ../helpers/reading { count, headline, ledger, shown }
 import ../helpers/saves { log_for_hall }
+import ../rules/bedroom { Bedroom }
 import ../rules/pictures { open_floor }
+import ../rules/placement { Placement }
+import ../rules/project { Project }
 
 with test_tabs
 

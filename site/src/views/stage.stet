@@ -5,6 +5,7 @@ import ../rules/outcome { Outcome }
 import ../rules/project { Place }
 import ../state/desk
 import ../state/results
+import ../state/searching
 import ./answer { Answer, MeltedAnswer, NoAnswer, TryHarder }
 import ./ground { PlacePicture }
 import ./guessing { GuessForm }
@@ -61,7 +62,7 @@ pub view Stage(place: Place, edit mode: Mode) {
         }
       } else if @outcome is some(outcome) {
         <Ledger packing={outcome.packing}/>
-        <TryHarder outcome={outcome} on.ask={results.try_harder(place.id)}/>
+        <TryHarder outcome={outcome} on.ask={searching.try_harder(place.id)}/>
       }
     </div>
   }
