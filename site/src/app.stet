@@ -8,7 +8,7 @@ import ./rules/units { Units }
 import ./state/desk
 import ./state/archive
 import ./state/carrying
-import ./state/presses { Press }
+import ./state/presses
 import ./state/results
 import ./views/comparison { Comparison }
 import ./views/places { Places }
@@ -37,7 +37,7 @@ const commands: List<Command<Step>> = [
 view Page() {
   var listener = shortcuts.Listener()
 
-  fn press(event: KeyEvent) {
+  fn follow_key(event: KeyEvent) {
     match @listener.press(event, commands) {
       some(:back) => desk.step_back()
       some(:forward) => desk.step_forward()
@@ -46,8 +46,8 @@ view Page() {
   }
 
   <main
-    on.keydown={press(event)}
-    on.pointerup={presses.note(Press { event })}
+    on.keydown={follow_key(event)}
+    on.pointerup={presses.note(event)}
     on.mousedown={presses.keep_focus(event)}
   >
     <header>

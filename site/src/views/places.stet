@@ -3,6 +3,7 @@ import icons { Icon }
 import widgets/tabs
 import ../rules/project { Place, most_places }
 import ../state/desk
+import ../state/presses
 import ./add_place { AddPlace }
 import ./stage { Mode, Stage }
 
@@ -41,6 +42,11 @@ pub view Places() {
 }
 
 view PlaceTabs(chosen: Place) {
+  // The button stays, and is then for another place, which a double click mustn't remove too.
+  fn remove(click: PointerEvent) {
+    if not presses.is_second_click(click) { desk.remove_place(chosen.id) }
+  }
+
   <tabs.Tabs
     id="places"
     aria-label="Places"
@@ -56,7 +62,7 @@ view PlaceTabs(chosen: Place) {
     class="ghost icon"
     aria-label="Remove {chosen.name}"
     data-tip="Remove {chosen.name}"
-    on.click={if event.click_count < 2 { desk.remove_place(chosen.id) }}
+    on.click={remove(event)}
   >
     <Icon name={icons.trash_2}/>
   </button>

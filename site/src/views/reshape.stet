@@ -1,15 +1,14 @@
 // The editor for a place's outline and inside walls.
 import ../rules/building { Work, sheet_for }
 import ../rules/project { Place }
-import ../rules/stroke { Stroke }
 import ../state/desk
 import ./frame { Frame }
 import ./ground { Ground }
-import ./sketchpad { Sketchpad }
+import ./sketchpad { Drag, Sketchpad }
 
 pub view Reshape(place: Place) {
   var work = Work.add
-  var stroke: Stroke? = none
+  var drag: Drag? = none
   live sheet = sheet_for(place.plan, desk.grid)
 
   <div class="reshape">
@@ -19,7 +18,7 @@ pub view Reshape(place: Place) {
       sheet={@sheet}
       frame={Frame(@sheet, margin: 10.0)}
       measured={place.plan.bounds()}
-      stroke={edit @stroke}
+      drag={edit @drag}
       on.finish={desk.set_place(place.reshaped(@work.done_on(place.plan, value, desk.grid)))}
     >
       <Ground plan={place.plan} kind={place.kind}/>

@@ -7,7 +7,7 @@ import ../rules/stroke { Stroke }
 import ../state/desk
 import ./frame { Frame }
 import ./furnished { FurnishedRoom, Furniture }
-import ./sketchpad { Sketchpad }
+import ./sketchpad { Drag, Sketchpad }
 import ./type_size { TypeSize }
 
 table Tool | label: Str  | hint: Str {
@@ -28,7 +28,7 @@ fn Tool.used_on(self, take bedroom: Bedroom, stroke: Stroke) -> Bedroom {
 
 pub view Sketch() {
   var tool = Tool.add
-  var stroke: Stroke? = none
+  var drag: Drag? = none
   var is_typing = false
   var is_turn_refused = false
   live paper = desk.bedroom.paper()
@@ -37,7 +37,7 @@ pub view Sketch() {
   live paper_frame = Frame(@paper, width: 480.0, height: 420.0, margin: 30.0)
 
   // A piece that has just been grabbed doesn't turn yet, since the tap may become a drag.
-  live shown = match @stroke {
+  live shown = match @drag?.stroke {
     some(it) if not (it.is_tap and @tool == :arrange) => @tool.used_on(desk.bedroom, it)
     else => desk.bedroom
   }
@@ -74,7 +74,7 @@ pub view Sketch() {
       sheet={@paper}
       frame={@paper_frame}
       measured={@shown.bounds()}
-      stroke={edit @stroke}
+      drag={edit @drag}
       shows_size={@tool != :arrange}
       on.finish={desk.set_bedroom(@tool.used_on(desk.bedroom, value))}
     >

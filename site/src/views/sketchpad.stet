@@ -2,38 +2,43 @@
 import ../rules/grid { Block, Square }
 import ../rules/stroke { Stroke }
 import ../state/desk
-import ../state/presses { Press }
+import ../state/presses { Press, Spot }
 import ./frame { Frame, OnGrid }
 import ./ground { Dimensions }
 import ./paths
 
-// `stroke` is the one that's under way, and `on.finish` gets it unless it's called off. The
-// children are measured in squares, and `measured` is the block whose size is written beside it.
+// A stroke that's under way. It has no grip if the keys are making it.
+pub type Drag { pub readonly stroke: Stroke, grip: Grip? = none }
+
+// How the pointer was put down. The second half of a double press has the first, until it's dragged
+// away from there.
+data Grip { pointerdown: PointerEvent, first_half: Press? }
+
+fn Grip.has_only_slipped(self, event: PointerEvent) -> Bool {
+  @first_half?.is_slip(@pointerdown, event) else false
+}
+
+// `on.finish` gets the drag's stroke unless it's called off. The children are measured in squares,
+// and `measured` is the block whose size is written beside it.
 pub view Sketchpad(
   sheet: Block,
   frame: Frame,
   measured: Block,
-  edit stroke: Stroke?,
+  edit drag: Drag?,
   shows_size: Bool = true,
   children: view(),
   on.finish: Stroke,
   ...svg,
 ) {
   var aim = Square(sheet.x + sheet.width / 2, sheet.y + sheet.height / 2)
-
-  // How the pointer that's drawing was put down.
-  var held_by: PointerEvent? = none
-
-  // While the pointer is down for the second half of a double press, and hasn't been dragged away.
-  var first_half: Press? = none
   live cursor = sheet.nearest(@aim)
 
   fn move_to(square: Square) {
     @aim = square
-    if edit @stroke is some(it) { it.extend(@cursor) }
+    if edit @drag is some(it) { it.stroke.extend(@cursor) }
   }
 
-  fn call_off() { (@stroke, @held_by, @first_half) = (none, none, none) }
+  fn call_off() { @drag = none }
 
   // Undo or another tab can switch the squares in the middle of a drag, which began on the old
   // ones.
@@ -44,40 +49,39 @@ pub view Sketchpad(
   }
 
   fn finish() {
-    finished = copy @stroke
-    call_off()
-    if finished is some(it) { on.finish(it) }
-  }
-
-  fn follow(event: PointerEvent) {
-    if @stroke is not none and @held_by?.id != event.id { return }
-    if @first_half is some(first) and @held_by is some(down) and first.is_slip(down, event) {
-      return
-    }
-
-    @first_half = none
-    move_to(frame.square_at(event))
+    if @drag.take() is some(it) { on.finish(it.stroke) }
   }
 
   // A second half goes where the first was aimed, so it's dropped if that wasn't at a paper.
   fn put_down(event: PointerEvent) {
-    if event.button != 0 or @held_by is not none { return }
-    first = presses.first_half_of(event)
-    aimed_at = if first is some(press) { press.square } else { frame.square_at(event) }
+    if event.button != 0 or @drag?.grip is not none { return }
+    first_half = presses.first_half_of(event)
+    aimed_at = if first_half is some(press) { press.spot?.square } else { frame.square_at(event) }
     move_to(aimed_at else return)
-    (@stroke, @held_by, @first_half) = (Stroke.tap(@cursor), event, first)
+    @drag = Drag { stroke: Stroke.tap(@cursor), grip: Grip { pointerdown: event, first_half } }
   }
 
-  fn lift(event: PointerEvent) {
-    if @held_by?.id != event.id { return }
+  // The cursor follows any pointer while there's no drag, and then just the one that's making it.
+  fn follow_pointer(event: PointerEvent) {
+    if edit @drag is some(it) {
+      edit grip = it.grip else return
+      if grip.pointerdown.id != event.id or grip.has_only_slipped(event) { return }
+      grip.first_half = none
+    }
 
-    // The page would note it as a press that wasn't on a paper.
-    event.stop_propagation()
-    presses.note(@first_half else Press { event, square: @cursor, side: frame.square_side(event) })
+    move_to(frame.square_at(event))
+  }
+
+  // A second half counts as its first again, so a third press goes to that square too.
+  fn lift(event: PointerEvent) {
+    grip = copy @drag?.grip else return
+    if grip.pointerdown.id != event.id { return }
+    spot = Spot { square: @cursor, side: frame.square_side(event) }
+    presses.end_on_paper(grip.first_half else Press { event, spot })
     finish()
   }
 
-  fn press(event: KeyEvent) {
+  fn follow_key(event: KeyEvent) {
     step = if event.shift { 10 } else { 1 }
     match event.key {
       "ArrowLeft" => move_to(@cursor.moved(-step, 0))
@@ -85,7 +89,7 @@ pub view Sketchpad(
       "ArrowUp" => move_to(@cursor.moved(0, -step))
       "ArrowDown" => move_to(@cursor.moved(0, step))
       " " | "Enter" if event.repeat => {}
-      " " | "Enter" if @stroke is none => @stroke = Stroke.tap(@cursor)
+      " " | "Enter" if @drag is none => @drag = Drag { stroke: Stroke.tap(@cursor) }
       " " | "Enter" => finish()
       "Escape" => call_off()
       else => return
@@ -100,23 +104,23 @@ pub view Sketchpad(
     role="application"
     tabindex="0"
     on.pointerdown={put_down(event)}
-    on.pointermove={follow(event)}
+    on.pointermove={follow_pointer(event)}
     on.pointerup={lift(event)}
     on.pointercancel={call_off()}
     on.blur={call_off()}
-    on.keydown={press(event)}
+    on.keydown={follow_key(event)}
     ...
   >
     <OnGrid frame={frame}>
       <GraphPaper sheet={sheet} scale={frame.scale}/>
       children()
-      if shows_size and @stroke is some(it) {
+      if shows_size and @drag?.stroke is some(it) {
         <path class="stroke" d={paths.of_blocks([it.block()])}/>
       }
       <rect class="cursor" x={@cursor.x} y={@cursor.y} width="1" height="1"/>
     </OnGrid>
     <Dimensions frame={frame} block={measured}/>
-    if shows_size and @stroke is some(it) { <SizeTag frame={frame} block={it.block()}/> }
+    if shows_size and @drag?.stroke is some(it) { <SizeTag frame={frame} block={it.block()}/> }
   </svg>
   <small class="keys">"Arrows move, Space starts and ends a drag, and Escape cancels it."</small>
 }
